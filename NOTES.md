@@ -1,0 +1,32 @@
+# Notes
+
+## Open questions
+- **May a flagged pile take a load that helps, but not enough?** Today it may not: the brief accepts a load only if the moisture ends up in range. The yard says how much would be enough.
+- **Should a new water content for a material reach loads that are already accepted?** Today it reaches only waiting loads, so that a wet month doesn't rewrite old piles. A manager can correct one load's figure when weighing it in, or afterward.
+- **What if the scale disagrees with the offer?** Today the scale wins, and the pile is flagged if that unbalances it. A weight that the pile has no room for is refused.
+- **Does "only together" look at one pile or at all of them?** Today at one: two loads are a pair for a pile that takes both and would take neither alone, even if another pile would.
+
+## Rules that always hold
+Who may see and do what:
+- A visitor sees nothing but the sign-in form. Anyone may join, and starts as a hauler.
+- A hauler sees the materials, the piles, what's wanted and their own loads. They never see who else has offered a load, for which day, or with what note.
+- A hauler offers loads only in their own name. Nobody else can cancel one, not even a manager.
+- Only a manager lists materials, opens, changes and closes piles, and accepts, declines, puts back and weighs in loads. Managers see every load, and may offer loads too.
+- An admin is a manager who also gives out roles.
+
+The piles:
+- A load or a pair is accepted only if, at that moment, the pile is open, has room for it, and ends up within its moisture range. Both ends of the range count as within it.
+- Moisture is weighted by whole kilograms, and is never rounded before it's compared.
+- A pair is accepted whole or not at all.
+- A pile holds exactly the loads that are accepted for it or delivered to it, and each load counts once.
+- A pile never holds more than its capacity.
+- A pile is flagged exactly when it holds something and its moisture is out of range, whatever put it there.
+- What's on a closed pile doesn't change.
+
+The book:
+- A load is never erased, and what was offered is never rewritten.
+- A canceled or declined load stays that way, and a delivered load stays delivered.
+- A pile's history is only ever added to.
+
+## Other rules
+- Water content and moisture ranges are whole percentages. A load weighs 1 to 100,000 kg, and a pile holds up to 10,000,000 kg.
