@@ -1,0 +1,11 @@
+// Figures as they're written, on the page and in the server's refusals.
+import ./mix { Limits, Mix }
+
+pub fn weight(kg: Int) -> Text { "{kg.with_commas()} kg" }
+
+pub fn moisture(held: Mix, limits: Limits) -> Text {
+  tenths = held.moisture(limits) else return "Empty"
+  "{tenths / 10}.{tenths % 10}%"
+}
+
+pub fn range(limits: Limits) -> Text { "{limits.driest}–{limits.wettest}%" }
