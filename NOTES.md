@@ -30,3 +30,6 @@ The book:
 
 ## Other rules
 - Water content and moisture ranges are whole percentages. A load weighs 1 to 100,000 kg, and a pile holds up to 10,000,000 kg.
+- Materials and piles are never removed. A material can be paused, which stops new offers of it, and a pile can be closed and reopened.
+- No two materials share a name, and no two open piles do. Case and outer spaces don't count.
+- A pile's capacity can't be lowered below what it holds. Its range can be changed freely, which may flag it.

@@ -14,6 +14,8 @@ fieldset[name=code] { display: contents }
 :root {
   --font-heading: "Iowan Old Style", "Palatino Linotype", Charter, Georgia, serif;
   --dry: light-dark(#d9a441, #c8963c);
+  --balanced: light-dark(#5b9432, #79b04d);
+  --soil: light-dark(#6b4a2f, #a47a54);
   --wet: light-dark(#4a90c2, #5b9fd0);
 }
 
@@ -28,3 +30,9 @@ main > form.card { max-width: 30rem }
   border-radius: 1rem;
   background: linear-gradient(to right, var(--wet) var(--water), var(--dry) var(--water));
 }
+
+.spread { justify-content: space-between }
+.halves { display: grid; grid-template-columns: 1fr 1fr; gap: 1rem }
+.cards { display: grid; grid-template-columns: repeat(auto-fill, minmax(min(19rem, 100%), 1fr)); gap: 1rem }
+.cards > .card { align-content: start }
+.card.flagged { border-color: var(--destructive) }

@@ -4,7 +4,7 @@ import unicode
 import server/members
 import server/saved_state
 import server/store
-import ../share/mix { Percent }
+import ../share/mix { Limits, Mix, Percent }
 import ./roles { Role }
 
 // A form shows the message that follows each `where`.
@@ -26,11 +26,30 @@ pub MaterialIndexes is store.Indexes<Text, Material> {
   }
 }
 
+// `held` counts the loads that are on their way as well as those that have come.
+pub data Pile {
+  name: Name,
+  limits: Limits,
+  held: Mix = Mix {},
+  is_open: Bool = true,
+  opened_at: Moment,
+} where held.kg <= limits.capacity
+
+pub data PileIndexes { open_name: store.Index<Text> }
+
+pub PileIndexes is store.Indexes<Text, Pile> {
+  // Sites name a pile after its bay, so a closed pile's name is free again.
+  fn add_keys(edit self, _id: Text, pile: Pile) {
+    if pile.is_open { @open_name.add_unique(unicode.name_key(pile.name)) }
+  }
+}
+
 // Each table's key is an id.
 pub type State {
   // By user id. Show these to others, and not email addresses.
   pub names: store.Table<Text, UserName> = store.Table(),
   pub materials: store.Table<Text, Material, store.InMemory, MaterialIndexes> = store.Table(),
+  pub piles: store.Table<Text, Pile, store.InMemory, PileIndexes> = store.Table(),
 }
 
 pub State is store.Tables
@@ -56,7 +75,7 @@ pub State is saved_state.Stored {
   // This runs after every change, whichever mutation, job or sign-up made it. If a rule is broken,
   // nothing is saved.
   fn rules(before: State, after: State, edit tx: saved_state.Tx) {
-    State { names, materials } = after  // A new table won't compile until it's listed here.
+    State { names, materials, piles } = after  // A new table won't compile until it's listed here.
     is_manager = tx.role >= Role.manager.rank()
 
     only_own_name = names.all_changes(before.names, (member_id, _, _) => member_id == tx.user_id)
@@ -65,5 +84,16 @@ pub State is saved_state.Stored {
     materials_kept = is_manager or materials.all_changes(before.materials, (_, _, _) => false)
     kept_materials = tx.keeps_rule("only a manager changes the materials", materials_kept)
     proved require kept_materials
+
+    only_contents_change = piles.all_changes(before.piles, (_, old_pile, new_pile) => {
+      (some(was), some(now)) = (old_pile, new_pile) else return false
+      (was.name, was.limits, was.is_open) == (now.name, now.limits, now.is_open)
+    })
+
+    kept_piles = tx.keeps_rule(
+      "only a manager opens, changes or closes a pile",
+      is_manager or only_contents_change,
+    )
+    proved require kept_piles
   }
 }

@@ -6,6 +6,8 @@ import ./layout { Layout }
 import ./account_screen
 import ./materials_screen
 import ./people_screen
+import ./pile_screen
+import ./yard_screen
 import ./reset_screens
 import ./sign_in { SignInForm }
 
@@ -21,7 +23,7 @@ view ErrorPage(error: CallError) at else in Layout {
       <SignInForm/>
     } else {
       <h1>{error.message}</h1>
-      <a href="/materials">"Go to the materials"</a>
+      <a href="/">"Go to the yard"</a>
     }
   </main>
 }

@@ -38,6 +38,9 @@ pub view Shell(children: view()) in Layout {
     <header>
       <a class="brand" href="/"><Icon name={icons.sprout}/>"Balanced Compost"</a>
       <nav>
+        <a href="/" aria-current={current("") else current("piles")}>
+          <Icon name={icons.mountain}/>"Yard"
+        </a>
         <a href="/materials" aria-current={current("materials")}>
           <Icon name={icons.leaf}/>"Materials"
         </a>
@@ -67,3 +70,11 @@ view AccountMenu(name: Str, is_manager: Bool) {
 // An input and its label. If what's typed is refused, Stet puts the reason after the label, inside
 // the div.
 pub view Field(label: Str, ...input) {<div><label>{label} <input .../></label></div>}
+
+// The buttons at the end of a form that's in a dialog.
+pub view DialogButtons(accept: Str, on.close) {
+  <footer>
+    <button type="button" on.click={on.close()}>"Cancel"</button>
+    <button class="primary">{accept}</button>
+  </footer>
+}

@@ -5,7 +5,7 @@ import extra/data_table
 import widgets/dialog { Dialog }
 import ../../src/account
 import ../../src/materials { Details, Material }
-import ./layout { Field, Shell }
+import ./layout { DialogButtons, Field, Shell }
 
 view MaterialsScreen() at "/materials" in Shell {
   live listed = await Server.materials.list()
@@ -92,10 +92,7 @@ view NewMaterial(on.close) {
     >
       <h2>"New material"</h2>
       <MaterialFields details={edit @draft}/>
-      <footer>
-        <button type="button" on.click={on.close()}>"Cancel"</button>
-        <button class="primary">"Add"</button>
-      </footer>
+      <DialogButtons accept="Add" on.close={on.close()}/>
     </form>
   </Dialog>
 }
@@ -121,10 +118,7 @@ view MaterialEditor(material: Material, on.close) {
         <input type="checkbox" role="switch" checked={edit @draft.is_taken}/>
         "Haulers may offer it"
       </label>
-      <footer>
-        <button type="button" on.click={on.close()}>"Cancel"</button>
-        <button class="primary">"Save"</button>
-      </footer>
+      <DialogButtons accept="Save" on.close={on.close()}/>
     </form>
   </Dialog>
 }

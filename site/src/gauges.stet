@@ -1,0 +1,60 @@
+// Drawings of how a pile stands.
+import icons { Icon }
+import ../../share/mix { Limits, Mix }
+import ../../share/words
+import ../../src/piles { Pile }
+
+// A scale from 0% to 100% water, with the pile's range and a needle at its moisture.
+pub view MoistureGauge(held: Mix, limits: Limits) {
+  <div
+    class="gauge"
+    role="img"
+    aria-label="Moisture: {words.moisture(held, limits)}. Range: {words.range(limits)}."
+  >
+    <div class="track" style.--driest="{limits.driest}%" style.--wettest="{limits.wettest}%">
+      if held.moisture(limits) is some(tenths) {
+        <div class="needle" style.left="{F64(tenths) / 10.0}%"></div>
+      }
+    </div>
+    <small>"Dry"</small>
+    <small>"Keep at {words.range(limits)}"</small>
+    <small>"Wet"</small>
+  </div>
+}
+
+// A heap inside the outline of a full one. Its area is the share of the capacity that's used.
+pub view Heap(pile: Pile) {
+  live scale = (F64(pile.held.kg) / F64(pile.limits.capacity)).sqrt()
+
+  <svg class="heap" viewBox="-52 -52 104 53" aria-hidden="true">
+    <path class="full" d={heap_outline}/>
+    <path class="held" d={heap_outline} transform="scale({@scale})"/>
+  </svg>
+}
+
+const heap_outline: Literal = "M-50 0C-36 -8 -26 -50 0 -50S36 -8 50 0Z"
+
+pub view PileBadge(pile: Pile) {
+  if not pile.is_open { <span class="badge">"Closed"</span> }
+  if pile.held.imbalance(pile.limits) is some(problem) {
+    <span class="badge danger"><Icon name={icons.flag}/>"Flagged: {problem.words}"</span>
+  } else if pile.held.kg == 0 {
+    <span class="badge">"Not started"</span>
+  } else if pile.held.kg == pile.limits.capacity {
+    <span class="badge success">"Full"</span>
+  } else {
+    <span class="badge success">"In balance"</span>
+  }
+}
+
+// A pile's figures, with both drawings.
+pub view PileReading(pile: Pile) {
+  <div class="reading">
+    <div>
+      <strong>{words.moisture(pile.held, pile.limits)}</strong>
+      <small>"{pile.held.kg.with_commas()} of {words.weight(pile.limits.capacity)}"</small>
+    </div>
+    <Heap pile={pile}/>
+  </div>
+  <MoistureGauge held={pile.held} limits={pile.limits}/>
+}

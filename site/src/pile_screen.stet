@@ -1,0 +1,41 @@
+// One pile, with the controls that a manager has for it.
+import calls
+import locale
+import ../../src/account
+import ../../src/piles { Pile }
+import ./gauges { PileBadge, PileReading }
+import ./layout { Shell }
+import ./pile_forms { PileEditor }
+
+view PileScreen(id: Text) at "/piles/{id}" in Shell {
+  live pile = await Server.piles.one(id)
+  live is_manager = await Server.account.is_manager()
+
+  <title>{@pile.name}</title>
+  <header>
+    <hgroup>
+      <h1>{@pile.name}</h1>
+      <p>"Opened {locale.moment_date(@pile.opened_at)}"</p>
+    </hgroup>
+    if @is_manager { <PileButtons pile={@pile}/> }
+  </header>
+  <div class="columns">
+    <div class="card stack pile" class.flagged={@pile.held.imbalance(@pile.limits) is not none}>
+      <div class="row"><PileBadge pile={@pile}/></div>
+      <PileReading pile={@pile}/>
+    </div>
+  </div>
+}
+
+view PileButtons(pile: Pile) {
+  live decision = calls.deciding_on(pile)
+  var is_editing = false
+
+  if pile.is_open {
+    <button on.click={@is_editing = true}>"Settings"</button>
+    <button on.click={await Server.piles.set_open(@decision.seen, false)}>"Close the pile"</button>
+  } else {
+    <button on.click={await Server.piles.set_open(@decision.seen, true)}>"Reopen"</button>
+  }
+  if @is_editing { <PileEditor pile={pile} on.close={@is_editing = false}/> }
+}

@@ -1,0 +1,67 @@
+// The first screen, which shows everyone how each pile stands.
+import icons { Icon }
+import locale
+import ../../share/words
+import ../../src/account
+import ../../src/piles { Pile }
+import ./gauges { PileBadge, PileReading }
+import ./layout { Shell }
+import ./pile_forms { NewPile }
+
+view YardScreen() at "/" in Shell {
+  live all_piles = await Server.piles.list()
+  live is_manager = await Server.account.is_manager()
+  live open = @all_piles.filter(pile => pile.is_open)
+  live closed = @all_piles.filter(pile => not pile.is_open).reversed()
+  var is_opening = false
+
+  <title>"The yard"</title>
+  <header>
+    <hgroup>
+      <h1>"The yard"</h1>
+      <p>"Each pile's moisture and weight, counting the loads that are on their way."</p>
+    </hgroup>
+    if @is_manager {
+      <button class="primary" on.click={@is_opening = true}>
+        <Icon name={icons.plus}/>"Open a pile"
+      </button>
+    }
+  </header>
+  if @open.is_empty() {
+    <div class="empty"><Icon name={icons.shovel}/><p>"No piles are open."</p></div>
+  }
+  <div class="cards">
+    for pile in @open { <PileCard pile={pile}/> }
+  </div>
+  if not @closed.is_empty() { <ClosedPiles closed={@closed}/> }
+  if @is_opening { <NewPile on.close={@is_opening = false}/> }
+}
+
+view PileCard(pile: Pile) {
+  <article class="card stack pile" class.flagged={pile.held.imbalance(pile.limits) is not none}>
+    <div class="row spread">
+      <h2><a href="/piles/{pile.id}">{pile.name}</a></h2>
+      <PileBadge pile={pile}/>
+    </div>
+    <PileReading pile={pile}/>
+  </article>
+}
+
+view ClosedPiles(closed: [Pile]) {
+  <details>
+    <summary>{closed.size.with_noun("closed pile", "closed piles")}</summary>
+    <ul class="list">
+      for pile in closed {
+        <li>
+          <div>
+            <a href="/piles/{pile.id}">{pile.name}</a>
+            <small>
+              "{words.weight(pile.held.kg)} · opened {locale.moment_date(pile.opened_at)}"
+            </small>
+          </div>
+          <PileBadge pile={pile}/>
+        </li>
+      }
+    </ul>
+  </details>
+}

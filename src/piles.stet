@@ -1,0 +1,69 @@
+// The piles. Everyone sees how they stand, and managers open, change and close them.
+import calls { Edit, Seen }
+import unicode
+import server/backend { Staff, Tx, User }
+import ../share/mix { Limits, Mix }
+import ../share/words
+import ./access
+import ./state { Name, State }
+
+pub data Settings { name: Name, limits: Limits }
+
+pub data Pile {
+  key id: Text,
+  name: Name,
+  limits: Limits,
+  held: Mix,
+  is_open: Bool,
+  opened_at: Moment,
+}
+
+fn shown(id: Str, saved: state.Pile) -> Pile {
+  state.Pile { name, limits, held, is_open, opened_at } = saved
+  Pile { id, name, limits, held, is_open, opened_at }
+}
+
+// Gives the oldest first.
+pub fn open_piles(db: State) -> List<Pile> {
+  db.piles.all().map(row => shown(row.key(), row.value())).filter(pile => pile.is_open)
+}
+
+export query list(_: User, db: State) -> List<Pile> {
+  db.piles.all().map(row => shown(row.key(), row.value()))
+}
+
+export query one(_: User, db: State, id: Text) -> Pile { shown(id, access.pile(db, id)) }
+
+export mutation open(_: Staff, edit db: State, edit tx: Tx, settings: Settings) -> Text {
+  id = tx.new_id()
+  save(edit db, id, state.Pile { name: settings.name, limits: settings.limits, opened_at: tx.now })
+  id
+}
+
+// A new range may leave out what the pile holds already. That's allowed, and it's then flagged.
+export mutation update(_: Staff, edit db: State, id: Text, change: Edit<Settings>) -> Settings {
+  pile = access.open_pile(db, id)
+  settings = change.over(Settings { name: pile.name, limits: pile.limits })
+  if settings.limits.capacity < pile.held.kg {
+    fail calls.invalid("It already holds {words.weight(pile.held.kg)}.", field: "limits.capacity")
+  }
+
+  save(edit db, id, state.Pile { ..pile, name: settings.name, limits: settings.limits })
+  settings
+}
+
+export mutation set_open(_: Staff, edit db: State, seen: Seen<Pile>, is_open: Bool) {
+  id = seen.value.id
+  pile = access.pile(db, id)
+  seen.check_unchanged(shown(id, pile))
+  save(edit db, id, state.Pile { ..pile, is_open })
+}
+
+fn save(edit db: State, id: Str, pile: state.Pile) {
+  namesake = db.piles.find(it => it.open_name, unicode.name_key(pile.name))
+  if pile.is_open and namesake is some((other, _)) and other != id {
+    fail calls.invalid("There's already an open pile called {pile.name}.", field: "name")
+  }
+
+  db.piles.put(id, pile)
+}

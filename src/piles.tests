@@ -1,0 +1,63 @@
+import test_tabs { css }
+import server/scenarios
+import ./account { joined, signed_in }
+import ./main { play }
+
+const north = Settings { name: "North", limits: Limits { capacity: 2_000 } }
+
+test "a manager opens a pile, changes it, closes it and reopens it" with scenarios, test_tabs {
+  play(() => {
+    tab = signed_in("admin").open_tab("/")
+    expect tab.is_visible("No piles are open.")
+    tab.click("Open a pile")
+    tab.type("Name", "North")
+    tab.type("Capacity (kg)", "2000")
+    tab.type("Lowest moisture (%)", "70")
+    tab.click("Open it")
+    expect tab.has_text(css("dialog"), "The lowest moisture can't be above the highest.")
+    tab.type("Lowest moisture (%)", "45")
+    tab.click("Open it")
+    expect tab.is_visible("0 of 2,000 kg") and tab.is_visible("Keep at 45–60%")
+
+    tab.click("North")
+    tab.click("Settings")
+    tab.type("Capacity (kg)", "3000")
+    tab.click("Save")
+    expect tab.is_visible("0 of 3,000 kg")
+
+    tab.click("Close the pile")
+    tab.click("Yard")
+    expect tab.is_visible("No piles are open.") and tab.is_visible("1 closed pile")
+    tab.back()
+    tab.click("Reopen")
+    expect tab.is_visible("Close the pile")
+  })
+}
+
+test "a name can be used again, but not by two open piles" with scenarios {
+  play(() => {
+    manager = signed_in("admin")
+    id = manager.send(Server.piles.open(north))
+    taken = "There's already an open pile called North."
+    expect manager.send(Server.piles.open(north)) fails e and e.message == taken
+    manager.send(Server.piles.set_open(Seen.of(manager.send(Server.piles.one(id))), false))
+    _ = manager.send(Server.piles.open(north))
+    closed = Seen.of(manager.send(Server.piles.one(id)))
+    expect manager.send(Server.piles.set_open(closed, true)) fails e and e.message == taken
+  })
+}
+
+test "a hauler can't open, change or close a pile" with scenarios, test_tabs {
+  play(() => {
+    (ann, id) = (joined("ann"), signed_in("admin").send(Server.piles.open(north)))
+    tab = ann.open_tab("/")
+    expect not tab.is_visible("Open a pile")
+    tab.click("North")
+    expect not tab.is_visible("Settings") and not tab.is_visible("Close the pile")
+
+    seen = Seen.of(ann.send(Server.piles.one(id)))
+    expect ann.send(Server.piles.open(north)) fails e and e.kind is :forbidden
+    expect ann.send(Server.piles.update(id, Edit.of(north, north))) fails e and e.kind is :forbidden
+    expect ann.send(Server.piles.set_open(seen, false)) fails e and e.kind is :forbidden
+  })
+}
