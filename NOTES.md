@@ -33,3 +33,5 @@ The book:
 - Materials and piles are never removed. A material can be paused, which stops new offers of it, and a pile can be closed and reopened.
 - No two materials share a name, and no two open piles do. Case and outer spaces don't count.
 - A pile's capacity can't be lowered below what it holds. Its range can be changed freely, which may flag it.
+- An offer names a day, up to a year ahead. A day counts as past once it's over in every time zone. A load whose day has passed is marked, and otherwise stays as it is.
+- A hauler can't offer another load while 25 of theirs are waiting. To change an offer, they cancel it and offer again.

@@ -36,3 +36,11 @@ main > form.card { max-width: 30rem }
 .cards { display: grid; grid-template-columns: repeat(auto-fill, minmax(min(19rem, 100%), 1fr)); gap: 1rem }
 .cards > .card { align-content: start }
 .card.flagged { border-color: var(--destructive) }
+.columns { align-items: start }
+
+/* A row has a load's text, and then its buttons, which go underneath if there's no room. */
+.loads > li { flex-wrap: wrap; row-gap: .5rem }
+.loads > li > .load { flex: 1 1 14rem }
+.loads > li > .actions { flex: 0 1 auto; --gap: .5rem }
+.load { display: grid; align-content: start; min-width: 0; overflow-wrap: anywhere }
+.load .note { font-style: italic }

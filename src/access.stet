@@ -2,9 +2,10 @@
 // test the user themselves. One that's only for managers takes a `Staff`, which nobody else can
 // get.
 import calls
-import server/backend { User }
+import server/backend { Tx, User }
+import server/private_rows { Private }
 import ./roles { Role }
-import ./state { Material, Pile, State }
+import ./state { Load, Material, Pile, State }
 
 pub fn is_manager(user: User) -> Bool { user.role >= Role.manager.rank() }
 
@@ -22,4 +23,40 @@ pub fn open_pile(db: State, id: Str) -> Pile {
   found = pile(db, id)
   if not found.is_open { fail calls.invalid("{found.name} has been closed.") }
   found
+}
+
+// ## Loads
+
+// A load that the user may see.
+pub data Found { id: Text, hauler_id: Text, load: Load }
+
+// Returns none unless the user is the load's hauler, or a manager.
+pub fn read_load(user: User, id: Str, stored: Private<Load>) -> Found? {
+  claim (result is not none) == (stored.owner == user.id or user.role >= Role.manager.rank())
+
+  if stored.owner != user.id and not is_manager(user) { return none }
+  Found { id, hauler_id: stored.owner, load: try stored.read(private_rows.read_as(stored.owner)) }
+}
+
+// A hauler can't tell someone else's load from one that doesn't exist.
+pub fn load(db: State, user: User, id: Str) -> Found {
+  if db.loads.get(id) is some(stored) and read_load(user, id, stored) is some(found) {
+    return found
+  }
+
+  fail calls.not_found("There's no such load.")
+}
+
+pub fn check_is_hauler(tx: Tx, found: Found) {
+  if found.hauler_id != tx.user_id {
+    fail calls.forbidden("Only the hauler who offered a load can cancel it.")
+  }
+}
+
+pub fn own_coming_loads(db: State, user: User) -> List<Found> {
+  visible(user, db.loads.all_with_key(it => it.coming_from, user.id).to_list())
+}
+
+fn visible(user: User, rows: [(Text, Private<Load>)]) -> List<Found> {
+  rows.filter_map(((id, stored)) => read_load(user, id, stored))
 }

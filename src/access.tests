@@ -3,7 +3,9 @@ import server/scenarios { anonymous }
 import server/two_worlds
 import ./account { joined, signed_in }
 import ./main { play }
+import ./materials { Details }
 import ./people { invited }
+import ./yard { offered }
 
 // This fails if a user can see or change what's another's, or use what's only for staff. It finds
 // each export by itself. If the app is meant to share
@@ -15,6 +17,7 @@ test "each route keeps users apart" with scenarios {
     :shared("/_calls/reset/*"),
     :shared("/_calls/materials/list"),
     :shared("/_calls/piles/list /_calls/piles/one"),
+    :shared_input("/_calls/loads/offer", "material_id"),
   ])
 }
 
@@ -47,6 +50,8 @@ fn set_up_users(name: Str) -> Customer {
   expect signed_out.post("/_calls/sign_out", "").status() == 204
   ((clerk, _), (leaver, leaver_id)) =
     (invited("clerk-{name}", :manager), invited("left-{name}", :manager))
+  material_id = admin.send(Server.materials.add(Details { name: "Grounds {name.size}", water: 55 }))
+  _ = offered(user, 100, material_id, note: "From {name}")
   Customer {
     people: [user],
     staff: [copy admin, copy clerk],  // They may see every user's data.

@@ -1,10 +1,14 @@
 // What the server saves, and the rules that it follows. Rows are held in memory, and each change is
 // synced to a log on disk before the reply is sent.
+part load_rules
+
+import time
 import unicode
 import server/members
+import server/private_rows { Private }
 import server/saved_state
 import server/store
-import ../share/mix { Limits, Mix, Percent }
+import ../share/mix { Kilograms, Limits, Mix, Percent }
 import ./roles { Role }
 
 // A form shows the message that follows each `where`.
@@ -44,12 +48,32 @@ pub PileIndexes is store.Indexes<Text, Pile> {
   }
 }
 
+pub type Note = Text where it.char_count() <= 200, "Keep it to 200 characters."
+
+pub data Offer { material_id: Text, kg: Kilograms, day: time.Date, note: Note = "" }
+
+pub type Stage = waiting | canceled
+
+// The row's owner is its hauler. `revision` goes up with each change, so that a decision that
+// arrives late is refused even if the load has come back to the same stage.
+pub data Load { offer: Offer, stage: Stage = :waiting, revision: Int = 1 }
+
+pub data LoadIndexes { coming_from: store.Index<Text> }
+
+pub LoadIndexes is store.Indexes<Text, Private<Load>> {
+  fn add_keys(edit self, _id: Text, stored: Private<Load>) {
+    load = stored.read_for_index(@coming_from)
+    if load.stage is :waiting { @coming_from.add(stored.owner) }
+  }
+}
+
 // Each table's key is an id.
 pub type State {
   // By user id. Show these to others, and not email addresses.
   pub names: store.Table<Text, UserName> = store.Table(),
   pub materials: store.Table<Text, Material, store.InMemory, MaterialIndexes> = store.Table(),
   pub piles: store.Table<Text, Pile, store.InMemory, PileIndexes> = store.Table(),
+  pub loads: store.Table<Text, Private<Load>, store.InMemory, LoadIndexes> = store.Table(),
 }
 
 pub State is store.Tables
@@ -75,7 +99,8 @@ pub State is saved_state.Stored {
   // This runs after every change, whichever mutation, job or sign-up made it. If a rule is broken,
   // nothing is saved.
   fn rules(before: State, after: State, edit tx: saved_state.Tx) {
-    State { names, materials, piles } = after  // A new table won't compile until it's listed here.
+    // A new table won't compile until it's listed here.
+    State { names, materials, piles, loads } = after
     is_manager = tx.role >= Role.manager.rank()
 
     only_own_name = names.all_changes(before.names, (member_id, _, _) => member_id == tx.user_id)
@@ -95,5 +120,19 @@ pub State is saved_state.Stored {
       is_manager or only_contents_change,
     )
     proved require kept_piles
+
+    only_own =
+      loads.all_changes(before.loads, (_, was, now) => is_haulers_own(was, now, tx.user_id))
+    kept_own = tx.keeps_rule("haulers offer and cancel only their own loads", only_own)
+    proved require kept_own
+
+    offers_stay = loads.all_changes(before.loads, (_, was, now) => keeps_offer(was, now))
+    kept_offers = tx.keeps_rule("an offer is never erased or rewritten", offers_stay)
+    proved require kept_offers
+
+    in_order =
+      loads.all_changes(before.loads, (_, was, now) => may_follow(stage_of(was), stage_of(now)))
+    kept_order = tx.keeps_rule("a load goes through its stages in order", in_order)
+    proved require kept_order
   }
 }

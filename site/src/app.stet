@@ -5,6 +5,7 @@ import site
 import ./layout { Layout }
 import ./account_screen
 import ./materials_screen
+import ./my_loads_screen
 import ./people_screen
 import ./pile_screen
 import ./yard_screen

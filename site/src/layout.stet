@@ -41,6 +41,7 @@ pub view Shell(children: view()) in Layout {
         <a href="/" aria-current={current("") else current("piles")}>
           <Icon name={icons.mountain}/>"Yard"
         </a>
+        <a href="/loads" aria-current={current("loads")}><Icon name={icons.truck}/>"My loads"</a>
         <a href="/materials" aria-current={current("materials")}>
           <Icon name={icons.leaf}/>"Materials"
         </a>

@@ -1,0 +1,29 @@
+// How a load is written wherever it's listed.
+import ../../share/words
+import ../../src/loads { Load, Stage }
+import ./calendar
+
+pub fn title(load: Load) -> Text { "{words.weight(load.portion.kg)} {load.material}" }
+
+pub view LoadText(load: Load, names_hauler: Bool = true) {
+  <div class="load">
+    <strong>{title(load)}</strong>
+    <small>
+      if names_hauler { "{load.hauler} · " }
+      "{load.portion.water}% water · "
+      if load.stage is :waiting and load.day < calendar.today {
+        <span class="warning">"was due {calendar.name(load.day)}"</span>
+      } else {
+        {calendar.name(load.day)}
+      }
+    </small>
+    if not load.note.is_blank() { <small class="note">{load.note}</small> }
+  </div>
+}
+
+pub view StageBadge(stage: Stage) {
+  match stage {
+    :waiting => <span class="badge warning">"Waiting"</span>
+    :canceled => <span class="badge">"Canceled"</span>
+  }
+}

@@ -1,0 +1,68 @@
+// Where a hauler offers loads, and follows those that are still to come.
+import calls
+import icons { Icon }
+import widgets/dialog
+import ../../src/loads { Load }
+import ./layout { Shell }
+import ./load_text { LoadText, StageBadge, title }
+import ./offer_form { OfferForm }
+import ../../src/materials
+
+view MyLoadsScreen(material: Text = "") at "/loads" in Shell {
+  live coming = await Server.loads.mine()
+  live materials = await Server.materials.list()
+  live taken = @materials.filter(it => it.details.is_taken)
+
+  <title>"My loads"</title>
+  <header>
+    <hgroup>
+      <h1>"My loads"</h1>
+      <p>"Offer a load, and bring it once it has been accepted."</p>
+    </hgroup>
+  </header>
+  <div class="columns">
+    <div class="card stack">
+      <h2>"Offer a load"</h2>
+      if @taken.is_empty() {
+        <p class="muted">"The site isn't taking any materials just now."</p>
+      } else {
+        <OfferForm materials={@taken} suggested={material}/>
+      }
+    </div>
+    <div class="wide stack">
+      <h2>"Still to come"</h2>
+      if @coming.is_empty() {
+        <div class="empty"><Icon name={icons.truck}/><p>"You have no loads to bring."</p></div>
+      }
+      <ul class="list loads">
+        for load in @coming { <MyLoadRow load={load}/> }
+      </ul>
+    </div>
+  </div>
+}
+
+view MyLoadRow(load: Load) {
+  live decision = calls.deciding_on(load)
+
+  action cancel() {
+    skip if running
+
+    is_sure = await dialog.confirm(
+      "Cancel {title(load)}?",
+      accept: "Cancel the load",
+      decline: "Keep it",
+      is_destructive: true,
+    )
+    if is_sure { await Server.loads.cancel(@decision.seen) }
+  }
+
+  <li>
+    <LoadText load={load} names_hauler={false}/>
+    <div class="row actions">
+      <StageBadge stage={load.stage}/>
+      <button class="ghost small" aria-label="Cancel {title(load)}" on.click={cancel()}>
+        "Cancel"
+      </button>
+    </div>
+  </li>
+}

@@ -1,0 +1,95 @@
+// A load as the page shows it, and what its hauler can do: offer it, and cancel it.
+import calls { Seen }
+import time
+import server/backend { Tx, User }
+import server/private_rows { Private }
+import ../share/mix { Kilograms, Portion }
+import ./access { Found }
+import ./account
+import ./state { State }
+
+pub type Offer = state.Offer
+pub type Stage = state.Stage
+
+// A mutation that decides on a load takes this back, and refuses if any of it has changed since.
+pub data Load {
+  key id: Text,
+  revision: Int,
+  hauler: Text,
+  material: Text,
+  portion: Portion,  // what it counts as now
+  offered_kg: Kilograms,
+  day: time.Date,
+  note: Text,
+  stage: Stage,
+}
+
+pub fn shown(db: State, found: Found) -> Load {
+  Found { id, hauler_id, load } = found
+  material = access.material(db, load.offer.material_id)
+  Load {
+    id,
+    revision: load.revision,
+    hauler: account.name_of(db, hauler_id),
+    material: material.name,
+    portion: Portion { kg: load.offer.kg, water: material.water },
+    offered_kg: load.offer.kg,
+    day: load.offer.day,
+    note: load.offer.note,
+    stage: load.stage,
+  }
+}
+
+// Returns the saved load, if it's at one of these stages and is still as the user saw it.
+pub fn to_decide(db: State, user: User, seen: Seen<Load>, stages: [Stage]) -> Found {
+  found = access.load(db, user, seen.value.id)
+  if not stages.has(found.load.stage) { fail calls.invalid(wrong_stage(found.load.stage)) }
+  seen.check_unchanged(shown(db, found))
+  found
+}
+
+table wrong_stage(stage: Stage) -> Str {
+  :waiting  => "That load is waiting, and has no place on a pile."
+  :canceled => "That load has been canceled by its hauler."
+}
+
+// The user's loads that are still to come, soonest first.
+export query mine(user: User, db: State) -> List<Load> {
+  access.own_coming_loads(db, user).map(found => shown(db, found)).sorted_by(load => load.day)
+}
+
+// Anyone can join, so this keeps one account from burying the queue.
+const most_waiting = 25
+
+export mutation offer(user: User, edit db: State, edit tx: Tx, offer: Offer) -> Text {
+  material = access.material(db, offer.material_id)
+  if not material.is_taken {
+    fail calls.invalid("The site isn't taking {material.name} just now.", field: "material_id")
+  }
+
+  check_day(offer.day, tx.now)
+  if access.own_coming_loads(db, user).count(it => it.load.stage is :waiting) >= most_waiting {
+    fail calls.invalid(
+      "You have {most_waiting} loads waiting already. Cancel one, or wait for an answer."
+    )
+  }
+
+  id = tx.new_id()
+  db.loads.insert(id, Private(tx.user_id, state.Load { offer }))
+  id
+}
+
+// The server doesn't know the hauler's time zone, so a day has passed once it's over everywhere.
+fn check_day(day: time.Date, now: Moment) {
+  if day < time.date(now - 12h) { fail calls.invalid("That day has passed.", field: "day") }
+  if day > time.date(now + 24h * 366) {
+    fail calls.invalid("Choose a day within the next year.", field: "day")
+  }
+}
+
+export mutation cancel(user: User, edit db: State, edit tx: Tx, seen: Seen<Load>) {
+  found = to_decide(db, user, seen, [:waiting])
+  access.check_is_hauler(tx, found)
+  canceled = state.Load { ..found.load, stage: :canceled, revision: found.load.revision + 1 }
+  db.loads.put(found.id, Private(found.hauler_id, canceled))
+}

@@ -1,0 +1,83 @@
+import calls { Edit }
+import test_tabs { css }
+import server/scenarios { anonymous, wait }
+import ./main { play }
+import ./materials { Details }
+import ./yard { march, offered, seen, Yard }
+
+test "a hauler offers loads, is told of mistakes, and cancels one" with scenarios, test_tabs {
+  play(() => {
+    site = Yard()
+    _ = offered(site.ann, 1_200, site.chips, day: 5)
+    _ = offered(site.bo, 77, site.chips)
+    tab = site.ann.open_tab("/loads")
+    tab.type("Material", "Scraps")
+    tab.type("Weight (kg)", "0")
+    tab.click("Offer it")
+    expect tab.is_visible("Enter a weight in whole kilograms, from 1 to 100,000.")
+    tab.type("Weight (kg)", "400")
+    tab.type("Day", "2027-02-20")
+    tab.click("Offer it")
+    expect tab.is_visible("That day has passed.") and tab.value("Weight (kg)") == "400"
+    tab.type("Day", "2072-03-01")
+    tab.click("Offer it")
+    expect tab.is_visible("Choose a day within the next year.")
+    tab.type("Day", "2027-03-01")
+    tab.click("Offer it")
+    expect tab.texts(css(".load strong")) == ["400 kg Scraps", "1,200 kg Chips"]
+    expect tab.texts(css(".load small")) == ["80% water · today", "20% water · Fri, Mar 5"]
+
+    tab.click("Cancel 400 kg Scraps")
+    tab.click("Keep it")
+    tab.click("Cancel 1,200 kg Chips")
+    tab.click("Cancel the load")
+    expect tab.texts(css(".load strong")) == ["400 kg Scraps"]
+  })
+}
+
+test "nobody but its hauler can cancel a load, not even a manager" with scenarios {
+  play(() => {
+    site = Yard()
+    canceling = Server.loads.cancel(seen(site.ann, offered(site.ann, 400, site.scraps)))
+    expect anonymous().send(canceling) fails e and e.kind is :signed_out
+    expect site.bo.send(canceling) fails e and e.kind is :not_found
+    expect site.manager.send(canceling) fails e and e.kind is :forbidden
+    site.ann.send(canceling)
+    expect site.ann.send(canceling) fails e and e.message.contains("has been canceled")
+  })
+}
+
+test "a paused or unknown material can't be offered" with scenarios {
+  play(() => {
+    site = Yard()
+    chips = Details { name: "Chips", water: 20 }
+    pausing = Edit.of(chips, Details { ..chips, is_taken: false })
+    _ = site.manager.send(Server.materials.update(site.chips, pausing))
+    expect offered(site.ann, 10, site.chips) fails e
+      and e.message == "The site isn't taking Chips just now."
+    expect offered(site.ann, 10, "gravel") fails e and e.kind is :not_found
+  })
+}
+
+test "each hauler may have 25 loads waiting" with scenarios {
+  play(() => {
+    site = Yard()
+    ids = List.filled_by(25, _ => offered(site.ann, 10, site.chips))
+    expect offered(site.ann, 10, site.chips) fails e and e.message.contains("25 loads waiting")
+    _ = offered(site.bo, 10, site.chips)
+    site.ann.send(Server.loads.cancel(seen(site.ann, ids[0])))
+    _ = offered(site.ann, 10, site.chips)
+  })
+}
+
+test "a load is offered once, whatever the network does" with scenarios, test_tabs {
+  play(() => {
+    site = Yard()
+    tab = site.ann.open_tab("/loads?material={site.chips}")
+    tab.type("Weight (kg)", "300")
+    tab.set_network(each(:lost_request(1), :lost_reply(1), :repeat(5s)))
+    tab.click("Offer it")
+    wait(45s)
+    expect tab.texts(css(".load strong")) == ["300 kg Chips"] and tab.value("Weight (kg)") == ""
+  })
+}

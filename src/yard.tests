@@ -1,0 +1,61 @@
+// The site that most scenes start from, and short ways to act in it.
+import calls { Seen }
+import time
+import server/scenarios { TestClient }
+import ../share/mix { Capacity, Kilograms, Limits, Mix, Percent }
+import ./account { joined, signed_in }
+import ./loads { Load, Offer }
+import ./materials { Details }
+import ./piles { Settings }
+
+// Scraps are 80% water, chips 20% and grounds 55%. North holds 2,000 kg, at 50–60%.
+pub data Yard {
+  manager: TestClient,
+  ann: TestClient,
+  bo: TestClient,
+  scraps: Text,
+  chips: Text,
+  grounds: Text,
+  north: Text,
+}
+
+pub fn Yard.new() -> Yard {
+  manager = signed_in("admin")
+  Yard {
+    scraps: manager.send(Server.materials.add(Details { name: "Scraps", water: 80 })),
+    chips: manager.send(Server.materials.add(Details { name: "Chips", water: 20 })),
+    grounds: manager.send(Server.materials.add(Details { name: "Grounds", water: 55 })),
+    north: open_pile(manager, "North", 2_000),
+    manager,
+    ann: joined("ann"),
+    bo: joined("bo"),
+  }
+}
+
+pub fn open_pile(
+  manager: TestClient,
+  name: Str,
+  capacity: Capacity,
+  driest: Percent = 50,
+  wettest: Percent = 60,
+) -> Text {
+  manager.send(Server.piles.open(Settings { name, limits: Limits { capacity, driest, wettest } }))
+}
+
+// A scene starts on the first of March.
+pub fn march(day: Int) -> time.Date { time.Date.of(2027, 3, day) else panic("no such day") }
+
+pub fn offered(
+  hauler: TestClient,
+  kg: Kilograms,
+  material_id: Str,
+  day: Int = 2,
+  note: Str = "",
+) -> Text {
+  hauler.send(Server.loads.offer(Offer { material_id, kg, day: march(day), note }))
+}
+
+// One of a hauler's loads that are still to come, as it is now.
+pub fn seen(hauler: TestClient, id: Str) -> Seen<Load> {
+  Seen.of(hauler.send(Server.loads.mine()).first_where(it => it.id == id) else panic("not listed"))
+}
