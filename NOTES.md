@@ -35,3 +35,5 @@ The book:
 - A pile's capacity can't be lowered below what it holds. Its range can be changed freely, which may flag it.
 - An offer names a day, up to a year ahead. A day counts as past once it's over in every time zone. A load whose day has passed is marked, and otherwise stays as it is.
 - A hauler can't offer another load while 25 of theirs are waiting. To change an offer, they cancel it and offer again.
+- A hauler may cancel until the load is delivered, even if that unbalances its pile. The other half of a pair stays accepted.
+- A pile can't be closed while a load is on its way to it.

@@ -3,9 +3,9 @@
 // get.
 import calls
 import server/backend { Tx, User }
-import server/private_rows { Private }
+import server/private_rows
 import ./roles { Role }
-import ./state { Load, Material, Pile, State }
+import ./state { Load, Material, Offer, Pile, State }
 
 pub fn is_manager(user: User) -> Bool { user.role >= Role.manager.rank() }
 
@@ -28,14 +28,14 @@ pub fn open_pile(db: State, id: Str) -> Pile {
 // ## Loads
 
 // A load that the user may see.
-pub data Found { id: Text, hauler_id: Text, load: Load }
+pub data Found { id: Text, load: Load, offer: Offer }
 
 // Returns none unless the user is the load's hauler, or a manager.
-pub fn read_load(user: User, id: Str, stored: Private<Load>) -> Found? {
-  claim (result is not none) == (stored.owner == user.id or user.role >= Role.manager.rank())
+pub fn read_load(user: User, id: Str, stored: Load) -> Found? {
+  claim (result is not none) == (stored.offer.owner == user.id or user.role >= Role.manager.rank())
 
-  if stored.owner != user.id and not is_manager(user) { return none }
-  Found { id, hauler_id: stored.owner, load: try stored.read(private_rows.read_as(stored.owner)) }
+  if stored.offer.owner != user.id and not is_manager(user) { return none }
+  Found { id, load: stored, offer: try stored.offer.read(private_rows.read_as(stored.offer.owner)) }
 }
 
 // A hauler can't tell someone else's load from one that doesn't exist.
@@ -48,7 +48,7 @@ pub fn load(db: State, user: User, id: Str) -> Found {
 }
 
 pub fn check_is_hauler(tx: Tx, found: Found) {
-  if found.hauler_id != tx.user_id {
+  if found.load.offer.owner != tx.user_id {
     fail calls.forbidden("Only the hauler who offered a load can cancel it.")
   }
 }
@@ -57,6 +57,6 @@ pub fn own_coming_loads(db: State, user: User) -> List<Found> {
   visible(user, db.loads.all_with_key(it => it.coming_from, user.id).to_list())
 }
 
-fn visible(user: User, rows: [(Text, Private<Load>)]) -> List<Found> {
+fn visible(user: User, rows: [(Text, Load)]) -> List<Found> {
   rows.filter_map(((id, stored)) => read_load(user, id, stored))
 }

@@ -1,3 +1,4 @@
+import calls { Edit, Seen }
 import server/access_test { Customer }
 import server/scenarios { anonymous }
 import server/two_worlds
@@ -5,7 +6,9 @@ import ./account { joined, signed_in }
 import ./main { play }
 import ./materials { Details }
 import ./people { invited }
-import ./yard { offered }
+import ./piles { Settings }
+import ./yard { offered, new_pile, seen }
+import ./decisions
 
 // This fails if a user can see or change what's another's, or use what's only for staff. It finds
 // each export by itself. If the app is meant to share
@@ -51,11 +54,19 @@ fn set_up_users(name: Str) -> Customer {
   ((clerk, _), (leaver, leaver_id)) =
     (invited("clerk-{name}", :manager), invited("left-{name}", :manager))
   material_id = admin.send(Server.materials.add(Details { name: "Grounds {name.size}", water: 55 }))
-  _ = offered(user, 100, material_id, note: "From {name}")
+  pile_id = new_pile(admin, "Bay {name.size}", 1_000)
+  loads = List.filled_by(6, _ => seen(user, offered(user, 100, material_id, note: "From {name}")))
+  admin.send(Server.decisions.accept(loads[0], pile_id))
+  admin.send(Server.decisions.accept_pair(loads[1], loads[2], pile_id))
+  spare = admin.send(Server.piles.one(new_pile(admin, "Spare {name.size}", 1_000)))
+  settings = Settings { name: spare.name, limits: spare.limits }
+  _ = admin.send(Server.piles.update(spare.id, Edit.of(settings, settings)))
+  admin.send(Server.piles.set_open(Seen.of(spare), false))
   Customer {
     people: [user],
     staff: [copy admin, copy clerk],  // They may see every user's data.
     staff_only: [
+      "/_calls/decisions/*",
       "/_calls/people/*",
       "/_calls/materials/* except /_calls/materials/list",
       "/_calls/piles/* except /_calls/piles/list /_calls/piles/one",

@@ -2,27 +2,41 @@
 // that's added, and `now` for one that's removed.
 part of state
 
-// The rules have to look inside every hauler's loads. main.stet claims that nothing else calls
-// this.
-fn opened(stored: Private<Load>) -> Load {
-  stored.read(private_rows.read_as(stored.owner)) else never
-}
-
-fn stage_of(stored: Private<Load>?) -> Stage? { opened(try stored).stage }
-
 // Offering and canceling are for the load's own hauler.
-fn is_haulers_own(was: Private<Load>?, now: Private<Load>?, user_id: Str) -> Bool {
-  if was is none or stage_of(now) == :canceled { now?.owner == user_id } else { true }
-}
-
-fn keeps_offer(was: Private<Load>?, now: Private<Load>?) -> Bool {
-  earlier = was else return true
-  later = now else return false
-  later.owner == earlier.owner and opened(later).offer == opened(earlier).offer
+fn is_haulers_own(was: Load?, now: Load?, user_id: Str) -> Bool {
+  if was is none or now?.stage == :canceled { now?.offer.owner == user_id } else { true }
 }
 
 table may_follow(earlier: Stage?, later: Stage?) -> Bool {
-  none           | some(:waiting)  => true
-  some(:waiting) | some(:canceled) => true
-  _              | _               => false
+  none            | some(:waiting)                     => true
+  some(:waiting)  | some(:accepted) or some(:canceled) => true
+  some(:accepted) | some(:canceled)                    => true
+  _               | _                                  => false
+}
+
+// This spells the brief's rule out again, so that a slip in share/mix.stet can't get past it.
+fn fits_if_accepted(after: State, now: Load?) -> Bool {
+  load = now else return true
+  if load.stage is not :accepted { return true }
+
+  Placement { pile_id, portion } = load.placement else return false
+  offer = load.offer.read(private_rows.read_as(load.offer.owner)) else return false
+  material = after.materials.get(offer.material_id) else return false
+  Pile { limits, held, is_open, .. } = after.piles.get(pile_id) else return false
+  (portion.kg, portion.water) == (offer.kg, material.water)
+    and is_open
+    and held.kg <= limits.capacity
+    and limits.driest * held.kg <= held.water <= limits.wettest * held.kg
+}
+
+// ## What a load adds to its pile
+
+fn placed_kg(load: Load) -> Int {
+  placement = load.placement else return 0
+  placement.portion.kg
+}
+
+fn placed_water(load: Load) -> Int {
+  placement = load.placement else return 0
+  placement.portion.kg * placement.portion.water
 }

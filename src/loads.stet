@@ -6,6 +6,7 @@ import server/private_rows { Private }
 import ../share/mix { Kilograms, Portion }
 import ./access { Found }
 import ./account
+import ./ledger
 import ./state { State }
 
 pub type Offer = state.Offer
@@ -22,22 +23,32 @@ pub data Load {
   day: time.Date,
   note: Text,
   stage: Stage,
+  pile_id: Text?,
+  pile: Text,  // "" unless it has a place on one
 }
 
 pub fn shown(db: State, found: Found) -> Load {
-  Found { id, hauler_id, load } = found
-  material = access.material(db, load.offer.material_id)
+  Found { id, load, offer } = found
   Load {
     id,
     revision: load.revision,
-    hauler: account.name_of(db, hauler_id),
-    material: material.name,
-    portion: Portion { kg: load.offer.kg, water: material.water },
-    offered_kg: load.offer.kg,
-    day: load.offer.day,
-    note: load.offer.note,
+    hauler: account.name_of(db, load.offer.owner),
+    material: access.material(db, offer.material_id).name,
+    portion: portion_of(db, found),
+    offered_kg: offer.kg,
+    day: offer.day,
+    note: offer.note,
     stage: load.stage,
+    pile_id: load.placement?.pile_id,
+    pile: if load.placement is some(place) { access.pile(db, place.pile_id).name } else { "" },
   }
+}
+
+// Until a load has a place on a pile, it follows its material's water content.
+pub fn portion_of(db: State, found: Found) -> Portion {
+  Found { load, offer, .. } = found
+  if load.placement is some(place) { return place.portion }
+  Portion { kg: offer.kg, water: access.material(db, offer.material_id).water }
 }
 
 // Returns the saved load, if it's at one of these stages and is still as the user saw it.
@@ -50,6 +61,7 @@ pub fn to_decide(db: State, user: User, seen: Seen<Load>, stages: [Stage]) -> Fo
 
 table wrong_stage(stage: Stage) -> Str {
   :waiting  => "That load is waiting, and has no place on a pile."
+  :accepted => "That load has already been accepted."
   :canceled => "That load has been canceled by its hauler."
 }
 
@@ -75,7 +87,7 @@ export mutation offer(user: User, edit db: State, edit tx: Tx, offer: Offer) -> 
   }
 
   id = tx.new_id()
-  db.loads.insert(id, Private(tx.user_id, state.Load { offer }))
+  db.loads.insert(id, state.Load { offer: Private(tx.user_id, offer) })
   id
 }
 
@@ -87,9 +99,9 @@ fn check_day(day: time.Date, now: Moment) {
   }
 }
 
+// A load that isn't coming can't be made to, so this goes through even if it unbalances a pile.
 export mutation cancel(user: User, edit db: State, edit tx: Tx, seen: Seen<Load>) {
-  found = to_decide(db, user, seen, [:waiting])
+  found = to_decide(db, user, seen, [:waiting, :accepted])
   access.check_is_hauler(tx, found)
-  canceled = state.Load { ..found.load, stage: :canceled, revision: found.load.revision + 1 }
-  db.loads.put(found.id, Private(found.hauler_id, canceled))
+  ledger.move(edit db, found, :canceled)
 }

@@ -81,3 +81,21 @@ test "a load is offered once, whatever the network does" with scenarios, test_ta
     expect tab.texts(css(".load strong")) == ["300 kg Chips"] and tab.value("Weight (kg)") == ""
   })
 }
+
+test "canceling half of a pair flags the pile on everyone's screen" with scenarios, test_tabs {
+  play(() => {
+    site = Yard()
+    _ = site.accepted_pair()
+    (office, cab) = (site.manager.open_tab("/"), site.bo.open_tab("/loads"))
+    expect office.is_visible("In balance") and office.is_visible("54.3%")
+    expect cab.is_visible("Accepted for North")
+
+    cab.click("Cancel 300 kg Chips")
+    cab.click("Cancel the load")
+    wait(5s)
+    expect office.is_visible("Flagged: too wet") and office.is_visible("80.0%")
+    expect office.is_visible("400 of 2,000 kg")
+    expect office.attribute(css(".needle"), "style")?.contains("left: 80%") == true
+    expect office.attribute(css(".heap .held"), "transform")?.starts_with("scale(0.447") == true
+  })
+}

@@ -17,7 +17,7 @@ import ./people
 import ./routes
 import ./state { database }
 
-// Only these can look inside a saved load. This doesn't cover what's done with a copy.
+// Only these can look inside a saved offer. This doesn't cover what's done with a copy.
 claim never uses private_rows.read_as except [access.read_load, state.State.rules]
 
 fn main() {

@@ -36,7 +36,13 @@ export query one(_: User, db: State, id: Text) -> Pile { shown(id, access.pile(d
 
 export mutation open(_: Staff, edit db: State, edit tx: Tx, settings: Settings) -> Text {
   id = tx.new_id()
-  save(edit db, id, state.Pile { name: settings.name, limits: settings.limits, opened_at: tx.now })
+  check_name_is_free(db, id, settings.name)
+  db.piles.insert(id, state.Pile {
+    name: settings.name,
+    limits: settings.limits,
+    opened_at: tx.now,
+  })
+
   id
 }
 
@@ -48,7 +54,8 @@ export mutation update(_: Staff, edit db: State, id: Text, change: Edit<Settings
     fail calls.invalid("It already holds {words.weight(pile.held.kg)}.", field: "limits.capacity")
   }
 
-  save(edit db, id, state.Pile { ..pile, name: settings.name, limits: settings.limits })
+  check_name_is_free(db, id, settings.name)
+  db.piles.put(id, state.Pile { ..pile, name: settings.name, limits: settings.limits })
   settings
 }
 
@@ -56,14 +63,19 @@ export mutation set_open(_: Staff, edit db: State, seen: Seen<Pile>, is_open: Bo
   id = seen.value.id
   pile = access.pile(db, id)
   seen.check_unchanged(shown(id, pile))
-  save(edit db, id, state.Pile { ..pile, is_open })
-}
-
-fn save(edit db: State, id: Str, pile: state.Pile) {
-  namesake = db.piles.find(it => it.open_name, unicode.name_key(pile.name))
-  if pile.is_open and namesake is some((other, _)) and other != id {
-    fail calls.invalid("There's already an open pile called {pile.name}.", field: "name")
+  expected = db.loads.count_by(it => it.expected_at, id)
+  if not is_open and expected > 0 {
+    fail calls.invalid(
+      "{pile.name} still expects {expected.with_noun("load", "loads")}. Settle that at the gate first."
+    )
   }
 
-  db.piles.put(id, pile)
+  if is_open { check_name_is_free(db, id, pile.name) }
+  db.piles.put(id, state.Pile { ..pile, is_open })
+}
+
+fn check_name_is_free(db: State, id: Str, name: Str) {
+  if db.piles.find(it => it.open_name, unicode.name_key(name)) is some((other, _)) and other != id {
+    fail calls.invalid("There's already an open pile called {name}.", field: "name")
+  }
 }

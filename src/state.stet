@@ -8,7 +8,7 @@ import server/members
 import server/private_rows { Private }
 import server/saved_state
 import server/store
-import ../share/mix { Kilograms, Limits, Mix, Percent }
+import ../share/mix { Kilograms, Limits, Mix, Percent, Portion }
 import ./roles { Role }
 
 // A form shows the message that follows each `where`.
@@ -52,18 +52,26 @@ pub type Note = Text where it.char_count() <= 200, "Keep it to 200 characters."
 
 pub data Offer { material_id: Text, kg: Kilograms, day: time.Date, note: Note = "" }
 
-pub type Stage = waiting | canceled
+pub type Stage = waiting | accepted | canceled
 
-// The row's owner is its hauler. `revision` goes up with each change, so that a decision that
-// arrives late is refused even if the load has come back to the same stage.
-pub data Load { offer: Offer, stage: Stage = :waiting, revision: Int = 1 }
+// A load's place on a pile. It has its own figures, so editing a material leaves piles as they are.
+pub data Placement { pile_id: Text, portion: Portion }
 
-pub data LoadIndexes { coming_from: store.Index<Text> }
+// The offer's owner is the load's hauler. `revision` goes up with each change, so that a decision
+// that arrives late is refused even if the load has come back to the same stage.
+pub data Load {
+  offer: Private<Offer>,
+  stage: Stage = :waiting,
+  placement: Placement? = none,
+  revision: Int = 1,
+} where (placement is not none) == (stage is :accepted)
 
-pub LoadIndexes is store.Indexes<Text, Private<Load>> {
-  fn add_keys(edit self, _id: Text, stored: Private<Load>) {
-    load = stored.read_for_index(@coming_from)
-    if load.stage is :waiting { @coming_from.add(stored.owner) }
+pub data LoadIndexes { coming_from: store.Index<Text>, expected_at: store.Index<Text> }
+
+pub LoadIndexes is store.Indexes<Text, Load> {
+  fn add_keys(edit self, _id: Text, load: Load) {
+    if load.stage is :waiting | :accepted { @coming_from.add(load.offer.owner) }
+    if load.stage is :accepted and load.placement is some(place) { @expected_at.add(place.pile_id) }
   }
 }
 
@@ -73,7 +81,7 @@ pub type State {
   pub names: store.Table<Text, UserName> = store.Table(),
   pub materials: store.Table<Text, Material, store.InMemory, MaterialIndexes> = store.Table(),
   pub piles: store.Table<Text, Pile, store.InMemory, PileIndexes> = store.Table(),
-  pub loads: store.Table<Text, Private<Load>, store.InMemory, LoadIndexes> = store.Table(),
+  pub loads: store.Table<Text, Load, store.InMemory, LoadIndexes> = store.Table(),
 }
 
 pub State is store.Tables
@@ -126,13 +134,54 @@ pub State is saved_state.Stored {
     kept_own = tx.keeps_rule("haulers offer and cancel only their own loads", only_own)
     proved require kept_own
 
-    offers_stay = loads.all_changes(before.loads, (_, was, now) => keeps_offer(was, now))
+    offers_stay =
+      loads.all_changes(before.loads, (_, was, now) => was is none or now?.offer == was?.offer)
     kept_offers = tx.keeps_rule("an offer is never erased or rewritten", offers_stay)
     proved require kept_offers
 
-    in_order =
-      loads.all_changes(before.loads, (_, was, now) => may_follow(stage_of(was), stage_of(now)))
+    in_order = loads.all_changes(before.loads, (_, was, now) => may_follow(was?.stage, now?.stage))
     kept_order = tx.keeps_rule("a load goes through its stages in order", in_order)
     proved require kept_order
+
+    only_managers = is_manager
+      or loads.all_changes(before.loads, (_, was, now) => was is none or now?.stage == :canceled)
+    kept_decisions = tx.keeps_rule("only a manager decides on a load", only_managers)
+    proved require kept_decisions
+
+    all_fit = loads.all_changes(before.loads, (_, _, now) => fits_if_accepted(after, now))
+    kept_balance = tx.keeps_rule("a load is accepted only if its pile ends up workable", all_fit)
+    proved require kept_balance
+
+    closed_stay = piles.all_changes(
+      before.piles,
+      (_, was, now) => was?.is_open != false or now?.held == was?.held,
+    )
+    kept_closed = tx.keeps_rule("what's on a closed pile doesn't change", closed_stay)
+    proved require kept_closed
+  }
+
+  // These are proved too, and a new release tests them on the rows that it starts with.
+  fn invariants(before: State, after: State, edit checks: saved_state.Checks) {
+    weights_add_up = after.loads.totals_match(
+      before.loads,
+      key: load => load.placement?.pile_id else "",
+      amount: load => placed_kg(load),
+      totals: after.piles,
+      totals_before: before.piles,
+      total: pile => pile.held.kg,
+    )
+    kept_weights = checks.keeps_rule("a pile weighs what its loads do", weights_add_up)
+    proved require kept_weights
+
+    water_adds_up = after.loads.totals_match(
+      before.loads,
+      key: load => load.placement?.pile_id else "",
+      amount: load => placed_water(load),
+      totals: after.piles,
+      totals_before: before.piles,
+      total: pile => pile.held.water,
+    )
+    kept_water = checks.keeps_rule("a pile has the water that its loads do", water_adds_up)
+    proved require kept_water
   }
 }

@@ -1,34 +1,53 @@
-// These tests break each rule in `State.rules` on purpose. The mutations never do, so nothing else
-// would notice if a rule were weakened or removed.
+// These tests break each rule on purpose. The mutations never do, so nothing else would notice if a
+// rule were weakened or removed.
 
+const manager = Role.manager.rank()
 const north = Pile { name: "North", limits: Limits { capacity: 1_000 }, opened_at: Moment.epoch() }
 
-const straw = Load {
-  offer: Offer { material_id: "straw", kg: 100, day: time.date(Moment.epoch()) },
+fn offered_by(hauler_id: Str, kg: Kilograms = 100) -> Load {
+  offer = Offer { material_id: "grounds", kg, day: time.date(Moment.epoch()) }
+  Load { offer: Private(hauler_id, offer) }
 }
 
-// Returns whether the rules let `user_id` make this edit.
-fn is_allowed(user_id: Str, role: Int = 0, make_edit: fn(edit State)) -> Bool {
-  var before = State {}
-  before.materials.insert("straw", Material { name: "Straw", water: 12 })
-  before.piles.insert("north", north)
-  before.loads.insert("waiting", Private("ann", straw))
+// North is empty, and Ann has 100 kg waiting, with this water content.
+fn sample(water: Percent = 55) -> State {
+  var db = State {}
+  db.materials.insert("grounds", Material { name: "Grounds", water })
+  db.piles.insert("north", north)
+  db.loads.insert("load", offered_by("ann"))
+  db
+}
+
+// Puts Ann's load on North, with none of the mutations' checks.
+fn force(edit db: State, stage: Stage = :accepted, kg: Kilograms = 100, water: Percent = 55) {
+  placement = Placement { pile_id: "north", portion: Portion { kg, water } }
+  db.loads.put("load", Load { ..offered_by("ann"), stage, placement })
+  _ = db.piles.update("north", pile => { pile.held = Mix {}.plus(placement.portion) })
+}
+
+// Returns the name of the rule that this edit breaks, or "" if it's allowed.
+fn broken(
+  user_id: Str,
+  role: Int = 0,
+  before: State = sample(),
+  make_edit: fn(edit State),
+) -> Text {
   var after = copy before, tx = saved_state.fake_tx(user_id, Moment.epoch(), role)
   make_edit(edit after)
   saved_state.run_rules(before, after, edit tx)
-  tx.broken_rule is none  // It's an Error, whose text() is the rule's message, or else its name.
+  if tx.broken_rule is some(rule) { "{rule.text()}" } else { "" }
 }
 
 test "only a manager sets someone else's name" {
-  expect is_allowed("ann", current => current.names.put("ann", "Ann"))
-  expect not is_allowed("bo", current => current.names.put("ann", "Ann"))
-  expect is_allowed("bo", Role.manager.rank(), current => current.names.put("ann", "Ann"))
+  expect broken("ann", db => db.names.put("ann", "Ann")) == ""
+  expect broken("bo", db => db.names.put("ann", "Ann")).contains("someone else's name")
+  expect broken("meg", manager, db => db.names.put("ann", "Ann")) == ""
 }
 
 test "only a manager changes the materials" {
   hay = Material { name: "Hay", water: 15 }
-  expect is_allowed("meg", Role.manager.rank(), current => current.materials.put("hay", hay))
-  expect not is_allowed("ann", current => current.materials.put(each("hay", "straw"), hay))
+  expect broken("meg", manager, db => db.materials.put("hay", hay)) == ""
+  expect broken("ann", db => db.materials.put(each("hay", "grounds"), hay)).contains("materials")
 }
 
 test "only a manager opens, changes or closes a pile" {
@@ -37,20 +56,53 @@ test "only a manager opens, changes or closes a pile" {
     Pile { ..north, limits: Limits { capacity: 1_000, wettest: 90 } },
     Pile { ..north, is_open: false },
   )
-  expect is_allowed("meg", Role.manager.rank(), current => current.piles.put("north", changed))
-  expect not is_allowed("ann", current => current.piles.put(each("north", "new"), changed))
+  expect broken("meg", manager, db => db.piles.put("north", changed)) == ""
+  expect broken("ann", db => db.piles.put(each("north", "new"), changed)).contains("closes a pile")
 }
 
 test "haulers offer and cancel only their own loads" {
-  (id, load) = each(("new", straw), ("waiting", Load { ..straw, stage: :canceled }))
-  expect is_allowed("ann", current => current.loads.put(id, Private("ann", load)))
-  expect not is_allowed("bo", each(0, 1, 5), current => current.loads.put(id, Private("ann", load)))
+  anns = offered_by("ann")
+  (id, load) = each(("new", anns), ("load", Load { ..anns, stage: :canceled }))
+  expect broken("ann", db => db.loads.put(id, load)) == ""
+  expect broken("bo", each(0, 1, 5), db => db.loads.put(id, load)).contains("their own loads")
 }
 
 test "an offer is never erased or rewritten" {
-  canceled = Load { ..straw, stage: :canceled }
-  lighter = Load { ..canceled, offer: Offer { ..straw.offer, kg: 1 } }
-  expect not is_allowed("ann", current => current.loads.remove("waiting"))
-  expect not is_allowed("ann", current => current.loads.put("waiting", Private("ann", lighter)))
-  expect not is_allowed("bo", current => current.loads.put("waiting", Private("bo", canceled)))
+  (hauler, kg) = each(("ann", 1), ("bo", 100))
+  rewritten = Load { ..offered_by(hauler, kg), stage: :canceled }
+  expect broken(hauler, db => db.loads.put("load", rewritten)).contains("rewritten")
+  expect broken("meg", manager, db => db.loads.remove("load")).contains("erased")
+}
+
+test "a canceled load stays canceled" {
+  var before = sample()
+  before.loads.put("load", Load { ..offered_by("ann"), stage: :canceled })
+  expect broken("meg", manager, before, db => force(edit db)).contains("in order")
+}
+
+test "only a manager decides on a load" {
+  expect broken("meg", manager, db => force(edit db)) == ""
+  expect broken("ann", db => force(edit db)).contains("decides")
+}
+
+test "a load is accepted only if its pile ends up in range" {
+  (water, is_allowed) = each((49, false), (50, true), (60, true), (61, false))
+  rule = broken("meg", manager, sample(water), db => force(edit db, water: water))
+  expect if is_allowed { rule == "" } else { rule.contains("workable") }
+}
+
+test "a load can't be made to fit by accepting it at other figures, or for a closed pile" {
+  expect broken("meg", manager, sample(80), db => force(edit db, water: 55)).contains("workable")
+  expect broken("meg", manager, db => force(edit db, kg: 1)).contains("workable")
+
+  var before = sample()
+  before.piles.put("north", Pile { ..north, is_open: false })
+  expect broken("meg", manager, before, db => force(edit db)).contains("workable")
+}
+
+test "a pile holds just what its loads add up to" {
+  heavier = Pile { ..north, held: Mix { kg: 1 } }
+  wetter = Pile { ..north, held: Mix { water: 1 } }
+  expect broken("meg", manager, db => db.piles.put("north", heavier)).contains("weighs")
+  expect broken("meg", manager, db => db.piles.put("north", wetter)).contains("water")
 }

@@ -7,6 +7,7 @@ import ./account { joined, signed_in }
 import ./loads { Load, Offer }
 import ./materials { Details }
 import ./piles { Settings }
+import ./decisions
 
 // Scraps are 80% water, chips 20% and grounds 55%. North holds 2,000 kg, at 50–60%.
 pub data Yard {
@@ -25,14 +26,14 @@ pub fn Yard.new() -> Yard {
     scraps: manager.send(Server.materials.add(Details { name: "Scraps", water: 80 })),
     chips: manager.send(Server.materials.add(Details { name: "Chips", water: 20 })),
     grounds: manager.send(Server.materials.add(Details { name: "Grounds", water: 55 })),
-    north: open_pile(manager, "North", 2_000),
+    north: new_pile(manager, "North", 2_000),
     manager,
     ann: joined("ann"),
     bo: joined("bo"),
   }
 }
 
-pub fn open_pile(
+pub fn new_pile(
   manager: TestClient,
   name: Str,
   capacity: Capacity,
@@ -58,4 +59,24 @@ pub fn offered(
 // One of a hauler's loads that are still to come, as it is now.
 pub fn seen(hauler: TestClient, id: Str) -> Seen<Load> {
   Seen.of(hauler.send(Server.loads.mine()).first_where(it => it.id == id) else panic("not listed"))
+}
+
+// Ann offers a load, and the manager accepts it for North.
+pub fn Yard.accepted(self, kg: Kilograms, material_id: Str, day: Int = 2) -> Text {
+  id = offered(@ann, kg, material_id, day)
+  @manager.send(Server.decisions.accept(seen(@ann, id), @north))
+  id
+}
+
+// Ann's 400 kg of scraps and Bo's 300 kg of chips are accepted for North, which is then at 54.3%.
+pub fn Yard.accepted_pair(self) -> (Text, Text) {
+  (wet, dry) = (offered(@ann, 400, @scraps), offered(@bo, 300, @chips))
+  @manager.send(Server.decisions.accept_pair(seen(@ann, wet), seen(@bo, dry), @north))
+  (wet, dry)
+}
+
+pub fn Yard.held(self) -> Mix { @manager.send(Server.piles.one(@north)).held }
+
+pub fn Yard.set_open(self, is_open: Bool) {
+  @manager.send(Server.piles.set_open(Seen.of(@manager.send(Server.piles.one(@north))), is_open))
 }

@@ -11,7 +11,7 @@ pub view LoadText(load: Load, names_hauler: Bool = true) {
     <small>
       if names_hauler { "{load.hauler} · " }
       "{load.portion.water}% water · "
-      if load.stage is :waiting and load.day < calendar.today {
+      if load.stage is :waiting | :accepted and load.day < calendar.today {
         <span class="warning">"was due {calendar.name(load.day)}"</span>
       } else {
         {calendar.name(load.day)}
@@ -21,9 +21,10 @@ pub view LoadText(load: Load, names_hauler: Bool = true) {
   </div>
 }
 
-pub view StageBadge(stage: Stage) {
-  match stage {
+pub view StageBadge(load: Load) {
+  match load.stage {
     :waiting => <span class="badge warning">"Waiting"</span>
+    :accepted => <span class="badge success">"Accepted for {load.pile}"</span>
     :canceled => <span class="badge">"Canceled"</span>
   }
 }

@@ -49,6 +49,11 @@ view MyLoadRow(load: Load) {
 
     is_sure = await dialog.confirm(
       "Cancel {title(load)}?",
+      detail: if load.stage is :accepted {
+        "{load.pile} is counting on it, and may be thrown out of balance."
+      } else {
+        ""
+      },
       accept: "Cancel the load",
       decline: "Keep it",
       is_destructive: true,
@@ -59,7 +64,7 @@ view MyLoadRow(load: Load) {
   <li>
     <LoadText load={load} names_hauler={false}/>
     <div class="row actions">
-      <StageBadge stage={load.stage}/>
+      <StageBadge load={load}/>
       <button class="ghost small" aria-label="Cancel {title(load)}" on.click={cancel()}>
         "Cancel"
       </button>
