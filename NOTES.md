@@ -37,3 +37,4 @@ The book:
 - A hauler can't offer another load while 25 of theirs are waiting. To change an offer, they cancel it and offer again.
 - A hauler may cancel until the load is delivered, even if that unbalances its pile. The other half of a pair stays accepted.
 - A pile can't be closed while a load is on its way to it.
+- The queue lists the load that has waited longest first. A declined load stays on its hauler's screen, with the reason, until a week after its day.

@@ -44,3 +44,15 @@ main > form.card { max-width: 30rem }
 .loads > li > .actions { flex: 0 1 auto; --gap: .5rem }
 .load { display: grid; align-content: start; min-width: 0; overflow-wrap: anywhere }
 .load .note { font-style: italic }
+
+.tiles { display: grid; grid-auto-flow: column; grid-auto-columns: minmax(15rem, 22rem); gap: .75rem; overflow-x: auto }
+.tiles > .card { padding: .875rem; --gap: .75rem; align-content: space-between }
+.tiles a, .pile h2 a { color: inherit; font-weight: 600; text-decoration: none }
+.tiles a:hover, .pile h2 a:hover { text-decoration: underline }
+
+/* What a load would do to each pile. Only those that can take it are buttons. */
+.verdicts { --gap: .375rem }
+.loads > li > .verdicts { flex: 2 1 22rem }
+span.verdict { padding: .25rem .5rem; border-radius: var(--radius); background: var(--muted); color: var(--muted-foreground); font-size: .8125rem }
+.verdict.fits { border-color: var(--balanced); background: var(--success-soft); color: var(--success) }
+.verdict.fits:hover { background: var(--primary); color: var(--primary-foreground) }

@@ -5,7 +5,7 @@ import calls
 import server/backend { Tx, User }
 import server/private_rows
 import ./roles { Role }
-import ./state { Load, Material, Offer, Pile, State }
+import ./state { Load, Material, Offer, Pile, Stage, State }
 
 pub fn is_manager(user: User) -> Bool { user.role >= Role.manager.rank() }
 
@@ -53,8 +53,12 @@ pub fn check_is_hauler(tx: Tx, found: Found) {
   }
 }
 
-pub fn own_coming_loads(db: State, user: User) -> List<Found> {
-  visible(user, db.loads.all_with_key(it => it.coming_from, user.id).to_list())
+pub fn own_loads(db: State, user: User) -> List<Found> {
+  visible(user, db.loads.all_with_key(it => it.hauler, user.id).to_list())
+}
+
+pub fn loads_at(db: State, user: User, stage: Stage) -> List<Found> {
+  visible(user, db.loads.all_with_key(it => it.stage, stage.name).to_list())
 }
 
 fn visible(user: User, rows: [(Text, Load)]) -> List<Found> {

@@ -66,6 +66,7 @@ fn set_up_users(name: Str) -> Customer {
     people: [user],
     staff: [copy admin, copy clerk],  // They may see every user's data.
     staff_only: [
+      "/_calls/queue/*",
       "/_calls/decisions/*",
       "/_calls/people/*",
       "/_calls/materials/* except /_calls/materials/list",

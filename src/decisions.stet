@@ -8,6 +8,8 @@ import ./ledger
 import ./loads { Load }
 import ./state { Pile, Placement, State }
 
+pub type Reason = state.Note
+
 // The pile isn't compared with what the manager saw. It's judged as it is at this moment.
 export mutation accept(staff: Staff, edit db: State, seen: Seen<Load>, pile_id: Text) {
   found = loads.to_decide(db, User.of_staff(staff), seen, [:waiting])
@@ -34,6 +36,12 @@ export mutation accept_pair(
   check_takes(pile, pile.held.plus(first_portion).plus(second_portion))
   ledger.move(edit db, first, :accepted, Placement { pile_id, portion: first_portion })
   ledger.move(edit db, second, :accepted, Placement { pile_id, portion: second_portion })
+}
+
+export mutation decline(staff: Staff, edit db: State, seen: Seen<Load>, reason: Reason) {
+  var found = loads.to_decide(db, User.of_staff(staff), seen, [:waiting])
+  found.load.reason = reason
+  ledger.move(edit db, found, :declined)
 }
 
 // `State.rules` would hold if every load were refused, so this claims that a workable one isn't.

@@ -1,7 +1,7 @@
 // A load as the page shows it, and what its hauler can do: offer it, and cancel it.
 import calls { Seen }
 import time
-import server/backend { Tx, User }
+import server/backend { Now, Tx, User }
 import server/private_rows { Private }
 import ../share/mix { Kilograms, Portion }
 import ./access { Found }
@@ -23,6 +23,7 @@ pub data Load {
   day: time.Date,
   note: Text,
   stage: Stage,
+  reason: Text,
   pile_id: Text?,
   pile: Text,  // "" unless it has a place on one
 }
@@ -39,6 +40,7 @@ pub fn shown(db: State, found: Found) -> Load {
     day: offer.day,
     note: offer.note,
     stage: load.stage,
+    reason: load.reason,
     pile_id: load.placement?.pile_id,
     pile: if load.placement is some(place) { access.pile(db, place.pile_id).name } else { "" },
   }
@@ -62,12 +64,21 @@ pub fn to_decide(db: State, user: User, seen: Seen<Load>, stages: [Stage]) -> Fo
 table wrong_stage(stage: Stage) -> Str {
   :waiting  => "That load is waiting, and has no place on a pile."
   :accepted => "That load has already been accepted."
+  :declined => "That load has been declined."
   :canceled => "That load has been canceled by its hauler."
 }
 
-// The user's loads that are still to come, soonest first.
-export query mine(user: User, db: State) -> List<Load> {
-  access.own_coming_loads(db, user).map(found => shown(db, found)).sorted_by(load => load.day)
+// The user's loads that are still to come, soonest first. One that was declined is listed until a
+// week after its day, so that they hear of it.
+export query mine(user: User, db: State, now: Now) -> List<Load> {
+  last_week = time.date(now - 24h * 7)
+  access.own_loads(db, user)
+    .filter(
+      it => it.load.stage is :waiting | :accepted
+        or (it.load.stage is :declined and it.offer.day >= last_week)
+    )
+    .map(found => shown(db, found))
+    .sorted_by(load => load.day)
 }
 
 // Anyone can join, so this keeps one account from burying the queue.
@@ -80,7 +91,7 @@ export mutation offer(user: User, edit db: State, edit tx: Tx, offer: Offer) -> 
   }
 
   check_day(offer.day, tx.now)
-  if access.own_coming_loads(db, user).count(it => it.load.stage is :waiting) >= most_waiting {
+  if access.own_loads(db, user).count(it => it.load.stage is :waiting) >= most_waiting {
     fail calls.invalid(
       "You have {most_waiting} loads waiting already. Cancel one, or wait for an answer."
     )

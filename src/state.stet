@@ -52,7 +52,7 @@ pub type Note = Text where it.char_count() <= 200, "Keep it to 200 characters."
 
 pub data Offer { material_id: Text, kg: Kilograms, day: time.Date, note: Note = "" }
 
-pub type Stage = waiting | accepted | canceled
+pub type Stage = waiting | accepted | declined | canceled
 
 // A load's place on a pile. It has its own figures, so editing a material leaves piles as they are.
 pub data Placement { pile_id: Text, portion: Portion }
@@ -63,14 +63,20 @@ pub data Load {
   offer: Private<Offer>,
   stage: Stage = :waiting,
   placement: Placement? = none,
+  reason: Note = "",  // why it was declined
   revision: Int = 1,
 } where (placement is not none) == (stage is :accepted)
 
-pub data LoadIndexes { coming_from: store.Index<Text>, expected_at: store.Index<Text> }
+pub data LoadIndexes {
+  hauler: store.Index<Text>,
+  stage: store.Index<Text>,
+  expected_at: store.Index<Text>,
+}
 
 pub LoadIndexes is store.Indexes<Text, Load> {
   fn add_keys(edit self, _id: Text, load: Load) {
-    if load.stage is :waiting | :accepted { @coming_from.add(load.offer.owner) }
+    @hauler.add(load.offer.owner)
+    @stage.add(load.stage.name)
     if load.stage is :accepted and load.placement is some(place) { @expected_at.add(place.pile_id) }
   }
 }

@@ -8,9 +8,10 @@ import ./materials_screen
 import ./my_loads_screen
 import ./people_screen
 import ./pile_screen
-import ./yard_screen
+import ./queue_screen
 import ./reset_screens
 import ./sign_in { SignInForm }
+import ./yard_screen
 
 // The page's settings, which an ordinary app leaves as they are.
 const config = site.Config {}

@@ -58,3 +58,17 @@ pub view PileReading(pile: Pile) {
   </div>
   <MoistureGauge held={pile.held} limits={pile.limits}/>
 }
+
+// A pile in brief, for the top of a screen.
+pub view PileTile(pile: Pile) {
+  <div class="card stack" class.flagged={pile.held.imbalance(pile.limits) is not none}>
+    <div>
+      <div class="row spread">
+        <a href="/piles/{pile.id}">{pile.name}</a><PileBadge pile={pile}/>
+      </div>
+      room = words.weight(pile.limits.capacity - pile.held.kg)
+      <small>"{words.moisture(pile.held, pile.limits)} · room for {room}"</small>
+    </div>
+    <MoistureGauge held={pile.held} limits={pile.limits}/>
+  </div>
+}

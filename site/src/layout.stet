@@ -7,6 +7,7 @@ import widgets/menus
 import widgets/toasts
 import ../../src/account
 import ./sign_in { SignInAgain }
+import ../../src/queue
 
 // Goes around every screen, including the sign-in form.
 pub view Layout(children: view()) {
@@ -41,6 +42,11 @@ pub view Shell(children: view()) in Layout {
         <a href="/" aria-current={current("") else current("piles")}>
           <Icon name={icons.mountain}/>"Yard"
         </a>
+        if @is_manager {
+          <a href="/queue" aria-current={current("queue")}>
+            <Icon name={icons.inbox}/>"Queue"<QueueSize/>
+          </a>
+        }
         <a href="/loads" aria-current={current("loads")}><Icon name={icons.truck}/>"My loads"</a>
         <a href="/materials" aria-current={current("materials")}>
           <Icon name={icons.leaf}/>"Materials"
@@ -54,6 +60,12 @@ pub view Shell(children: view()) in Layout {
 
 fn current(section: Str) -> Literal? {
   if (router.segments().first() else "") == section { "page" } else { none }
+}
+
+view QueueSize() {
+  live size = Server.queue.size()
+
+  if @size is some(size) and size > 0 { <span class="badge primary">"{size}"</span> }
 }
 
 view AccountMenu(name: Str, is_manager: Bool) {

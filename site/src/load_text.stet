@@ -18,6 +18,7 @@ pub view LoadText(load: Load, names_hauler: Bool = true) {
       }
     </small>
     if not load.note.is_blank() { <small class="note">{load.note}</small> }
+    if not load.reason.is_blank() { <small class="danger">"The site says: {load.reason}"</small> }
   </div>
 }
 
@@ -25,6 +26,7 @@ pub view StageBadge(load: Load) {
   match load.stage {
     :waiting => <span class="badge warning">"Waiting"</span>
     :accepted => <span class="badge success">"Accepted for {load.pile}"</span>
+    :declined => <span class="badge danger">"Declined"</span>
     :canceled => <span class="badge">"Canceled"</span>
   }
 }

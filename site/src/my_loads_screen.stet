@@ -65,9 +65,11 @@ view MyLoadRow(load: Load) {
     <LoadText load={load} names_hauler={false}/>
     <div class="row actions">
       <StageBadge load={load}/>
-      <button class="ghost small" aria-label="Cancel {title(load)}" on.click={cancel()}>
-        "Cancel"
-      </button>
+      if load.stage is :waiting | :accepted {
+        <button class="ghost small" aria-label="Cancel {title(load)}" on.click={cancel()}>
+          "Cancel"
+        </button>
+      }
     </div>
   </li>
 }

@@ -1,0 +1,38 @@
+// Where a manager answers the waiting loads.
+import icons { Icon }
+import ../../src/piles
+import ../../src/queue
+import ./gauges { PileTile }
+import ./layout { Shell }
+import ./waiting_row { WaitingRow }
+
+view QueueScreen() at "/queue" in Shell {
+  live waiting = await Server.queue.waiting()
+  live all_piles = await Server.piles.list()
+  live open = @all_piles.filter(pile => pile.is_open)
+
+  <title>"Queue"</title>
+  <header>
+    <hgroup>
+      <h1>"Queue"</h1>
+      <p>"Each button shows the moisture that its pile would end up at."</p>
+    </hgroup>
+  </header>
+  if @open.is_empty() {
+    <p class="alert warning">
+      <span>"No piles are open. " <a href="/">"Open one in the yard."</a></span>
+    </p>
+  }
+  <div class="tiles">
+    for pile in @open { <PileTile pile={pile}/> }
+  </div>
+  <section>
+    <h2>"Waiting loads"</h2>
+    if @waiting.is_empty() {
+      <div class="empty"><Icon name={icons.inbox}/><p>"Nothing is waiting."</p></div>
+    }
+    <ul class="list loads waiting">
+      for load in @waiting { <WaitingRow load={load} open={@open}/> }
+    </ul>
+  </section>
+}

@@ -1,0 +1,58 @@
+// A waiting load, with what it would do to each open pile.
+import calls { Seen }
+import icons { Icon }
+import widgets/dialog { Dialog }
+import widgets/toasts
+import ../../share/mix { Mix }
+import ../../share/words
+import ../../src/decisions
+import ../../src/loads { Load }
+import ../../src/piles { Pile }
+import ./layout { DialogButtons, Field }
+import ./load_text { LoadText, title }
+
+pub view WaitingRow(load: Load, open: [Pile]) {
+  live decision = calls.deciding_on(load)
+  var is_declining = false
+
+  <li>
+    <LoadText load={load}/>
+    <div class="row verdicts">
+      for pile in open {
+        <Verdict
+          pile={pile}
+          after={pile.held.plus(load.portion)}
+          aria-label="Accept {title(load)} for {pile.name}"
+          on.click={
+            await Server.decisions.accept(@decision.seen, pile.id)
+            toasts.show("Accepted for {pile.name}.", kind: :success)
+          }
+        />
+      }
+    </div>
+    <button class="ghost small" aria-label="Decline {title(load)}" on.click={@is_declining = true}>
+      "Decline"
+    </button>
+    if @is_declining {
+      <Dialog aria-label="Decline a load" on.close={@is_declining = false}>
+        <form on.submit={await Server.decisions.decline(@decision.seen, form)}>
+          <h2>"Decline {title(load)}?"</h2>
+          <Field label="Reason, for the hauler" name="reason" placeholder="Optional"/>
+          <DialogButtons accept="Decline it" on.close={@is_declining = false}/>
+        </form>
+      </Dialog>
+    }
+  </li>
+}
+
+// A button to accept, if the pile can be brought to the mix `after`, or else the reason why not.
+pub view Verdict(pile: Pile, after: Mix, ...button) {
+  moisture = words.moisture(after, pile.limits)
+  match after.problem(pile.limits) {
+    none => <button class="small verdict fits" ...>
+      <Icon name={icons.check}/>"{pile.name} · {moisture}"
+    </button>
+    some(:no_room) => <span class="verdict">"{pile.name}: no room"</span>
+    some(problem) => <span class="verdict">"{pile.name}: {problem.words}, {moisture}"</span>
+  }
+}

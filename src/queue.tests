@@ -1,0 +1,89 @@
+import test_tabs { css }
+import server/scenarios { wait }
+import ./decisions
+import ./main { play }
+import ./yard { new_pile, offered, seen, Yard }
+
+test "the queue shows what each load would do to each pile, and follows an acceptance"
+    with scenarios, test_tabs {
+  play(() => {
+    site = Yard()
+    _ = new_pile(site.manager, "South", 300, driest: 40, wettest: 80)
+    _ = site.accepted(1_000, site.grounds)
+    _ = (
+      offered(site.ann, 200, site.scraps),
+      offered(site.bo, 400, site.chips),
+      offered(site.bo, 100, site.scraps),
+    )
+    tab = site.manager.open_tab("/queue")
+    expect tab.texts(css("nav .badge")) == ["3"]
+    expect tab.texts(css(".waiting .verdict")) == [
+      "North · 59.2%", "South · 80.0%",
+      "North: too dry, 45.0%", "South: no room",
+      "North · 57.3%", "South · 80.0%",
+    ]
+
+    tab.click("Accept 200 kg Scraps for North")
+    expect tab.texts(css(".waiting .load strong")) == ["400 kg Chips", "100 kg Scraps"]
+    expect tab.is_visible("North: too wet, 60.8%")
+    expect tab.is_visible("59.2% · room for 800 kg") and tab.is_visible("Empty · room for 300 kg")
+  })
+}
+
+test "a manager whose screen is behind is told why the load no longer fits"
+    with scenarios, test_tabs {
+  play(() => {
+    site = Yard()
+    _ = offered(site.bo, 1_500, site.grounds)
+    tab = site.manager.open_tab("/queue")
+    tab.set_network(:late_request(2s))
+    tab.click("Accept 1,500 kg Grounds for North")
+    _ = site.accepted(600, site.grounds)
+    wait(5s)
+    expect tab.has_text(css("body"), "North has room for 1,400 kg more, and this needs 1,500 kg.")
+    expect site.held().kg == 600
+  })
+}
+
+test "a load is accepted once, even if the reply is lost" with scenarios, test_tabs {
+  play(() => {
+    site = Yard()
+    _ = offered(site.bo, 500, site.grounds)
+    tab = site.manager.open_tab("/queue")
+    tab.set_network(:lost_reply(1))
+    tab.click("Accept 500 kg Grounds for North")
+    wait(45s)
+    expect tab.is_visible("Nothing is waiting.") and not tab.has_text(css("body"), "already")
+    expect site.held().kg == 500
+  })
+}
+
+test "a hauler sees why a load was declined, until a week after its day" with scenarios, test_tabs {
+  play(() => {
+    site = Yard()
+    _ = offered(site.ann, 200, site.scraps)
+    tab = site.manager.open_tab("/queue")
+    tab.click("Decline 200 kg Scraps")
+    tab.type("Reason, for the hauler", "Too much plastic")
+    tab.click("Decline it")
+    expect tab.is_visible("Nothing is waiting.")
+
+    cab = site.ann.open_tab("/loads")
+    expect cab.is_visible("Declined") and cab.is_visible("The site says: Too much plastic")
+    expect not cab.is_visible("Cancel 200 kg Scraps")
+    tab.close()
+    cab.close()
+    wait(24h * 9)
+    expect site.ann.send(Server.loads.mine()).is_empty()
+  })
+}
+
+test "a hauler can't see the queue, or decline a load" with scenarios, test_tabs {
+  play(() => {
+    site = Yard()
+    load = seen(site.ann, offered(site.ann, 200, site.scraps))
+    expect not site.bo.open_tab("/").is_visible("Queue")
+    expect site.bo.send(Server.queue.waiting()) fails e and e.kind is :forbidden
+    expect site.bo.send(Server.decisions.decline(load, "")) fails e and e.kind is :forbidden
+  })
+}
