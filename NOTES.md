@@ -38,3 +38,4 @@ The book:
 - A hauler may cancel until the load is delivered, even if that unbalances its pile. The other half of a pair stays accepted.
 - A pile can't be closed while a load is on its way to it.
 - The queue lists the load that has waited longest first. A declined load stays on its hauler's screen, with the reason, until a week after its day.
+- The queue suggests one partner for each load that has any: the one that has waited longest, preferring one that isn't in a pair already. A manager may accept any two loads that fit together.

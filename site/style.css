@@ -33,7 +33,7 @@ main > form.card { max-width: 30rem }
 
 .spread { justify-content: space-between }
 .halves { display: grid; grid-template-columns: 1fr 1fr; gap: 1rem }
-.cards { display: grid; grid-template-columns: repeat(auto-fill, minmax(min(19rem, 100%), 1fr)); gap: 1rem }
+.cards { display: grid; grid-template-columns: repeat(auto-fill, minmax(min(var(--card-width, 19rem), 100%), 1fr)); gap: 1rem }
 .cards > .card { align-content: start }
 .card.flagged { border-color: var(--destructive) }
 .columns { align-items: start }
@@ -56,3 +56,8 @@ main > form.card { max-width: 30rem }
 span.verdict { padding: .25rem .5rem; border-radius: var(--radius); background: var(--muted); color: var(--muted-foreground); font-size: .8125rem }
 .verdict.fits { border-color: var(--balanced); background: var(--success-soft); color: var(--success) }
 .verdict.fits:hover { background: var(--primary); color: var(--primary-foreground) }
+
+.pairs { --card-width: 27rem }
+.cards > .pair { align-content: space-between }
+.pair-loads { display: grid; grid-template-columns: 1fr auto 1fr; gap: .75rem }
+.pair-loads > svg { margin-top: .2rem; color: var(--primary-text) }

@@ -2,11 +2,27 @@
 import server/backend { Staff, User }
 import ./access
 import ./loads { Load }
+import ./pairing
+import ./piles { Pile }
 import ./state { State }
 
 // Gives the one that has waited longest first.
-export query waiting(staff: Staff, db: State) -> List<Load> {
+fn in_queue(db: State, staff: Staff) -> List<Load> {
   access.loads_at(db, User.of_staff(staff), :waiting).map(found => loads.shown(db, found))
+}
+
+export query waiting(staff: Staff, db: State) -> List<Load> { in_queue(db, staff) }
+
+// Each of `piles` would take both loads, and neither alone.
+pub data Pair { first: Load, second: Load, piles: List<Pile> }
+
+export query pairs(staff: Staff, db: State) -> List<Pair> {
+  (queue, open) = (in_queue(db, staff), piles.open_piles(db))
+  pairing.find(open, queue.map(load => load.portion)).map(((i, j)) => Pair {
+    first: queue[i],
+    second: queue[j],
+    piles: open.filter(pile => pairing.only_together(pile, queue[i].portion, queue[j].portion)),
+  })
 }
 
 // For the badge in the top bar.

@@ -4,10 +4,12 @@ import ../../src/piles
 import ../../src/queue
 import ./gauges { PileTile }
 import ./layout { Shell }
+import ./pair_card { PairCard }
 import ./waiting_row { WaitingRow }
 
 view QueueScreen() at "/queue" in Shell {
   live waiting = await Server.queue.waiting()
+  live pairs = await Server.queue.pairs()
   live all_piles = await Server.piles.list()
   live open = @all_piles.filter(pile => pile.is_open)
 
@@ -26,6 +28,17 @@ view QueueScreen() at "/queue" in Shell {
   <div class="tiles">
     for pile in @open { <PileTile pile={pile}/> }
   </div>
+  if not @pairs.is_empty() {
+    <section>
+      <hgroup>
+        <h2>"Pairs that work only together"</h2>
+        <p>"Either load alone would leave the pile out of range."</p>
+      </hgroup>
+      <div class="cards pairs">
+        for pair in @pairs key "{pair.first.id} {pair.second.id}" { <PairCard pair={pair}/> }
+      </div>
+    </section>
+  }
   <section>
     <h2>"Waiting loads"</h2>
     if @waiting.is_empty() {

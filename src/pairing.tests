@@ -1,0 +1,66 @@
+import test_tabs { css }
+import server/scenarios { wait }
+import ../share/mix { Kilograms, Limits, Mix }
+import ./loads
+import ./main { play }
+import ./yard { new_pile, offered, seen, Yard }
+
+fn pile(held: Mix = Mix {}) -> Pile {
+  Pile {
+    id: "",
+    name: "North",
+    limits: Limits { capacity: 2_000 },
+    held,
+    is_open: true,
+    opened_at: Moment.epoch(),
+  }
+}
+
+fn wet(kg: Kilograms) -> Portion { Portion { kg, water: 80 } }
+fn dry(kg: Kilograms) -> Portion { Portion { kg, water: 20 } }
+
+test "loads get different partners while there are enough, and share one when there aren't" {
+  expect find([pile()], [wet(400), wet(400), dry(300), dry(300)]) == [(0, 2), (1, 3)]
+  expect find([pile()], [wet(400), wet(400), dry(300)]) == [(0, 2), (1, 2)]
+}
+
+test "two loads aren't a pair if one fits alone, or if both together are too heavy" {
+  expect find([pile(Mix { kg: 1_000, water: 55_000 })], [wet(400), dry(100)]).is_empty()
+  expect find([pile()], [wet(1_200), dry(801)]).is_empty()
+  expect find([], [wet(400), dry(300)]).is_empty() and find([pile()], []).is_empty()
+}
+
+test "a manager is shown a pair with the piles that it suits, and accepts it"
+    with scenarios, test_tabs {
+  play(() => {
+    site = Yard()
+    _ = (new_pile(site.manager, "Small", 699), new_pile(site.manager, "South", 700))
+    _ = (
+      offered(site.ann, 400, site.scraps),
+      offered(site.bo, 50, site.chips),
+      offered(site.bo, 300, site.chips),
+    )
+    tab = site.manager.open_tab("/queue")
+    expect tab.texts(css(".pair .load strong")) == ["400 kg Scraps", "300 kg Chips"]
+    expect tab.texts(css(".pair .verdict")) == ["North · 54.3%", "South · 54.3%"]
+
+    tab.click("Accept 400 kg Scraps and 300 kg Chips for South")
+    expect tab.count(css(".pair")) == 0 and tab.texts(css(".load strong")) == ["50 kg Chips"]
+    expect tab.is_visible("54.3% · room for 0 kg") and tab.is_visible("Full")
+  })
+}
+
+test "if half of a pair is canceled at the last moment, the other half stays waiting"
+    with scenarios, test_tabs {
+  play(() => {
+    site = Yard()
+    (_, chips) = (offered(site.ann, 400, site.scraps), offered(site.bo, 300, site.chips))
+    tab = site.manager.open_tab("/queue")
+    tab.set_network(:late_request(2s))
+    tab.click("Accept 400 kg Scraps and 300 kg Chips for North")
+    site.bo.send(Server.loads.cancel(seen(site.bo, chips)))
+    wait(5s)
+    expect tab.has_text(css("body"), "That load has been canceled by its hauler.")
+    expect tab.texts(css(".load strong")) == ["400 kg Scraps"] and site.held().kg == 0
+  })
+}
