@@ -2,6 +2,8 @@ import test_tabs { css }
 import server/scenarios
 import ./account { joined, signed_in }
 import ./main { play }
+import ./yard { seen, Yard }
+import ./loads
 
 const north = Settings { name: "North", limits: Limits { capacity: 2_000 } }
 
@@ -59,5 +61,43 @@ test "a hauler can't open, change or close a pile" with scenarios, test_tabs {
     expect ann.send(Server.piles.open(north)) fails e and e.kind is :forbidden
     expect ann.send(Server.piles.update(id, Edit.of(north, north))) fails e and e.kind is :forbidden
     expect ann.send(Server.piles.set_open(seen, false)) fails e and e.kind is :forbidden
+  })
+}
+
+test "the yard says what's wanted, and what would mend a flagged pile" with scenarios, test_tabs {
+  play(() => {
+    site = Yard()
+    (_, chips) = site.accepted_pair()
+    tab = site.ann.open_tab("/")
+    expect tab.texts(css(".wanted li"))
+      == ["Scraps 1–200 kg", "Grounds 1–1,300 kg", "Chips 1–100 kg"]
+    expect tab.is_visible("One way to fill it: 766 kg Scraps with 534 kg Chips.")
+    expect tab.count(css(".flag")) == 0
+
+    site.bo.send(Server.loads.cancel(seen(site.bo, chips)))
+    scenarios.wait(5s)
+    expect tab.texts(css(".flag"))
+      == ["North is too wet, at 80.0%. 200–400 kg Chips would bring it back."]
+    expect tab.texts(css(".wanted li")) == ["Grounds 1,600 kg", "Chips 200–400 kg"]
+
+    expect site.accepted(199, site.chips) fails e and e.message.contains("too wet")
+    _ = site.accepted(200, site.chips)
+    scenarios.wait(5s)
+    expect tab.count(css(".flag")) == 0 and tab.is_visible("60.0%")
+  })
+}
+
+test "a new range can flag a pile, and the form warns of that first" with scenarios, test_tabs {
+  play(() => {
+    site = Yard()
+    _ = site.accepted(2_000, site.grounds)
+    tab = site.manager.open_tab("/piles/{site.north}")
+    tab.click("Settings")
+    tab.type("Lowest moisture (%)", "56")
+    expect tab.is_visible("With this range, the pile is flagged as too dry.")
+    tab.click("Save")
+    tab.click("Yard")
+    expect tab.texts(css(".flag"))
+      == ["North is too dry, at 55.0%. No single load can bring it back."]
   })
 }

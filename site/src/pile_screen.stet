@@ -6,9 +6,12 @@ import ../../src/piles { Pile }
 import ./gauges { PileBadge, PileReading }
 import ./layout { Shell }
 import ./pile_forms { PileEditor }
+import ./wanted_views { WantedList }
+import ../../src/materials
 
 view PileScreen(id: Text) at "/piles/{id}" in Shell {
   live pile = await Server.piles.one(id)
+  live listed = await Server.materials.list()
   live is_manager = await Server.account.is_manager()
 
   <title>{@pile.name}</title>
@@ -23,6 +26,7 @@ view PileScreen(id: Text) at "/piles/{id}" in Shell {
     <div class="card stack pile" class.flagged={@pile.held.imbalance(@pile.limits) is not none}>
       <div class="row"><PileBadge pile={@pile}/></div>
       <PileReading pile={@pile}/>
+      if @pile.is_open { <WantedList pile={@pile} materials={@listed}/> }
     </div>
   </div>
 }

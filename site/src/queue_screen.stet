@@ -6,11 +6,14 @@ import ./gauges { PileTile }
 import ./layout { Shell }
 import ./pair_card { PairCard }
 import ./waiting_row { WaitingRow }
+import ./wanted_views { Flags }
+import ../../src/materials
 
 view QueueScreen() at "/queue" in Shell {
   live waiting = await Server.queue.waiting()
   live pairs = await Server.queue.pairs()
   live all_piles = await Server.piles.list()
+  live listed = await Server.materials.list()
   live open = @all_piles.filter(pile => pile.is_open)
 
   <title>"Queue"</title>
@@ -25,6 +28,7 @@ view QueueScreen() at "/queue" in Shell {
       <span>"No piles are open. " <a href="/">"Open one in the yard."</a></span>
     </p>
   }
+  <Flags open={@open} materials={@listed}/>
   <div class="tiles">
     for pile in @open { <PileTile pile={pile}/> }
   </div>

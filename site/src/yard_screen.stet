@@ -3,13 +3,16 @@ import icons { Icon }
 import locale
 import ../../share/words
 import ../../src/account
+import ../../src/materials { Material }
 import ../../src/piles { Pile }
 import ./gauges { PileBadge, PileReading }
 import ./layout { Shell }
 import ./pile_forms { NewPile }
+import ./wanted_views { Flags, WantedList }
 
 view YardScreen() at "/" in Shell {
   live all_piles = await Server.piles.list()
+  live listed = await Server.materials.list()
   live is_manager = await Server.account.is_manager()
   live open = @all_piles.filter(pile => pile.is_open)
   live closed = @all_piles.filter(pile => not pile.is_open).reversed()
@@ -27,23 +30,25 @@ view YardScreen() at "/" in Shell {
       </button>
     }
   </header>
+  <Flags open={@open} materials={@listed}/>
   if @open.is_empty() {
     <div class="empty"><Icon name={icons.shovel}/><p>"No piles are open."</p></div>
   }
   <div class="cards">
-    for pile in @open { <PileCard pile={pile}/> }
+    for pile in @open { <PileCard pile={pile} materials={@listed}/> }
   </div>
   if not @closed.is_empty() { <ClosedPiles closed={@closed}/> }
   if @is_opening { <NewPile on.close={@is_opening = false}/> }
 }
 
-view PileCard(pile: Pile) {
+view PileCard(pile: Pile, materials: [Material]) {
   <article class="card stack pile" class.flagged={pile.held.imbalance(pile.limits) is not none}>
     <div class="row spread">
       <h2><a href="/piles/{pile.id}">{pile.name}</a></h2>
       <PileBadge pile={pile}/>
     </div>
     <PileReading pile={pile}/>
+    <WantedList pile={pile} materials={materials}/>
   </article>
 }
 

@@ -1,0 +1,72 @@
+// Says what a pile still wants.
+import icons { Icon }
+import ../../share/wanted { Amount }
+import ../../share/words
+import ../../src/materials { Material }
+import ../../src/piles { Pile }
+
+// The materials that a pile could take a load of now, each with the weights that would do.
+fn wishes(pile: Pile, materials: [Material]) -> List<(Material, Amount)> {
+  materials.filter(it => it.details.is_taken).filter_map(material => {
+    wanted.amount(pile.held, pile.limits, material.details.water)
+      .map(amount => (copy material, amount))
+  })
+}
+
+pub view WantedList(pile: Pile, materials: [Material]) {
+  live listed = wishes(pile, materials)
+
+  <div class="wanted">
+    <h3>
+      "Wanted now " if @listed.size > 1 { <small>"(any one of these)"</small> }
+    </h3>
+    if pile.held.kg == pile.limits.capacity {
+      <p class="muted">"Nothing. It's full."</p>
+    } else if @listed.is_empty() {
+      <p class="muted">"No load would do by itself."</p>
+    }
+    <ul>
+      for (material, amount) in @listed key material.id {
+        <li>
+          <a href="/loads?material={material.id}">{material.details.name}</a>
+          " "
+          <span class="number">{words.amount(amount)}</span>
+        </li>
+      }
+    </ul>
+    <FillingRecipe pile={pile} taken={materials.filter(it => it.details.is_taken)}/>
+  </div>
+}
+
+view FillingRecipe(pile: Pile, taken: [Material]) {
+  wet = taken.max_by(it => it.details.water)?.details else return
+  dry = taken.min_by(it => it.details.water)?.details else return
+
+  if wanted.recipe(pile.held, pile.limits, wet.water, dry.water) is some(recipe) {
+    <small class="recipe">
+      "One way to fill it: {words.weight(recipe.wet_kg)} {wet.name} "
+      "with {words.weight(recipe.dry_kg)} {dry.name}."
+    </small>
+  }
+}
+
+// A warning for each of these piles that's out of balance, with the lightest load that would mend
+// it.
+pub view Flags(open: [Pile], materials: [Material]) {
+  for pile in open {
+    problem = pile.held.imbalance(pile.limits) else continue
+    <div class="alert danger flag">
+      <Icon name={icons.flag}/>
+      <p>
+        <strong>
+          "{pile.name} is {problem.words}, at {words.moisture(pile.held, pile.limits)}."
+        </strong>
+        if wishes(pile, materials).min_by(wish => wish.1.least) is some((material, amount)) {
+          " {words.amount(amount)} {material.details.name} would bring it back."
+        } else {
+          " No single load can bring it back."
+        }
+      </p>
+    </div>
+  }
+}
