@@ -43,6 +43,7 @@ main > form.card { max-width: 30rem }
 .loads > li > .load { flex: 1 1 14rem }
 .loads > li > .actions { flex: 0 1 auto; --gap: .5rem }
 .load { display: grid; align-content: start; min-width: 0; overflow-wrap: anywhere }
+.loads .hint { flex-basis: 100%; color: var(--foreground) }
 .load .note { font-style: italic }
 
 .tiles { display: grid; grid-auto-flow: column; grid-auto-columns: minmax(15rem, 22rem); gap: .75rem; overflow-x: auto }

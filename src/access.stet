@@ -4,6 +4,7 @@
 import calls
 import server/backend { Tx, User }
 import server/private_rows
+import ../share/mix { Portion }
 import ./roles { Role }
 import ./state { Load, Material, Offer, Pile, Stage, State }
 
@@ -63,4 +64,15 @@ pub fn loads_at(db: State, user: User, stage: Stage) -> List<Found> {
 
 fn visible(user: User, rows: [(Text, Load)]) -> List<Found> {
   rows.filter_map(((id, stored)) => read_load(user, id, stored))
+}
+
+// All that anyone may learn of someone else's waiting load. The id is only for the server.
+pub data Anonymous { id: Text, material: Text, portion: Portion }
+
+pub fn anonymous_queue(db: State) -> List<Anonymous> {
+  db.loads.all_with_key(it => it.stage, Stage.waiting.name).to_list().filter_map(((id, stored)) => {
+    Offer { material_id, kg, .. } = try stored.offer.read(private_rows.read_as(stored.offer.owner))
+    Material { name, water, .. } = material(db, material_id)
+    some(Anonymous { id, material: name, portion: Portion { kg, water } })
+  })
 }

@@ -7,8 +7,9 @@ import ./main { play }
 import ./materials { Details }
 import ./people { invited }
 import ./piles { Settings }
-import ./yard { offered, new_pile, seen }
+import ./yard { march, Yard, offered, new_pile, seen }
 import ./decisions
+import ./loads
 
 // This fails if a user can see or change what's another's, or use what's only for staff. It finds
 // each export by itself. If the app is meant to share
@@ -20,13 +21,14 @@ test "each route keeps users apart" with scenarios {
     :shared("/_calls/reset/*"),
     :shared("/_calls/materials/list"),
     :shared("/_calls/piles/list /_calls/piles/one"),
+    :shared("/_calls/outlook/of_offer /_calls/outlook/unmatched"),
+    :shared_reply("/_calls/outlook/of_waiting"),  // It names piles, which are everyone's.
     :shared_input("/_calls/loads/offer", "material_id"),
   ])
 }
 
 // The test above lets a `:shared` route send anything. This one plays a scene twice, changing only
-// a secret, and fails if any route then sends an outsider something different. Copy it for each
-// thing that your app hides, such as a private title or a bid.
+// a secret, and fails if any route then sends an outsider something different.
 test "only staff can tell what a member's email address is" with scenarios {
   set_time_limit(5m)
   two_worlds.run(play, worlds => {
@@ -36,6 +38,22 @@ test "only staff can tell what a member's email address is" with scenarios {
       outsiders: [bo, anonymous()],
       () => admin.post_call(Server.people.invite("Ann", "ann@example.com", :hauler)),
       () => admin.post_call(Server.people.invite("Ann", "amy@example.com", :hauler)),
+    )
+  })
+}
+
+test "a hauler can't tell who else has offered a load, for which day or with what note"
+    with scenarios {
+  set_time_limit(5m)
+  two_worlds.run(play, worlds => {
+    (site, cy) = (Yard(), joined("cy"))
+    anns = Offer { material_id: site.scraps, kg: 400, day: march(2), note: "From the school" }
+    cys = Offer { ..anns, day: march(9), note: "From the hotel" }
+    _ = worlds.secretly_either(
+      owner: site.manager,
+      outsiders: [site.bo, anonymous()],
+      () => site.ann.post_call(Server.loads.offer(anns)),
+      () => cy.post_call(Server.loads.offer(cys)),
     )
   })
 }

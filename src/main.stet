@@ -18,7 +18,11 @@ import ./routes
 import ./state { database }
 
 // Only these can look inside a saved offer. This doesn't cover what's done with a copy.
-claim never uses private_rows.read_as except [access.read_load, state.State.rules]
+claim never uses private_rows.read_as except [
+  access.read_load,
+  access.anonymous_queue,
+  state.State.rules,
+]
 
 fn main() {
   system.private_file_modes()  // so that this machine's other users can't read what it saves

@@ -6,6 +6,7 @@ import ./account_mail
 import ./decisions
 import ./loads
 import ./materials
+import ./outlook
 import ./people
 import ./piles
 import ./queue
@@ -25,6 +26,7 @@ pub fn add(edit router: backend.Router) {
   decisions.add_routes(edit router)
   loads.add_routes(edit router)
   materials.add_routes(edit router)
+  outlook.add_routes(edit router)
   people.add_routes(edit router)
   piles.add_routes(edit router)
   queue.add_routes(edit router)

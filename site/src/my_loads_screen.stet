@@ -3,14 +3,17 @@ import calls
 import icons { Icon }
 import widgets/dialog
 import ../../src/loads { Load }
+import ../../src/outlook { Outlook }
 import ./layout { Shell }
 import ./load_text { LoadText, StageBadge, title }
 import ./offer_form { OfferForm }
+import ./outlook_views { sentence }
 import ../../src/materials
 
 view MyLoadsScreen(material: Text = "") at "/loads" in Shell {
   live coming = await Server.loads.mine()
   live materials = await Server.materials.list()
+  live outlooks = await Server.outlook.of_waiting()
   live taken = @materials.filter(it => it.details.is_taken)
 
   <title>"My loads"</title>
@@ -35,13 +38,15 @@ view MyLoadsScreen(material: Text = "") at "/loads" in Shell {
         <div class="empty"><Icon name={icons.truck}/><p>"You have no loads to bring."</p></div>
       }
       <ul class="list loads">
-        for load in @coming { <MyLoadRow load={load}/> }
+        for load in @coming {
+          <MyLoadRow load={load} chances={@outlooks.get(load.id)}/>
+        }
       </ul>
     </div>
   </div>
 }
 
-view MyLoadRow(load: Load) {
+view MyLoadRow(load: Load, chances: Outlook?) {
   live decision = calls.deciding_on(load)
 
   action cancel() {
@@ -71,5 +76,6 @@ view MyLoadRow(load: Load) {
         </button>
       }
     </div>
+    if chances is some(known) { <small class="hint">{sentence(known)}</small> }
   </li>
 }

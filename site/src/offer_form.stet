@@ -1,10 +1,12 @@
 // The form in which a hauler offers a load.
 import editing { Draft }
 import widgets/toasts
+import ../../share/mix { Portion }
 import ../../src/loads { Offer }
 import ../../src/materials { Material }
 import ./calendar
 import ./layout { Field }
+import ./outlook_views { OfferOutlook }
 
 // `suggested` is the id of a material to start with, if it's one of `materials`.
 pub view OfferForm(materials: [Material], suggested: Str) {
@@ -38,6 +40,10 @@ pub view OfferForm(materials: [Material], suggested: Str) {
       <Field label="Day" type="date" value={edit @draft.day} required/>
     </div>
     <Field label="Note for the manager" value={edit @draft.note} placeholder="Optional"/>
+    chosen = materials.first_where(it => it.id == @draft.material_id.text())
+    if chosen is some(material) and @draft.kg.value() is some(kg) {
+      <OfferOutlook portion={Portion { kg, water: material.details.water }}/>
+    }
     <button class="primary">"Offer it"</button>
   </form>
 }

@@ -8,10 +8,12 @@ import ./pair_card { PairCard }
 import ./waiting_row { WaitingRow }
 import ./wanted_views { Flags }
 import ../../src/materials
+import ../../src/outlook
 
 view QueueScreen() at "/queue" in Shell {
   live waiting = await Server.queue.waiting()
   live pairs = await Server.queue.pairs()
+  live outlooks = await Server.outlook.of_waiting()
   live all_piles = await Server.piles.list()
   live listed = await Server.materials.list()
   live open = @all_piles.filter(pile => pile.is_open)
@@ -49,7 +51,9 @@ view QueueScreen() at "/queue" in Shell {
       <div class="empty"><Icon name={icons.inbox}/><p>"Nothing is waiting."</p></div>
     }
     <ul class="list loads waiting">
-      for load in @waiting { <WaitingRow load={load} open={@open}/> }
+      for load in @waiting {
+        <WaitingRow load={load} chances={@outlooks.get(load.id)} open={@open}/>
+      }
     </ul>
   </section>
 }

@@ -7,11 +7,13 @@ import ../../share/mix { Mix }
 import ../../share/words
 import ../../src/decisions
 import ../../src/loads { Load }
+import ../../src/outlook { Outlook }
 import ../../src/piles { Pile }
 import ./layout { DialogButtons, Field }
 import ./load_text { LoadText, title }
+import ./outlook_views { sentence }
 
-pub view WaitingRow(load: Load, open: [Pile]) {
+pub view WaitingRow(load: Load, chances: Outlook?, open: [Pile]) {
   live decision = calls.deciding_on(load)
   var is_declining = false
 
@@ -28,6 +30,9 @@ pub view WaitingRow(load: Load, open: [Pile]) {
             toasts.show("Accepted for {pile.name}.", kind: :success)
           }
         />
+      }
+      if chances is some(known) and known is not :fits(_) {
+        <small class="hint">{sentence(known)}</small>
       }
     </div>
     <button class="ghost small" aria-label="Decline {title(load)}" on.click={@is_declining = true}>

@@ -7,12 +7,15 @@ import ../../src/materials { Material }
 import ../../src/piles { Pile }
 import ./gauges { PileBadge, PileReading }
 import ./layout { Shell }
+import ./outlook_views { UnmatchedLoads }
 import ./pile_forms { NewPile }
 import ./wanted_views { Flags, WantedList }
+import ../../src/outlook
 
 view YardScreen() at "/" in Shell {
   live all_piles = await Server.piles.list()
   live listed = await Server.materials.list()
+  live unmatched = await Server.outlook.unmatched()
   live is_manager = await Server.account.is_manager()
   live open = @all_piles.filter(pile => pile.is_open)
   live closed = @all_piles.filter(pile => not pile.is_open).reversed()
@@ -37,6 +40,7 @@ view YardScreen() at "/" in Shell {
   <div class="cards">
     for pile in @open { <PileCard pile={pile} materials={@listed}/> }
   </div>
+  if not @unmatched.is_empty() { <UnmatchedLoads unmatched={@unmatched}/> }
   if not @closed.is_empty() { <ClosedPiles closed={@closed}/> }
   if @is_opening { <NewPile on.close={@is_opening = false}/> }
 }
