@@ -40,3 +40,4 @@ The book:
 - The queue lists the load that has waited longest first. A declined load stays on its hauler's screen, with the reason, until a week after its day.
 - The queue suggests one partner for each load that has any: the one that has waited longest, preferring one that isn't in a pair already. A manager may accept any two loads that fit together.
 - Haulers can learn the material and weight of other people's waiting loads, so that they can offer a partner. The yard asks for partners for the eight stuck loads that have waited longest, and names the three lightest materials for each.
+- A manager can put an accepted load back in the queue, where it keeps its old place, and can correct a delivered load's figures while its pile is open. Either may flag the pile.

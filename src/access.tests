@@ -10,6 +10,7 @@ import ./piles { Settings }
 import ./yard { march, Yard, offered, new_pile, seen }
 import ./decisions
 import ./loads
+import ./gate
 
 // This fails if a user can see or change what's another's, or use what's only for staff. It finds
 // each export by itself. If the app is meant to share
@@ -76,6 +77,7 @@ fn set_up_users(name: Str) -> Customer {
   loads = List.filled_by(6, _ => seen(user, offered(user, 100, material_id, note: "From {name}")))
   admin.send(Server.decisions.accept(loads[0], pile_id))
   admin.send(Server.decisions.accept_pair(loads[1], loads[2], pile_id))
+  admin.send(Server.gate.weigh_in(seen(user, loads[0].value.id), loads[0].value.portion))
   spare = admin.send(Server.piles.one(new_pile(admin, "Spare {name.size}", 1_000)))
   settings = Settings { name: spare.name, limits: spare.limits }
   _ = admin.send(Server.piles.update(spare.id, Edit.of(settings, settings)))
@@ -84,6 +86,7 @@ fn set_up_users(name: Str) -> Customer {
     people: [user],
     staff: [copy admin, copy clerk],  // They may see every user's data.
     staff_only: [
+      "/_calls/gate/*",
       "/_calls/queue/*",
       "/_calls/decisions/*",
       "/_calls/people/*",

@@ -62,10 +62,11 @@ pub fn to_decide(db: State, user: User, seen: Seen<Load>, stages: [Stage]) -> Fo
 }
 
 table wrong_stage(stage: Stage) -> Str {
-  :waiting  => "That load is waiting, and has no place on a pile."
-  :accepted => "That load has already been accepted."
-  :declined => "That load has been declined."
-  :canceled => "That load has been canceled by its hauler."
+  :waiting   => "That load is waiting, and has no place on a pile."
+  :accepted  => "That load has already been accepted."
+  :delivered => "That load has already been delivered."
+  :declined  => "That load has been declined."
+  :canceled  => "That load has been canceled by its hauler."
 }
 
 // The user's loads that are still to come, soonest first. One that was declined is listed until a

@@ -91,6 +91,7 @@ test "canceling half of a pair flags the pile on everyone's screen" with scenari
     expect cab.is_visible("Accepted for North")
 
     cab.click("Cancel 300 kg Chips")
+    expect cab.is_visible("North will be flagged as too wet, at 80.0%.")
     cab.click("Cancel the load")
     wait(5s)
     expect office.is_visible("Flagged: too wet") and office.is_visible("80.0%")

@@ -4,6 +4,7 @@ import server/http
 import ./account
 import ./account_mail
 import ./decisions
+import ./gate
 import ./loads
 import ./materials
 import ./outlook
@@ -24,6 +25,7 @@ pub fn config() -> http.Config {
 pub fn add(edit router: backend.Router) {
   account.add_routes(edit router)
   decisions.add_routes(edit router)
+  gate.add_routes(edit router)
   loads.add_routes(edit router)
   materials.add_routes(edit router)
   outlook.add_routes(edit router)

@@ -52,7 +52,7 @@ pub type Note = Text where it.char_count() <= 200, "Keep it to 200 characters."
 
 pub data Offer { material_id: Text, kg: Kilograms, day: time.Date, note: Note = "" }
 
-pub type Stage = waiting | accepted | declined | canceled
+pub type Stage = waiting | accepted | delivered | declined | canceled
 
 // A load's place on a pile. It has its own figures, so editing a material leaves piles as they are.
 pub data Placement { pile_id: Text, portion: Portion }
@@ -65,7 +65,7 @@ pub data Load {
   placement: Placement? = none,
   reason: Note = "",  // why it was declined
   revision: Int = 1,
-} where (placement is not none) == (stage is :accepted)
+} where (placement is not none) == (stage is :accepted | :delivered)
 
 pub data LoadIndexes {
   hauler: store.Index<Text>,

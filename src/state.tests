@@ -106,3 +106,15 @@ test "a pile holds just what its loads add up to" {
   expect broken("meg", manager, db => db.piles.put("north", heavier)).contains("weighs")
   expect broken("meg", manager, db => db.piles.put("north", wetter)).contains("water")
 }
+
+test "a load can't get onto a pile by skipping its acceptance" {
+  expect broken("meg", manager, db => force(edit db, :delivered)).contains("in order")
+}
+
+test "what's on a closed pile doesn't change" {
+  var before = sample()
+  force(edit before, :delivered)
+  expect broken("meg", manager, before, db => force(edit db, :delivered, kg: 90)) == ""
+  _ = before.piles.update("north", pile => { pile.is_open = false })
+  expect broken("meg", manager, before, db => force(edit db, :delivered, kg: 90)).contains("closed")
+}

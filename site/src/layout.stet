@@ -46,6 +46,7 @@ pub view Shell(children: view()) in Layout {
           <a href="/queue" aria-current={current("queue")}>
             <Icon name={icons.inbox}/>"Queue"<QueueSize/>
           </a>
+          <a href="/gate" aria-current={current("gate")}><Icon name={icons.scale}/>"Gate"</a>
         }
         <a href="/loads" aria-current={current("loads")}><Icon name={icons.truck}/>"My loads"</a>
         <a href="/materials" aria-current={current("materials")}>

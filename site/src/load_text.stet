@@ -1,9 +1,26 @@
 // How a load is written wherever it's listed.
+import ../../share/mix { Mix }
 import ../../share/words
 import ../../src/loads { Load, Stage }
+import ../../src/piles { Pile }
 import ./calendar
 
 pub fn title(load: Load) -> Text { "{words.weight(load.portion.kg)} {load.material}" }
+
+// Says how a pile will stand with the mix `after`, for someone who's about to bring that about.
+pub fn effect(pile: Pile, after: Mix) -> Text {
+  if after.kg <= 0 { return "{pile.name} will be empty." }
+  moisture = words.moisture(after, pile.limits)
+  match after.problem(pile.limits) {
+    none => "{pile.name} will be in balance, at {moisture}."
+    some(:no_room) => "{pile.name} has no room for that much."
+    some(problem) => "{pile.name} will be flagged as {problem.words}, at {moisture}."
+  }
+}
+
+pub fn effect_of_leaving(load: Load, pile: Pile) -> Text {
+  effect(pile, pile.held.minus(load.portion))
+}
 
 pub view LoadText(load: Load, names_hauler: Bool = true) {
   <div class="load">
@@ -26,6 +43,7 @@ pub view StageBadge(load: Load) {
   match load.stage {
     :waiting => <span class="badge warning">"Waiting"</span>
     :accepted => <span class="badge success">"Accepted for {load.pile}"</span>
+    :delivered => <span class="badge">"Delivered"</span>
     :declined => <span class="badge danger">"Declined"</span>
     :canceled => <span class="badge">"Canceled"</span>
   }

@@ -5,15 +5,17 @@ import widgets/dialog
 import ../../src/loads { Load }
 import ../../src/outlook { Outlook }
 import ./layout { Shell }
-import ./load_text { LoadText, StageBadge, title }
+import ./load_text { effect_of_leaving, LoadText, StageBadge, title }
 import ./offer_form { OfferForm }
 import ./outlook_views { sentence }
 import ../../src/materials
+import ../../src/piles { Pile }
 
 view MyLoadsScreen(material: Text = "") at "/loads" in Shell {
   live coming = await Server.loads.mine()
   live materials = await Server.materials.list()
   live outlooks = await Server.outlook.of_waiting()
+  live all_piles = await Server.piles.list()
   live taken = @materials.filter(it => it.details.is_taken)
 
   <title>"My loads"</title>
@@ -39,14 +41,18 @@ view MyLoadsScreen(material: Text = "") at "/loads" in Shell {
       }
       <ul class="list loads">
         for load in @coming {
-          <MyLoadRow load={load} chances={@outlooks.get(load.id)}/>
+          <MyLoadRow
+            load={load}
+            pile={@all_piles.first_where(it => it.id == load.pile_id)}
+            chances={@outlooks.get(load.id)}
+          />
         }
       </ul>
     </div>
   </div>
 }
 
-view MyLoadRow(load: Load, chances: Outlook?) {
+view MyLoadRow(load: Load, pile: Pile?, chances: Outlook?) {
   live decision = calls.deciding_on(load)
 
   action cancel() {
@@ -54,11 +60,7 @@ view MyLoadRow(load: Load, chances: Outlook?) {
 
     is_sure = await dialog.confirm(
       "Cancel {title(load)}?",
-      detail: if load.stage is :accepted {
-        "{load.pile} is counting on it, and may be thrown out of balance."
-      } else {
-        ""
-      },
+      detail: pile.map(it => effect_of_leaving(load, it)) else "",
       accept: "Cancel the load",
       decline: "Keep it",
       is_destructive: true,

@@ -1,0 +1,58 @@
+// Recording what a load really weighed, and how wet it was.
+import calls { Seen }
+import editing { Draft }
+import widgets/dialog { Dialog }
+import ../../share/mix { Portion }
+import ../../share/words
+import ../../src/gate
+import ../../src/loads { Load }
+import ../../src/piles { Pile }
+import ./gauges { MoistureGauge }
+import ./layout { DialogButtons, Field }
+import ./load_text { effect, title }
+
+// Weighs in an accepted load, or corrects a delivered one.
+pub view WeighButton(load: Load, pile: Pile) {
+  live decision = calls.deciding_on(load)
+  live verb = if load.stage is :delivered { "Correct" } else { "Weigh in" }
+  var is_open = false
+
+  <button class="small" aria-label="{@verb} {title(load)}" on.click={@is_open = true}>
+    {@verb}
+  </button>
+  if @is_open {
+    <Dialog aria-label="{@verb} a load" on.close={@is_open = false}>
+      <WeighingForm load={load} seen={@decision.seen} pile={pile} on.close={@is_open = false}/>
+    </Dialog>
+  }
+}
+
+view WeighingForm(load: Load, seen: Seen<Load>, pile: Pile, on.close) {
+  var draft = Draft<Portion>.blank().preset((edit new) => new.set(load.portion))
+
+  <form
+    edits={edit @draft}
+    key={load.id}
+    on.submit={
+      await Server.gate.weigh_in(seen, form)
+      on.close()
+    }
+  >
+    <hgroup>
+      <h2>"{load.material} from {load.hauler}"</h2>
+      <p>"Offered as {words.weight(load.offered_kg)}. Enter what came."</p>
+    </hgroup>
+    <div class="halves">
+      <Field label="Weight (kg)" value={edit @draft.kg} inputmode="numeric" required/>
+      <Field label="Water content (%)" value={edit @draft.water} inputmode="numeric" required/>
+    </div>
+    if @draft.value() is some(portion) {
+      after = pile.held.minus(load.portion).plus(portion)
+      <MoistureGauge held={after} limits={pile.limits}/>
+      <p class="alert" class.warning={after.problem(pile.limits) is not none}>
+        {effect(pile, after)}
+      </p>
+    }
+    <DialogButtons accept="Record it" on.close={on.close()}/>
+  </form>
+}

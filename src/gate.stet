@@ -1,0 +1,34 @@
+// What becomes of an accepted load: it arrives and is weighed, or it goes back in the queue.
+import calls { Seen }
+import server/backend { Staff, User }
+import ../share/mix { Portion }
+import ../share/words
+import ./access
+import ./ledger
+import ./loads { Load }
+import ./state { Placement, State }
+
+// The loads that are on their way, soonest first.
+export query expected(staff: Staff, db: State) -> List<Load> {
+  accepted = access.loads_at(db, User.of_staff(staff), :accepted)
+  accepted.map(found => loads.shown(db, found)).sorted_by(load => load.day)
+}
+
+// Records what really came, or corrects that record. If it unbalances the pile, that's flagged.
+export mutation weigh_in(staff: Staff, edit db: State, seen: Seen<Load>, portion: Portion) {
+  found = loads.to_decide(db, User.of_staff(staff), seen, [:accepted, :delivered])
+  earlier = found.load.placement else panic("a load at those stages has a pile")
+  pile = access.open_pile(db, earlier.pile_id)
+  room = pile.limits.capacity - pile.held.minus(earlier.portion).kg
+  if portion.kg > room {
+    fail calls.invalid("{pile.name} has room for only {words.weight(room)} of it.", field: "kg")
+  }
+
+  ledger.move(edit db, found, :delivered, Placement { ..earlier, portion })
+}
+
+// For a load that didn't come, or was accepted by mistake. This too may unbalance its pile.
+export mutation put_back(staff: Staff, edit db: State, seen: Seen<Load>) {
+  found = loads.to_decide(db, User.of_staff(staff), seen, [:accepted])
+  ledger.move(edit db, found, :waiting)
+}

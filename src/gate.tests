@@ -1,0 +1,89 @@
+import test_tabs { css }
+import server/scenarios { wait }
+import ../share/mix { Mix }
+import ./decisions
+import ./main { play }
+import ./yard { offered, seen, Yard }
+
+test "the gate sorts loads into overdue, today and later, with each group's weight"
+    with scenarios, test_tabs {
+  play(() => {
+    site = Yard()
+    for (kg, day) in [(400, 9), (100, 1), (200, 2), (50, 2), (30, 3)] {
+      _ = site.accepted(kg, site.grounds, day)
+    }
+
+    _ = offered(site.bo, 7, site.grounds)
+    wait(24h)
+    tab = site.manager.open_tab("/gate")
+    expect tab.texts(css("h2")) == ["Overdue · 100 kg", "Today · 250 kg", "Later · 430 kg"]
+    expect tab.texts(css(".load strong")) == [100, 200, 50, 30, 400].map(kg => "{kg} kg Grounds")
+    expect tab.is_visible("was due Mon, Mar 1")
+  })
+}
+
+test "a load that comes in heavy flags its pile, and is refused if there's no room"
+    with scenarios, test_tabs {
+  play(() => {
+    site = Yard()
+    _ = site.accepted_pair()
+    tab = site.manager.open_tab("/gate")
+    tab.click("Weigh in 400 kg Scraps")
+    expect tab.is_visible("North will be in balance, at 54.3%.")
+    tab.type("Weight (kg)", "1701")
+    tab.click("Record it")
+    expect tab.is_visible("North has room for only 1,700 kg of it.")
+    tab.type("Weight (kg)", "700")
+    expect tab.is_visible("North will be flagged as too wet, at 62.0%.")
+    tab.click("Record it")
+    expect tab.texts(css(".load strong")) == ["300 kg Chips"]
+
+    tab.click("Weigh in 300 kg Chips")
+    tab.click("Record it")
+    expect tab.is_visible("No loads are expected.")
+    tab.click("Yard")
+    expect tab.is_visible("Flagged: too wet") and tab.is_visible("1,000 of 2,000 kg")
+  })
+}
+
+test "putting a load back frees its place, after a warning" with scenarios, test_tabs {
+  play(() => {
+    site = Yard()
+    (scraps, _) = site.accepted_pair()
+    tab = site.manager.open_tab("/gate")
+    tab.click("Put back 400 kg Scraps")
+    expect tab.is_visible("North will be flagged as too dry, at 20.0%.")
+    tab.click("Put it back")
+    expect site.held() == Mix { kg: 300, water: 6_000 }
+    expect seen(site.ann, scraps).value.stage is :waiting
+  })
+}
+
+test "an acceptance that arrives late doesn't undo putting the load back" with scenarios {
+  play(() => {
+    site = Yard()
+    id = offered(site.ann, 100, site.grounds)
+    accepting = Server.decisions.accept(seen(site.ann, id), site.north)
+    site.manager.send(accepting)
+    site.manager.send(Server.gate.put_back(seen(site.ann, id)))
+    expect site.manager.send(accepting) fails e and e.code == "changed_elsewhere"
+  })
+}
+
+test "only a manager works the gate, and a delivered load stays delivered" with scenarios {
+  play(() => {
+    site = Yard()
+    load = seen(site.ann, site.accepted(100, site.grounds))
+    weighing = Server.gate.weigh_in(load, Portion { kg: 2_000, water: 55 })
+    expect site.ann.send(Server.gate.expected()) fails e and e.kind is :forbidden
+    expect site.ann.send(weighing) fails e and e.kind is :forbidden
+    expect site.ann.send(Server.gate.put_back(load)) fails e and e.kind is :forbidden
+
+    site.manager.send(weighing)
+    too_late = "That load has already been delivered."
+    expect site.ann.send(Server.loads.cancel(load)) fails e and e.message == too_late
+    expect site.manager.send(Server.gate.put_back(load)) fails e and e.message == too_late
+    expect site.manager.send(weighing) fails e and e.code == "changed_elsewhere"
+    site.set_open(false)
+  })
+}
