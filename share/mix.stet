@@ -1,4 +1,5 @@
 // The arithmetic of a compost pile. The server decides with it, and the page previews with it.
+import fields
 
 // A form shows the message that follows each `where`.
 pub type Percent = Int where 0 <= it <= 100, "Enter a whole percentage from 0 to 100."
@@ -20,6 +21,9 @@ pub data Mix { kg: Int = 0, water: Int = 0 }
 
 pub data Limits { capacity: Capacity, driest: Percent = 50, wettest: Percent = 60 }
   where driest <= wettest, "The lowest moisture can't be above the highest."
+
+pub Mix is fields.Fields
+pub Limits is fields.Fields
 
 pub fn Mix.plus(self, portion: Portion) -> Mix {
   claim result.kg == @kg + portion.kg and result.water == @water + portion.kg * portion.water

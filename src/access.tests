@@ -86,6 +86,7 @@ fn set_up_users(name: Str) -> Customer {
     people: [user],
     staff: [copy admin, copy clerk],  // They may see every user's data.
     staff_only: [
+      "/_calls/history/*",
       "/_calls/gate/*",
       "/_calls/queue/*",
       "/_calls/decisions/*",

@@ -1,12 +1,13 @@
 // What becomes of an accepted load: it arrives and is weighed, or it goes back in the queue.
 import calls { Seen }
-import server/backend { Staff, User }
+import server/backend { Staff, Tx, User }
 import ../share/mix { Portion }
 import ../share/words
 import ./access
+import ./history
 import ./ledger
 import ./loads { Load }
-import ./state { Placement, State }
+import ./state { Event, Moved, Placement, State }
 
 // The loads that are on their way, soonest first.
 export query expected(staff: Staff, db: State) -> List<Load> {
@@ -15,7 +16,13 @@ export query expected(staff: Staff, db: State) -> List<Load> {
 }
 
 // Records what really came, or corrects that record. If it unbalances the pile, that's flagged.
-export mutation weigh_in(staff: Staff, edit db: State, seen: Seen<Load>, portion: Portion) {
+export mutation weigh_in(
+  staff: Staff,
+  edit db: State,
+  edit tx: Tx,
+  seen: Seen<Load>,
+  portion: Portion,
+) {
   found = loads.to_decide(db, User.of_staff(staff), seen, [:accepted, :delivered])
   earlier = found.load.placement else panic("a load at those stages has a pile")
   pile = access.open_pile(db, earlier.pile_id)
@@ -25,10 +32,12 @@ export mutation weigh_in(staff: Staff, edit db: State, seen: Seen<Load>, portion
   }
 
   ledger.move(edit db, found, :delivered, Placement { ..earlier, portion })
+  event = if found.load.stage is :delivered { Event.corrected } else { Event.weighed }
+  history.record(edit db, edit tx, earlier.pile_id, event, [Moved { load_id: found.id, portion }])
 }
 
 // For a load that didn't come, or was accepted by mistake. This too may unbalance its pile.
-export mutation put_back(staff: Staff, edit db: State, seen: Seen<Load>) {
+export mutation put_back(staff: Staff, edit db: State, edit tx: Tx, seen: Seen<Load>) {
   found = loads.to_decide(db, User.of_staff(staff), seen, [:accepted])
-  ledger.move(edit db, found, :waiting)
+  ledger.withdraw(edit db, edit tx, found, stage: :waiting, event: :put_back)
 }

@@ -115,5 +115,5 @@ fn check_day(day: time.Date, now: Moment) {
 export mutation cancel(user: User, edit db: State, edit tx: Tx, seen: Seen<Load>) {
   found = to_decide(db, user, seen, [:waiting, :accepted])
   access.check_is_hauler(tx, found)
-  ledger.move(edit db, found, :canceled)
+  ledger.withdraw(edit db, edit tx, found, stage: :canceled, event: :canceled)
 }

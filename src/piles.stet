@@ -5,6 +5,7 @@ import server/backend { Staff, Tx, User }
 import ../share/mix { Limits, Mix }
 import ../share/words
 import ./access
+import ./history
 import ./state { Name, State }
 
 pub data Settings { name: Name, limits: Limits }
@@ -43,11 +44,18 @@ export mutation open(_: Staff, edit db: State, edit tx: Tx, settings: Settings) 
     opened_at: tx.now,
   })
 
+  history.record(edit db, edit tx, id, :opened)
   id
 }
 
 // A new range may leave out what the pile holds already. That's allowed, and it's then flagged.
-export mutation update(_: Staff, edit db: State, id: Text, change: Edit<Settings>) -> Settings {
+export mutation update(
+  _: Staff,
+  edit db: State,
+  edit tx: Tx,
+  id: Text,
+  change: Edit<Settings>,
+) -> Settings {
   pile = access.open_pile(db, id)
   settings = change.over(Settings { name: pile.name, limits: pile.limits })
   if settings.limits.capacity < pile.held.kg {
@@ -56,13 +64,19 @@ export mutation update(_: Staff, edit db: State, id: Text, change: Edit<Settings
 
   check_name_is_free(db, id, settings.name)
   db.piles.put(id, state.Pile { ..pile, name: settings.name, limits: settings.limits })
+  if (settings.name, settings.limits) != (pile.name, pile.limits) {
+    history.record(edit db, edit tx, id, :changed)
+  }
+
   settings
 }
 
-export mutation set_open(_: Staff, edit db: State, seen: Seen<Pile>, is_open: Bool) {
+export mutation set_open(_: Staff, edit db: State, edit tx: Tx, seen: Seen<Pile>, is_open: Bool) {
   id = seen.value.id
   pile = access.pile(db, id)
   seen.check_unchanged(shown(id, pile))
+  if is_open == pile.is_open { return }
+
   expected = db.loads.count_by(it => it.expected_at, id)
   if not is_open and expected > 0 {
     fail calls.invalid(
@@ -72,6 +86,7 @@ export mutation set_open(_: Staff, edit db: State, seen: Seen<Pile>, is_open: Bo
 
   if is_open { check_name_is_free(db, id, pile.name) }
   db.piles.put(id, state.Pile { ..pile, is_open })
+  history.record(edit db, edit tx, id, if is_open { :reopened } else { :closed })
 }
 
 fn check_name_is_free(db: State, id: Str, name: Str) {

@@ -5,6 +5,7 @@ import ./account
 import ./account_mail
 import ./decisions
 import ./gate
+import ./history
 import ./loads
 import ./materials
 import ./outlook
@@ -26,6 +27,7 @@ pub fn add(edit router: backend.Router) {
   account.add_routes(edit router)
   decisions.add_routes(edit router)
   gate.add_routes(edit router)
+  history.add_routes(edit router)
   loads.add_routes(edit router)
   materials.add_routes(edit router)
   outlook.add_routes(edit router)

@@ -81,6 +81,30 @@ pub LoadIndexes is store.Indexes<Text, Load> {
   }
 }
 
+pub type Event =
+  | opened
+  | changed
+  | closed
+  | reopened
+  | accepted
+  | weighed
+  | corrected
+  | put_back
+  | canceled
+
+// A load that an event was about, with its figures at the time.
+pub data Moved { load_id: Text, portion: Portion }
+
+// A line in a pile's history. `held` and `limits` are as the event left them.
+pub data Entry {
+  at: Moment,
+  user_id: Text,
+  event: Event,
+  moved: List<Moved>,
+  held: Mix,
+  limits: Limits,
+}
+
 // Each table's key is an id.
 pub type State {
   // By user id. Show these to others, and not email addresses.
@@ -88,6 +112,7 @@ pub type State {
   pub materials: store.Table<Text, Material, store.InMemory, MaterialIndexes> = store.Table(),
   pub piles: store.Table<Text, Pile, store.InMemory, PileIndexes> = store.Table(),
   pub loads: store.Table<Text, Load, store.InMemory, LoadIndexes> = store.Table(),
+  pub history: store.Table<(Text, Text), Entry> = store.Table(),  // under its pile's id
 }
 
 pub State is store.Tables
@@ -114,7 +139,7 @@ pub State is saved_state.Stored {
   // nothing is saved.
   fn rules(before: State, after: State, edit tx: saved_state.Tx) {
     // A new table won't compile until it's listed here.
-    State { names, materials, piles, loads } = after
+    State { names, materials, piles, loads, history } = after
     is_manager = tx.role >= Role.manager.rank()
 
     only_own_name = names.all_changes(before.names, (member_id, _, _) => member_id == tx.user_id)
@@ -164,6 +189,10 @@ pub State is saved_state.Stored {
     )
     kept_closed = tx.keeps_rule("what's on a closed pile doesn't change", closed_stay)
     proved require kept_closed
+
+    history_stays = history.all_old_rows(before.history, _ => false)
+    kept_history = tx.keeps_rule("a pile's history is only added to", history_stays)
+    proved require kept_history
   }
 
   // These are proved too, and a new release tests them on the rows that it starts with.

@@ -118,3 +118,19 @@ test "what's on a closed pile doesn't change" {
   _ = before.piles.update("north", pile => { pile.is_open = false })
   expect broken("meg", manager, before, db => force(edit db, :delivered, kg: 90)).contains("closed")
 }
+
+test "a pile's history is only added to" {
+  entry = Entry {
+    at: Moment.epoch(),
+    user_id: "meg",
+    event: :opened,
+    moved: [],
+    held: north.held,
+    limits: north.limits,
+  }
+
+  var before = sample()
+  before.history.insert(("north", "1"), entry)
+  expect broken("meg", manager, before, db => db.history.put(("north", "2"), entry)) == ""
+  expect broken("meg", manager, before, db => db.history.remove(("north", "1"))).contains("history")
+}

@@ -4,6 +4,7 @@ import locale
 import ../../src/account
 import ../../src/piles { Pile }
 import ./gauges { PileBadge, PileReading }
+import ./history_views { History }
 import ./layout { Shell }
 import ./pile_forms { PileEditor }
 import ./wanted_views { WantedList }
@@ -29,6 +30,7 @@ view PileScreen(id: Text) at "/piles/{id}" in Shell {
       if @pile.is_open { <WantedList pile={@pile} materials={@listed}/> }
     </div>
   </div>
+  if @is_manager { <History pile_id={id}/> }
 }
 
 view PileButtons(pile: Pile) {
