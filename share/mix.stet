@@ -22,6 +22,7 @@ pub data Mix { kg: Int = 0, water: Int = 0 }
 pub data Limits { capacity: Capacity, driest: Percent = 50, wettest: Percent = 60 }
   where driest <= wettest, "The lowest moisture can't be above the highest."
 
+pub Portion is fields.Fields
 pub Mix is fields.Fields
 pub Limits is fields.Fields
 

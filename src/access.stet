@@ -58,6 +58,10 @@ pub fn own_loads(db: State, user: User) -> List<Found> {
   visible(user, db.loads.all_with_key(it => it.hauler, user.id).to_list())
 }
 
+pub fn visible_loads(db: State, user: User) -> List<Found> {
+  if is_manager(user) { visible(user, db.loads.all().to_list()) } else { own_loads(db, user) }
+}
+
 pub fn loads_at(db: State, user: User, stage: Stage) -> List<Found> {
   visible(user, db.loads.all_with_key(it => it.stage, stage.name).to_list())
 }

@@ -1,5 +1,6 @@
 // A load as the page shows it, and what its hauler can do: offer it, and cancel it.
 import calls { Seen }
+import fields
 import time
 import server/backend { Now, Tx, User }
 import server/private_rows { Private }
@@ -27,6 +28,8 @@ pub data Load {
   pile_id: Text?,
   pile: Text,  // "" unless it has a place on one
 }
+
+pub Load is fields.Fields
 
 pub fn shown(db: State, found: Found) -> Load {
   Found { id, load, offer } = found

@@ -4,6 +4,7 @@ import calls { CallError }
 import site
 import ./layout { Layout }
 import ./account_screen
+import ./book_screen
 import ./gate_screen
 import ./materials_screen
 import ./my_loads_screen

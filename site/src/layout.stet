@@ -49,6 +49,7 @@ pub view Shell(children: view()) in Layout {
           <a href="/gate" aria-current={current("gate")}><Icon name={icons.scale}/>"Gate"</a>
         }
         <a href="/loads" aria-current={current("loads")}><Icon name={icons.truck}/>"My loads"</a>
+        <a href="/book" aria-current={current("book")}><Icon name={icons.book_open}/>"Book"</a>
         <a href="/materials" aria-current={current("materials")}>
           <Icon name={icons.leaf}/>"Materials"
         </a>

@@ -34,15 +34,21 @@ pub view LoadText(load: Load, names_hauler: Bool = true) {
         {calendar.name(load.day)}
       }
     </small>
-    if not load.note.is_blank() { <small class="note">{load.note}</small> }
-    if not load.reason.is_blank() { <small class="danger">"The site says: {load.reason}"</small> }
+    <Remarks load={load}/>
   </div>
 }
 
-pub view StageBadge(load: Load) {
+pub view Remarks(load: Load) {
+  if not load.note.is_blank() { <small class="note">{load.note}</small> }
+  if not load.reason.is_blank() { <small class="danger">"The site says: {load.reason}"</small> }
+}
+
+pub view StageBadge(load: Load, names_pile: Bool = true) {
   match load.stage {
     :waiting => <span class="badge warning">"Waiting"</span>
-    :accepted => <span class="badge success">"Accepted for {load.pile}"</span>
+    :accepted => <span class="badge success">
+      "Accepted" if names_pile { " for {load.pile}" }
+    </span>
     :delivered => <span class="badge">"Delivered"</span>
     :declined => <span class="badge danger">"Declined"</span>
     :canceled => <span class="badge">"Canceled"</span>

@@ -1,0 +1,104 @@
+// Every load, to search, sort and download. A hauler gets only their own.
+import browser
+import icons { Icon }
+import locale
+import extra/data_table { column, DataTable, Query }
+import ../../share/words
+import ../../src/account
+import ../../src/book
+import ../../src/loads { Load }
+import ../../src/piles { Pile }
+import ./layout { Shell }
+import ./load_text { Remarks, StageBadge }
+import ./weighing { WeighButton }
+
+view BookScreen(
+  edit search: Text = "",
+  edit filter: Text = "",
+  edit sort: Text = "",
+  edit page: Int = 1,
+  edit page_size: Int = 25,
+) at "/book" in Shell {
+  live query = Query {
+    search: @search,
+    filter: @filter,
+    sort: @sort,
+    page: @page,
+    page_size: @page_size,
+  }
+
+  live found = await Server.book.page(Query {
+    search: @search,
+    filter: @filter,
+    sort: @sort,
+    page: @page,
+    page_size: @page_size,
+  })
+
+  live is_manager = await Server.account.is_manager()
+  live all_piles = await Server.piles.list()
+  live table = data_table.table(
+    @found.page.rows,
+    load => load.id,
+    columns(@is_manager),
+    @query,
+    default_sort: "-day",
+    server_total: @found.page.total,
+    is_loading: @found.page.query != @query,
+    on.query: (@search, @filter, @sort, @page, @page_size) = value.parts(),
+  )
+
+  action download() {
+    skip if running
+
+    sheet = await Server.book.spreadsheet(@query)
+    Files.download(File([sheet], "deliveries.csv"))
+  }
+
+  <title>"Delivery book"</title>
+  <header>
+    <hgroup>
+      <h1>"Delivery book"</h1>
+      <p>
+        "{@found.page.total.with_noun("load", "loads")} · {words.weight(@found.delivered_kg)} delivered"
+      </p>
+    </hgroup>
+    <button on.click={download()}><Icon name={icons.download}/>"Download"</button>
+  </header>
+  <DataTable table={@table} label="Loads" empty="No loads have been offered yet.">
+    view cell(load, field) {
+      <BookCell load={load} field={field} all_piles={@all_piles}/>
+    }
+  </DataTable>
+}
+
+fn columns(is_manager: Bool) -> List<data_table.Column> {
+  [
+    column("material", "Material", cell_class: "wrap"),
+    column("day", "Day"),
+    column("hauler", "Hauler"),
+    column("portion.kg", "Weight", numeric: true),
+    column("portion.water", "Water", numeric: true),
+    column("stage", "Status", filter: true, cell_class: "card-top"),
+    column("pile", "Pile"),
+    data_table.actions_column("Actions", width: 100),
+  ].filter(it => is_manager or it.field is not "hauler" | "actions")
+}
+
+view BookCell(load: Load, field: Str, all_piles: [Pile]) {
+  match field {
+    "material" => <div class="load"><strong>{load.material}</strong><Remarks load={load}/></div>
+    "day" => "{locale.date(load.day)}"
+    "hauler" => "{load.hauler}"
+    "portion.kg" => "{words.weight(load.portion.kg)}"
+    "portion.water" => "{load.portion.water}%"
+    "stage" => <StageBadge load={load} names_pile={false}/>
+    "pile" => "{load.pile}"
+    else => {
+      open_pile = all_piles.first_where(it => it.id == load.pile_id and it.is_open)
+      if load.stage is :delivered and open_pile is some(pile) {
+        <WeighButton load={load} pile={pile}/>
+      }
+    }
+  }
+}

@@ -1,0 +1,58 @@
+import test_tabs { css }
+import server/scenarios { wait }
+import ../share/mix { Portion }
+import ./gate
+import ./main { play }
+import ./yard { offered, seen, Yard }
+
+// Ann's scraps came in at 420 kg, Bo's chips are on their way, and his grounds are waiting.
+fn part_way() -> Yard {
+  site = Yard()
+  _ = offered(site.bo, 1_000, site.grounds, day: 4, note: "=1+1")
+  (scraps, _) = site.accepted_pair()
+  site.manager.send(Server.gate.weigh_in(seen(site.ann, scraps), Portion { kg: 420, water: 78 }))
+  site
+}
+
+test "a manager reads, sorts and searches the book, and corrects a weight"
+    with scenarios, test_tabs {
+  play(() => {
+    site = part_way()
+    tab = site.manager.open_tab("/book")
+    expect tab.is_visible("3 loads · 420 kg delivered")
+    expect tab.texts(css("td strong")) == ["Grounds", "Chips", "Scraps"]
+    tab.click("Weight")
+    expect tab.texts(css("td strong")) == ["Chips", "Scraps", "Grounds"]
+
+    tab.type(css("input[type=search]"), "ANN north")
+    wait(1s)
+    expect tab.texts(css("tbody td"))
+      == ["Scraps", "Mar 2, 2027", "ann", "420 kg", "78%", "Delivered", "North", "Correct"]
+    tab.click("Correct 420 kg Scraps")
+    tab.type("Weight (kg)", "402")
+    tab.click("Record it")
+    expect tab.is_visible("1 load · 402 kg delivered") and site.held().kg == 702
+  })
+}
+
+test "a hauler's book and its download have only their own loads" with scenarios, test_tabs {
+  play(() => {
+    tab = part_way().bo.open_tab("/book")
+    expect tab.is_visible("2 loads · 0 kg delivered")
+    tab.click("Download")
+    expect tab.downloads()[0].text().lines()[1..] == [
+      `"2027-03-04","bo","Grounds","1000","1000","55","waiting","","'=1+1"`,
+      "2027-03-02,bo,Chips,300,300,20,accepted,North,",
+    ]
+  })
+}
+
+test "the book filters by status, and its total covers every page" with scenarios {
+  play(() => {
+    manager = part_way().manager
+    accepted = manager.send(Server.book.page(Query { filter: "stage:accepted" }))
+    expect accepted.page.rows.map(load => load.material) == ["Chips"]
+    second = manager.send(Server.book.page(Query { page: 2, page_size: 1 }))
+    expect second.page.rows.map(load => load.material) == ["Chips"] and second.delivered_kg == 420
+  })
+}
