@@ -62,3 +62,7 @@ span.verdict { padding: .25rem .5rem; border-radius: var(--radius); background: 
 .cards > .pair { align-content: space-between }
 .pair-loads { display: grid; grid-template-columns: 1fr auto 1fr; gap: .75rem }
 .pair-loads > svg { margin-top: .2rem; color: var(--primary-text) }
+
+.bench .loads { max-height: 24rem; overflow-y: auto }
+.bench .loads > li > .load { flex-basis: 8rem }
+.trial { padding: 1rem; border-radius: var(--radius); background: var(--muted); --gap: .75rem }

@@ -87,3 +87,26 @@ test "a hauler can't see the queue, or decline a load" with scenarios, test_tabs
     expect site.bo.send(Server.decisions.decline(load, "")) fails e and e.kind is :forbidden
   })
 }
+
+test "a manager tries loads on a pile, and accepts two of their own choosing"
+    with scenarios, test_tabs {
+  play(() => {
+    site = Yard()
+    _ = site.accepted(1_000, site.grounds)
+    _ = (
+      offered(site.ann, 400, site.scraps),
+      offered(site.bo, 100, site.chips),
+      offered(site.bo, 700, site.grounds),
+    )
+    tab = site.manager.open_tab("/piles/{site.north}")
+    expect tab.texts(css(".bench li .badge"))
+      == ["62.1%, too wet", "51.8%, in range", "55.0%, in range"]
+    tab.click("Try 400 kg Scraps")
+    expect tab.texts(css(".bench li .badge")) == ["59.3%, in range", "No room"]
+    expect tab.is_disabled("Accept it")
+    tab.click("Try 100 kg Chips")
+    expect tab.is_disabled("Try 700 kg Grounds")
+    tab.click("Accept both")
+    expect tab.is_visible("1,500 of 2,000 kg") and tab.texts(css(".bench .badge")) == ["No room"]
+  })
+}

@@ -3,6 +3,7 @@ import calls
 import locale
 import ../../src/account
 import ../../src/piles { Pile }
+import ./bench { Bench }
 import ./gauges { PileBadge, PileReading }
 import ./history_views { History }
 import ./layout { Shell }
@@ -29,6 +30,7 @@ view PileScreen(id: Text) at "/piles/{id}" in Shell {
       <PileReading pile={@pile}/>
       if @pile.is_open { <WantedList pile={@pile} materials={@listed}/> }
     </div>
+    if @is_manager and @pile.is_open { <Bench pile={@pile}/> }
   </div>
   if @is_manager { <History pile_id={id}/> }
 }
