@@ -6,7 +6,8 @@ pub fn weight(kg: Int) -> Text { "{kg.with_commas()} kg" }
 
 pub fn amount(weights: Amount) -> Text {
   Amount { least, most } = weights
-  if least == most { weight(most) } else { "{least.with_commas()}–{weight(most)}" }
+  if least == most { return weight(most) }
+  if least == 1 { "up to {weight(most)}" } else { "{least.with_commas()}–{weight(most)}" }
 }
 
 pub fn moisture(held: Mix, limits: Limits) -> Text {

@@ -43,7 +43,7 @@ test "a hauler reads the list, and can't change it" with scenarios, test_tabs {
     (ann, straw) = (joined("ann"), Details { name: "Straw", water: 12 })
     id = signed_in("admin").send(Server.materials.add(straw))
     tab = ann.open_tab("/materials")
-    expect tab.texts(css("tbody td")) == ["Straw", "12%", "Taken"]
+    expect tab.texts(css("tbody td")) == ["Straw", "12%", "Welcome"]
     expect not tab.is_visible("Add a material")
 
     hay = Details { name: "Hay", water: 15 }

@@ -42,7 +42,8 @@ test "a manager is shown a pair with the piles that it suits, and accepts it"
     )
     tab = site.manager.open_tab("/queue")
     expect tab.texts(css(".pair .load strong")) == ["400 kg Scraps", "300 kg Chips"]
-    expect tab.texts(css(".pair .verdict")) == ["North · 54.3%", "South · 54.3%"]
+    expect tab.texts(css(".pair .verdict"))
+      == ["Accept for North ends at 54.3%", "Accept for South ends at 54.3%"]
 
     tab.click("Accept 400 kg Scraps and 300 kg Chips for South")
     expect tab.count(css(".pair")) == 0 and tab.texts(css(".load strong")) == ["50 kg Chips"]

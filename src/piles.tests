@@ -70,14 +70,14 @@ test "the yard says what's wanted, and what would mend a flagged pile" with scen
     (_, chips) = site.accepted_pair()
     tab = site.ann.open_tab("/")
     expect tab.texts(css(".wanted li"))
-      == ["Scraps 1–200 kg", "Grounds 1–1,300 kg", "Chips 1–100 kg"]
+      == ["Scraps up to 200 kg", "Grounds up to 1,300 kg", "Chips up to 100 kg"]
     expect tab.is_visible("One way to fill it: 766 kg Scraps with 534 kg Chips.")
     expect tab.count(css(".flag")) == 0
 
     site.bo.send(Server.loads.cancel(seen(site.bo, chips)))
     scenarios.wait(5s)
     expect tab.texts(css(".flag"))
-      == ["North is too wet, at 80.0%. 200–400 kg Chips would bring it back."]
+      == ["North is too wet, at 80.0%. It can be brought back with 200–400 kg Chips."]
     expect tab.texts(css(".wanted li")) == ["Grounds 1,600 kg", "Chips 200–400 kg"]
 
     expect site.accepted(199, site.chips) fails e and e.message.contains("too wet")

@@ -18,14 +18,14 @@ test "the queue shows what each load would do to each pile, and follows an accep
     tab = site.manager.open_tab("/queue")
     expect tab.texts(css("nav .badge")) == ["3"]
     expect tab.texts(css(".waiting .verdict")) == [
-      "North · 59.2%", "South · 80.0%",
-      "North: too dry, 45.0%", "South: no room",
-      "North · 57.3%", "South · 80.0%",
+      "Accept for North ends at 59.2%", "Accept for South ends at 80.0%",
+      "North too dry, 45.0%", "South no room",
+      "Accept for North ends at 57.3%", "Accept for South ends at 80.0%",
     ]
 
     tab.click("Accept 200 kg Scraps for North")
     expect tab.texts(css(".waiting .load strong")) == ["400 kg Chips", "100 kg Scraps"]
-    expect tab.is_visible("North: too wet, 60.8%")
+    expect tab.texts(css(".waiting .verdict"))[2] == "North too wet, 60.8%"
     expect tab.is_visible("59.2% · room for 800 kg") and tab.is_visible("Empty · room for 300 kg")
   })
 }

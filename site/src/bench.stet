@@ -22,7 +22,9 @@ pub view Bench(pile: Pile) {
     skip if running
 
     match @ticked {
+      // allow(unchecked-edit): No refresh changes a ticked copy.
       [one] => await Server.decisions.accept(Seen.of(one), pile.id)
+      // allow(unchecked-edit): The same goes for two.
       [one, other] => await Server.decisions.accept_pair(Seen.of(one), Seen.of(other), pile.id)
       else => return
     }

@@ -25,8 +25,9 @@
 }
 
 .reading { display: flex; justify-content: space-between; align-items: end; gap: 1rem }
-.reading strong { display: block; font: 600 2rem/1.15 var(--font-heading) }
+.reading strong { font: 600 2rem/1.15 var(--font-heading) }
+.reading p { margin: 0; white-space: nowrap }
 
-.heap { width: 7.5rem; height: auto }
+.heap { flex: 0 1 7.5rem; min-width: 0; height: auto }
 .heap .full { fill: var(--muted); stroke: var(--input); stroke-width: .75; stroke-dasharray: 2 2 }
 .heap .held { fill: var(--soil) }

@@ -7,7 +7,7 @@ import ../../src/piles { Pile }
 // A scale from 0% to 100% water, with the pile's range and a needle at its moisture.
 pub view MoistureGauge(held: Mix, limits: Limits) {
   <div
-    class="gauge"
+    class="gauge muted"
     role="img"
     aria-label="Moisture: {words.moisture(held, limits)}. Range: {words.range(limits)}."
   >
@@ -51,7 +51,11 @@ pub view PileBadge(pile: Pile) {
 pub view PileReading(pile: Pile) {
   <div class="reading">
     <div>
-      <strong>{words.moisture(pile.held, pile.limits)}</strong>
+      <p>
+        <strong>{words.moisture(pile.held, pile.limits)}</strong> if pile.held.kg > 0 {
+          <small class="muted">" moisture"</small>
+        }
+      </p>
       <small>"{pile.held.kg.with_commas()} of {words.weight(pile.limits.capacity)}"</small>
     </div>
     <Heap pile={pile}/>

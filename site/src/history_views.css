@@ -9,6 +9,7 @@
   background: var(--card);
 }
 
+.chart + small { display: block; margin-block: .25rem 1.5rem }
 .chart > div { position: relative; flex: 1 }
 
 .chart > div::before {

@@ -64,7 +64,7 @@ view MaterialTable(listed: List<Material>, may_edit: Bool, on.choose: Text) {
         "details.water" => <span class="water-bar" style.--water="{details.water}%">
           "{details.water}%"
         </span>
-        "details.is_taken" if details.is_taken => <span class="status success">"Taken"</span>
+        "details.is_taken" if details.is_taken => <span class="status success">"Welcome"</span>
         "details.is_taken" => <span class="status">"Paused"</span>
         else => <button
           class="ghost small"

@@ -34,7 +34,7 @@ view MyLoadsScreen(material: Text = "") at "/loads" in Shell {
         <OfferForm materials={@taken} suggested={material}/>
       }
     </div>
-    <div class="wide stack">
+    <div class="card wide stack">
       <h2>"Still to come"</h2>
       if @coming.is_empty() {
         <div class="empty"><Icon name={icons.truck}/><p>"You have no loads to bring."</p></div>

@@ -17,8 +17,7 @@ pub view PairCard(pair: Pair) {
       <Icon name={icons.plus}/>
       <LoadText load={pair.second}/>
     </div>
-    <div class="row verdicts">
-      <small>"Accept both for"</small>
+    <div class="verdicts">
       for pile in pair.piles {
         <Verdict
           pile={pile}

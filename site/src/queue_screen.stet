@@ -22,7 +22,7 @@ view QueueScreen() at "/queue" in Shell {
   <header>
     <hgroup>
       <h1>"Queue"</h1>
-      <p>"Each button shows the moisture that its pile would end up at."</p>
+      <p>"Which pile can take each load, and the moisture that it would end up at."</p>
     </hgroup>
   </header>
   if @open.is_empty() {

@@ -1,6 +1,5 @@
 // A waiting load, with what it would do to each open pile.
 import calls { Seen }
-import icons { Icon }
 import widgets/dialog { Dialog }
 import widgets/toasts
 import ../../share/mix { Mix }
@@ -19,7 +18,7 @@ pub view WaitingRow(load: Load, chances: Outlook?, open: [Pile]) {
 
   <li>
     <LoadText load={load}/>
-    <div class="row verdicts">
+    <div class="verdicts">
       for pile in open {
         <Verdict
           pile={pile}
@@ -54,10 +53,14 @@ pub view WaitingRow(load: Load, chances: Outlook?, open: [Pile]) {
 pub view Verdict(pile: Pile, after: Mix, ...button) {
   moisture = words.moisture(after, pile.limits)
   match after.problem(pile.limits) {
-    none => <button class="small verdict fits" ...>
-      <Icon name={icons.check}/>"{pile.name} · {moisture}"
+    none => <button class="verdict fits" ...>
+      <span>"Accept for {pile.name}"</span> " " <small>"ends at {moisture}"</small>
     </button>
-    some(:no_room) => <span class="verdict">"{pile.name}: no room"</span>
-    some(problem) => <span class="verdict">"{pile.name}: {problem.words}, {moisture}"</span>
+    some(:no_room) => <div class="verdict">
+      <span>{pile.name}</span> " " <small>"no room"</small>
+    </div>
+    some(problem) => <div class="verdict">
+      <span>{pile.name}</span> " " <small>"{problem.words}, {moisture}"</small>
+    </div>
   }
 }

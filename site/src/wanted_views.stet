@@ -43,7 +43,7 @@ view FillingRecipe(pile: Pile, taken: [Material]) {
   dry = taken.min_by(it => it.details.water)?.details else return
 
   if wanted.recipe(pile.held, pile.limits, wet.water, dry.water) is some(recipe) {
-    <small class="recipe">
+    <small class="muted">
       "One way to fill it: {words.weight(recipe.wet_kg)} {wet.name} "
       "with {words.weight(recipe.dry_kg)} {dry.name}."
     </small>
@@ -62,7 +62,7 @@ pub view Flags(open: [Pile], materials: [Material]) {
           "{pile.name} is {problem.words}, at {words.moisture(pile.held, pile.limits)}."
         </strong>
         if wishes(pile, materials).min_by(wish => wish.1.least) is some((material, amount)) {
-          " {words.amount(amount)} {material.details.name} would bring it back."
+          " It can be brought back with {words.amount(amount)} {material.details.name}."
         } else {
           " No single load can bring it back."
         }

@@ -31,8 +31,17 @@ view YardScreen() at "/" in Shell {
       <button class="primary" on.click={@is_opening = true}>
         <Icon name={icons.plus}/>"Open a pile"
       </button>
+    } else {
+      <a class="button primary" href="/loads"><Icon name={icons.plus}/>"Offer a load"</a>
     }
   </header>
+  if @is_manager and @listed.is_empty() {
+    <p class="alert">
+      <span>
+        "Haulers can't offer anything yet. " <a href="/materials">"List your materials."</a>
+      </span>
+    </p>
+  }
   <Flags open={@open} materials={@listed}/>
   if @open.is_empty() {
     <div class="empty"><Icon name={icons.shovel}/><p>"No piles are open."</p></div>
