@@ -1,0 +1,96 @@
+#!/usr/bin/env python3
+# Fills the built server as a large site would, with 3,000 loads, 1,000 of them waiting, and 20 piles.
+# No two waiting loads go together, which is the longest search. Each screen's query has to answer
+# in good time, and the figures have to be the same after the server is killed.
+import http.client, json, os, subprocess, time, uuid
+
+PORT = int(os.environ["PORT"])
+ADMIN = {"email": "admin@example.com", "password": "a-long-password"}
+cookie = ""
+
+
+def start():
+    settings = dict(os.environ, ADMIN_EMAIL=ADMIN["email"], ADMIN_PASSWORD=ADMIN["password"])
+    server = subprocess.Popen([os.environ["PROGRAM"]], env=settings, stderr=open("server.log", "a"))
+    for _ in range(300):
+        try:
+            connection = http.client.HTTPConnection("127.0.0.1", PORT, timeout=30)
+            connection.connect()
+            return server, connection
+        except OSError:
+            time.sleep(0.1)
+    server.kill()
+    raise SystemExit("The server didn't start.")
+
+
+def call(name, **arguments):
+    global cookie
+    headers = {
+        "content-type": "application/json",
+        "origin": f"http://127.0.0.1:{PORT}",
+        "idempotency-key": str(uuid.uuid4()),
+        "cookie": cookie,
+    }
+    connection.request("POST", f"/_calls/{name}", json.dumps(arguments), headers)
+    reply = connection.getresponse()
+    body = reply.read()
+    assert reply.status == 200, (name, reply.status, body)
+    if given := reply.headers.get_all("set-cookie"):
+        cookie = "; ".join(line.split(";")[0] for line in given)
+    return json.loads(body)
+
+
+def timed(name, **arguments):
+    began = time.monotonic()
+    result = call(name, **arguments)
+    seconds = time.monotonic() - began
+    print(f"{name}: {seconds:.3f} s")
+    assert seconds < 5, f"{name} is too slow."
+    return result
+
+
+def open_pile(name, wettest):
+    limits = {"capacity": 10_000_000, "driest": 50, "wettest": wettest}
+    return call("piles/open", settings={"name": name, "limits": limits})
+
+
+# A hauler may have only 25 loads waiting, so they go onto a pile in batches.
+def accept_loads(count, offer, pile_id):
+    for _ in range(count // 25):
+        for _ in range(25):
+            call("loads/offer", offer=offer)
+        for load in call("queue/waiting"):
+            call("decisions/accept", seen=load, pile_id=pile_id)
+
+
+server, connection = start()
+try:
+    call("account/sign_in", **ADMIN)
+    call("materials/add_common")
+    scraps = call("materials/list")[0]["id"]
+    sump = open_pile("Sump", wettest=100)
+    offer = {"material_id": scraps, "kg": 3_333, "day": time.strftime("%Y-%m-%d"), "note": "x" * 200}
+    accept_loads(3_000, offer, sump)
+    for load in timed("gate/expected")[:1_000]:
+        call("gate/put_back", seen=load)
+
+    # Heavy loads fill the sump again, so that no pile takes a waiting load by itself.
+    for load in call("gate/expected")[:40]:
+        call("gate/weigh_in", seen=load, portion={"kg": 86_683, "water": 80})
+    for number in range(19):
+        open_pile(f"Bay {number}", wettest=60)
+
+    assert timed("queue/pairs") == []
+    assert len(timed("outlook/of_waiting")) == 1_000
+    assert len(timed("outlook/unmatched")) == 8
+    assert len(timed("history/of_pile", pile_id=sump)) == 4_041
+    assert timed("book/page", query={"search": "scraps", "sort": "hauler"})["page"]["total"] == 3_000
+    assert len(timed("book/spreadsheet", query={}).splitlines()) == 3_001
+
+    server.kill()
+    server.wait()
+    server, connection = start()
+    assert call("piles/one", id=sump)["held"] == {"kg": 10_000_000, "water": 800_000_000}
+finally:
+    server.kill()
+    server.wait()
