@@ -1,8 +1,8 @@
 import calls { Edit }
-import test_tabs { css }
+import test_tabs { css, open_blank_tab }
 import server/scenarios { anonymous, wait }
+import ./account { sign_in_by_form }
 import ./main { play }
-import ./materials { Details }
 import ./yard { march, offered, seen, Yard }
 
 test "a hauler offers loads, is told of mistakes, and cancels one" with scenarios, test_tabs {
@@ -50,9 +50,7 @@ test "nobody but its hauler can cancel a load, not even a manager" with scenario
 test "a paused or unknown material can't be offered" with scenarios {
   play(() => {
     site = Yard()
-    chips = Details { name: "Chips", water: 20 }
-    pausing = Edit.of(chips, Details { ..chips, is_taken: false })
-    _ = site.manager.send(Server.materials.update(site.chips, pausing))
+    site.pause_chips()
     expect offered(site.ann, 10, site.chips) fails e
       and e.message == "The site isn't taking Chips just now."
     expect offered(site.ann, 10, "gravel") fails e and e.kind is :not_found
@@ -96,7 +94,25 @@ test "canceling half of a pair flags the pile on everyone's screen" with scenari
     wait(5s)
     expect office.is_visible("Flagged: too wet") and office.is_visible("80.0%")
     expect office.is_visible("400 of 2,000 kg")
+    band = office.attribute(css(".track"), "style") else ""
+    expect band.contains("--driest: 50%") and band.contains("--wettest: 60%")
     expect office.attribute(css(".needle"), "style")?.contains("left: 80%") == true
     expect office.attribute(css(".heap .held"), "transform")?.starts_with("scale(0.447") == true
+  })
+}
+
+test "a hauler west of the server can still offer for today in their evening"
+    with scenarios, test_tabs {
+  play(() => {
+    site = Yard()
+    wait(18h)
+    tab = open_blank_tab()
+    tab.set_time_zone("America/Los_Angeles")
+    tab.visit("/loads?material={site.chips}")
+    sign_in_by_form(tab, "ann", "a-password")
+    expect tab.value("Day") == "2027-03-01"
+    tab.type("Weight (kg)", "300")
+    tab.click("Offer it")
+    expect tab.is_visible("20% water · today")
   })
 }

@@ -1,7 +1,7 @@
 import test_tabs { css }
 import server/scenarios { wait }
 import ./main { play }
-import ./yard { offered, seen, Yard }
+import ./yard { new_pile, offered, seen, Yard }
 import ./loads
 
 test "a hauler learns a load's chances while typing it" with scenarios, test_tabs {
@@ -53,5 +53,28 @@ test "a load isn't taken for its own partner, and another hauler isn't sent its 
     half_enough = offered(site.bo, 100, site.chips)
     expect site.bo.send(Server.outlook.of_waiting()).get(half_enough) is some(:needs(_))
     expect site.ann.send(Server.outlook.of_waiting()).size == 0
+  })
+}
+
+test "a paused material isn't asked for" with scenarios, test_tabs {
+  play(() => {
+    site = Yard()
+    _ = (site.accepted(1_000, site.grounds), offered(site.bo, 300, site.scraps))
+    site.pause_chips()
+    tab = site.ann.open_tab("/")
+    expect tab.texts(css(".wanted li")) == ["Scraps up to 250 kg", "Grounds up to 1,000 kg"]
+    expect tab.texts(css(".unmatched a")) == ["Offer 200–700 kg Grounds"]
+    expect not tab.has_text(css("main"), "Chips")
+  })
+}
+
+test "a partner is sized for the pile that needs the least of it" with scenarios {
+  play(() => {
+    site = Yard()
+    _ = new_pile(site.manager, "South", 1_000, driest: 60, wettest: 70)
+    :needs(wishes) =
+      site.bo.send(Server.outlook.of_offer(Portion { kg: 400, water: 80 })) else never
+    expect wishes.map(it => (it.material, it.amount.least, it.amount.most))
+      == [("Chips", 80, 200), ("Grounds", 267, 600)]
   })
 }

@@ -110,3 +110,26 @@ test "a manager tries loads on a pile, and accepts two of their own choosing"
     expect tab.is_visible("1,500 of 2,000 kg") and tab.texts(css(".bench .badge")) == ["No room"]
   })
 }
+
+test "a closed pile isn't suggested for a load or a pair" with scenarios, test_tabs {
+  play(() => {
+    site = Yard()
+    for material in [site.scraps, site.chips, site.grounds] { _ = offered(site.ann, 300, material) }
+    site.set_open(false)
+    tab = site.manager.open_tab("/queue")
+    expect tab.count(css(".verdict")) == 0 and tab.count(css(".pair")) == 0
+    expect tab.count(css(".hint", text: "No open pile has room for it.")) == 3
+  })
+}
+
+test "a load whose day has passed is marked, and can still be accepted" with scenarios, test_tabs {
+  play(() => {
+    site = Yard()
+    _ = offered(site.ann, 300, site.grounds)
+    wait(72h)
+    tab = site.manager.open_tab("/queue")
+    expect tab.is_visible("was due Tue, Mar 2")
+    tab.click("Accept 300 kg Grounds for North")
+    expect site.held().kg == 300
+  })
+}

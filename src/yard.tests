@@ -1,5 +1,5 @@
 // The site that most scenes start from, and short ways to act in it.
-import calls { Seen }
+import calls { Edit, Seen }
 import time
 import server/scenarios { TestClient }
 import ../share/mix { Capacity, Kilograms, Limits, Mix, Percent }
@@ -79,4 +79,10 @@ pub fn Yard.held(self) -> Mix { @manager.send(Server.piles.one(@north)).held }
 
 pub fn Yard.set_open(self, is_open: Bool) {
   @manager.send(Server.piles.set_open(Seen.of(@manager.send(Server.piles.one(@north))), is_open))
+}
+
+pub fn Yard.pause_chips(self) {
+  chips = Details { name: "Chips", water: 20 }
+  pausing = Edit.of(chips, Details { ..chips, is_taken: false })
+  _ = @manager.send(Server.materials.update(@chips, pausing))
 }
