@@ -1,6 +1,5 @@
 // Who may see and do what. Queries and mutations get their rows from these functions, and don't
-// test the user themselves. One that's only for managers takes a `Staff`, which nobody else can
-// get.
+// test the user themselves. One that's only for managers takes a `Staff` in place of a `User`.
 import calls
 import server/backend { Tx, User }
 import server/private_rows

@@ -3,18 +3,17 @@ import server/access_test { Customer }
 import server/scenarios { anonymous }
 import server/two_worlds
 import ./account { joined, signed_in }
+import ./decisions
+import ./gate
+import ./loads
 import ./main { play }
 import ./materials { Details }
 import ./people { invited }
 import ./piles { Settings }
-import ./yard { march, Yard, offered, new_pile, seen }
-import ./decisions
-import ./loads
-import ./gate
+import ./yard { march, new_pile, offered, seen, Yard }
 
 // This fails if a user can see or change what's another's, or use what's only for staff. It finds
-// each export by itself. If the app is meant to share
-// something, list that here.
+// each export by itself. If the app is meant to share something, list that here.
 test "each route keeps users apart" with scenarios {
   set_time_limit(5m)
   access_test.run(play, set_up_users, [
@@ -72,6 +71,8 @@ fn set_up_users(name: Str) -> Customer {
   expect signed_out.post("/_calls/sign_out", "").status() == 204
   ((clerk, _), (leaver, leaver_id)) =
     (invited("clerk-{name}", :manager), invited("left-{name}", :manager))
+
+  // Materials and piles are everyone's, so a user's name in one would be taken for a leak.
   material_id = admin.send(Server.materials.add(Details { name: "Grounds {name.size}", water: 55 }))
   pile_id = new_pile(admin, "Bay {name.size}", 1_000)
   loads = List.filled_by(6, _ => seen(user, offered(user, 100, material_id, note: "From {name}")))

@@ -5,8 +5,8 @@ import ../share/mix { Limits, Mix }
 import ../share/words
 import ./access
 import ./account
-import ./state { Event, Moved, State }
 import ./loads
+import ./state { Event, Moved, State }
 
 // Call this after the change, since it notes how the pile then stands.
 pub fn record(edit db: State, edit tx: Tx, pile_id: Str, event: Event, moved: [Moved] = []) {

@@ -2,9 +2,9 @@ import test_tabs { css }
 import server/scenarios
 import ../share/mix { Portion }
 import ./gate
+import ./loads
 import ./main { play }
 import ./yard { new_pile, seen, Yard }
-import ./loads
 
 test "a pile's history shows what threw it out of balance" with scenarios, test_tabs {
   play(() => {

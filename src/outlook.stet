@@ -4,9 +4,9 @@ import server/backend { User }
 import ../share/mix { Portion }
 import ../share/wanted { Amount }
 import ./access { Anonymous }
+import ./loads
 import ./piles { Pile }
 import ./state { State }
-import ./loads
 
 // Some of a material, which would let a load onto a pile if it came too.
 pub data Wish { key material_id: Text, material: Text, amount: Amount }

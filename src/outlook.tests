@@ -1,8 +1,8 @@
 import test_tabs { css }
 import server/scenarios { wait }
+import ./loads
 import ./main { play }
 import ./yard { new_pile, offered, seen, Yard }
-import ./loads
 
 test "a hauler learns a load's chances while typing it" with scenarios, test_tabs {
   play(() => {

@@ -1,9 +1,9 @@
 import test_tabs { css }
 import server/scenarios
 import ./account { joined, signed_in }
+import ./loads
 import ./main { play }
 import ./yard { seen, Yard }
-import ./loads
 
 const north = Settings { name: "North", limits: Limits { capacity: 2_000 } }
 

@@ -124,8 +124,7 @@ pub const store_options: saved_state.Options = saved_state.Options {
   members: members.Options {
     token_transport: :cookie,
     names: :confirmed_emails,
-    // So that an admin who leaves can be removed by another. Any admin can then demote or disable
-    // the rest, so say that in your README.
+    // So that an admin who leaves can be removed by another.
     top_role: Role.admin.rank(),
   },
 }
@@ -142,11 +141,14 @@ pub State is saved_state.Stored {
     State { names, materials, piles, loads, history } = after
     is_manager = tx.role >= Role.manager.rank()
 
+    // Who may change what.
+
     only_own_name = names.all_changes(before.names, (member_id, _, _) => member_id == tx.user_id)
     tx.guard_rule("only a manager sets someone else's name", only_own_name or is_manager)
 
-    materials_kept = is_manager or materials.all_changes(before.materials, (_, _, _) => false)
-    kept_materials = tx.keeps_rule("only a manager changes the materials", materials_kept)
+    same_materials = materials.all_changes(before.materials, (_, _, _) => false)
+    kept_materials =
+      tx.keeps_rule("only a manager changes the materials", is_manager or same_materials)
     proved require kept_materials
 
     only_contents_change = piles.all_changes(before.piles, (_, old_pile, new_pile) => {
@@ -165,6 +167,13 @@ pub State is saved_state.Stored {
     kept_own = tx.keeps_rule("haulers offer and cancel only their own loads", only_own)
     proved require kept_own
 
+    only_managers = is_manager
+      or loads.all_changes(before.loads, (_, was, now) => was is none or now?.stage == :canceled)
+    kept_decisions = tx.keeps_rule("only a manager decides on a load", only_managers)
+    proved require kept_decisions
+
+    // What nobody may do, not even a manager.
+
     offers_stay =
       loads.all_changes(before.loads, (_, was, now) => was is none or now?.offer == was?.offer)
     kept_offers = tx.keeps_rule("an offer is never erased or rewritten", offers_stay)
@@ -173,11 +182,6 @@ pub State is saved_state.Stored {
     in_order = loads.all_changes(before.loads, (_, was, now) => may_follow(was?.stage, now?.stage))
     kept_order = tx.keeps_rule("a load goes through its stages in order", in_order)
     proved require kept_order
-
-    only_managers = is_manager
-      or loads.all_changes(before.loads, (_, was, now) => was is none or now?.stage == :canceled)
-    kept_decisions = tx.keeps_rule("only a manager decides on a load", only_managers)
-    proved require kept_decisions
 
     all_fit = loads.all_changes(before.loads, (_, _, now) => fits_if_accepted(after, now))
     kept_balance = tx.keeps_rule("a load is accepted only if its pile ends up workable", all_fit)

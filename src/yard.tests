@@ -4,10 +4,10 @@ import time
 import server/scenarios { TestClient }
 import ../share/mix { Capacity, Kilograms, Limits, Mix, Percent }
 import ./account { joined, signed_in }
+import ./decisions
 import ./loads { Load, Offer }
 import ./materials { Details }
 import ./piles { Settings }
-import ./decisions
 
 // Scraps are 80% water, chips 20% and grounds 55%. North holds 2,000 kg, at 50–60%.
 pub data Yard {

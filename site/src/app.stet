@@ -1,11 +1,10 @@
-// The page. Each screen is a view with an address. To add one, write it in a file of its own and
-// import that file here.
+// The page. Each screen is a view with an address, in one of the files that's imported here.
 import calls { CallError }
 import site
-import ./layout { Layout }
 import ./account_screen
 import ./book_screen
 import ./gate_screen
+import ./layout { Layout }
 import ./materials_screen
 import ./my_loads_screen
 import ./people_screen

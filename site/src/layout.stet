@@ -6,8 +6,8 @@ import widgets/dialog
 import widgets/menus
 import widgets/toasts
 import ../../src/account
-import ./sign_in { SignInAgain }
 import ../../src/queue
+import ./sign_in { SignInAgain }
 
 // Goes around every screen, including the sign-in form.
 pub view Layout(children: view()) {

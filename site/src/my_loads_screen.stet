@@ -3,13 +3,13 @@ import calls
 import icons { Icon }
 import widgets/dialog
 import ../../src/loads { Load }
+import ../../src/materials
 import ../../src/outlook { Outlook }
+import ../../src/piles { Pile }
 import ./layout { Shell }
 import ./load_text { effect_of_leaving, LoadText, StageBadge, title }
 import ./offer_form { OfferForm }
 import ./outlook_views { sentence }
-import ../../src/materials
-import ../../src/piles { Pile }
 
 view MyLoadsScreen(material: Text = "") at "/loads" in Shell {
   live coming = await Server.loads.mine()

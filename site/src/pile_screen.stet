@@ -2,6 +2,7 @@
 import calls
 import locale
 import ../../src/account
+import ../../src/materials
 import ../../src/piles { Pile }
 import ./bench { Bench }
 import ./gauges { PileBadge, PileReading }
@@ -9,7 +10,6 @@ import ./history_views { History }
 import ./layout { Shell }
 import ./pile_forms { PileEditor }
 import ./wanted_views { WantedList }
-import ../../src/materials
 
 view PileScreen(id: Text) at "/piles/{id}" in Shell {
   live pile = await Server.piles.one(id)

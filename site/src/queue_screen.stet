@@ -1,5 +1,7 @@
 // Where a manager answers the waiting loads.
 import icons { Icon }
+import ../../src/materials
+import ../../src/outlook
 import ../../src/piles
 import ../../src/queue
 import ./gauges { PileTile }
@@ -7,8 +9,6 @@ import ./layout { Shell }
 import ./pair_card { PairCard }
 import ./waiting_row { WaitingRow }
 import ./wanted_views { Flags }
-import ../../src/materials
-import ../../src/outlook
 
 view QueueScreen() at "/queue" in Shell {
   live waiting = await Server.queue.waiting()

@@ -4,13 +4,13 @@ import locale
 import ../../share/words
 import ../../src/account
 import ../../src/materials { Material }
+import ../../src/outlook
 import ../../src/piles { Pile }
 import ./gauges { PileBadge, PileReading }
 import ./layout { Shell }
 import ./outlook_views { UnmatchedLoads }
 import ./pile_forms { NewPile }
 import ./wanted_views { Flags, WantedList }
-import ../../src/outlook
 
 view YardScreen() at "/" in Shell {
   live all_piles = await Server.piles.list()
