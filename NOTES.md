@@ -29,6 +29,8 @@ The book:
 - A pile's history is only ever added to.
 
 ## Other rules
+- A pile's moisture and room count accepted loads as if they had come. The two loads of a pair may be for different days.
+- Moisture is shown to the nearest tenth, except that a flagged pile never shows a figure inside its range.
 - Water content and moisture ranges are whole percentages. A load weighs 1 to 100,000 kg, and a pile holds up to 10,000,000 kg.
 - Materials and piles are never removed. A material can be paused, which stops new offers of it, and a pile can be closed and reopened.
 - No two materials share a name, and no two open piles do. Case and outer spaces don't count.
@@ -41,3 +43,5 @@ The book:
 - The queue suggests one partner for each load that has any: the one that has waited longest, preferring one that isn't in a pair already. A manager may accept any two loads that fit together.
 - Haulers can learn the material and weight of other people's waiting loads, so that they can offer a partner. The yard asks for partners for the eight stuck loads that have waited longest, and names the three lightest materials for each.
 - A manager can put an accepted load back in the queue, where it keeps its old place, and can correct a delivered load's figures while its pile is open. Either may flag the pile.
+- A closed pile that's out of range keeps its flag, but gets no warning at the top of the yard.
+- Nobody is mailed about a load. Open screens update by themselves.
