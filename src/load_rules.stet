@@ -30,6 +30,11 @@ fn fits_if_accepted(after: State, now: Load?) -> Bool {
     and limits.driest * held.kg <= held.water <= limits.wettest * held.kg
 }
 
+// Weighing in isn't held to a pile's range, so it mustn't be a way onto some other pile.
+fn stays_on_its_pile(was: Load?, now: Load?) -> Bool {
+  now?.stage != :delivered or now?.placement?.pile_id == was?.placement?.pile_id
+}
+
 // ## What a load adds to its pile
 
 fn placed_kg(load: Load) -> Int {

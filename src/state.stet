@@ -187,6 +187,11 @@ pub State is saved_state.Stored {
     kept_balance = tx.keeps_rule("a load is accepted only if its pile ends up workable", all_fit)
     proved require kept_balance
 
+    same_pile = loads.all_changes(before.loads, (_, was, now) => stays_on_its_pile(was, now))
+    kept_place =
+      tx.keeps_rule("a load is delivered to the pile that it was accepted for", same_pile)
+    proved require kept_place
+
     closed_stay = piles.all_changes(
       before.piles,
       (_, was, now) => was?.is_open != false or now?.held == was?.held,

@@ -18,11 +18,17 @@ fn sample(water: Percent = 55) -> State {
   db
 }
 
-// Puts Ann's load on North, with none of the mutations' checks.
-fn force(edit db: State, stage: Stage = :accepted, kg: Kilograms = 100, water: Percent = 55) {
-  placement = Placement { pile_id: "north", portion: Portion { kg, water } }
+// Puts Ann's load on a pile, with none of the mutations' checks.
+fn force(
+  edit db: State,
+  stage: Stage = :accepted,
+  kg: Kilograms = 100,
+  water: Percent = 55,
+  pile_id: Str = "north",
+) {
+  placement = Placement { pile_id, portion: Portion { kg, water } }
   db.loads.put("load", Load { ..offered_by("ann"), stage, placement })
-  _ = db.piles.update("north", pile => { pile.held = Mix {}.plus(placement.portion) })
+  _ = db.piles.update(pile_id, pile => { pile.held = Mix {}.plus(placement.portion) })
 }
 
 // Returns the name of the rule that this edit breaks, or "" if it's allowed.
@@ -109,6 +115,20 @@ test "a pile holds just what its loads add up to" {
 
 test "a load can't get onto a pile by skipping its acceptance" {
   expect broken("meg", manager, db => force(edit db, :delivered)).contains("in order")
+}
+
+test "a load can't change piles as it's weighed in or corrected" {
+  var before = sample()
+  before.piles.insert("south", Pile { ..north, name: "South" })
+  force(edit before, each(:accepted, :delivered))
+  expect broken("meg", manager, before, db => force(edit db, :delivered, kg: 90)) == ""
+
+  rule = broken("meg", manager, before, db => {
+    db.piles.put("north", north)
+    force(edit db, :delivered, pile_id: "south")
+  })
+
+  expect rule.contains("accepted for")
 }
 
 test "what's on a closed pile doesn't change" {
