@@ -174,6 +174,14 @@ pub State is saved_state.Stored {
 
     // What nobody may do, not even a manager.
 
+    materials_stay = materials.all_changes(before.materials, (_, _, now) => now is not none)
+    kept_listed = tx.keeps_rule("a material is never removed", materials_stay)
+    proved require kept_listed
+
+    piles_stay = piles.all_changes(before.piles, (_, _, now) => now is not none)
+    kept_standing = tx.keeps_rule("a pile is never removed", piles_stay)
+    proved require kept_standing
+
     offers_stay =
       loads.all_changes(before.loads, (_, was, now) => was is none or now?.offer == was?.offer)
     kept_offers = tx.keeps_rule("an offer is never erased or rewritten", offers_stay)

@@ -73,6 +73,19 @@ test "haulers offer and cancel only their own loads" {
   expect broken("bo", each(0, 1, 5), db => db.loads.put(id, load)).contains("their own loads")
 }
 
+test "a material is never removed, whether or not it has been offered" {
+  var before = sample()
+  before.materials.insert("hay", Material { name: "Hay", water: 15 })
+  rule = broken("meg", manager, before, db => db.materials.remove(each("hay", "grounds")))
+  expect rule == "a material is never removed"
+}
+
+test "a pile is never removed, even if it's empty" {
+  var before = sample()
+  before.piles.put("north", Pile { ..north, is_open: each(true, false) })
+  expect broken("meg", manager, before, db => db.piles.remove("north")) == "a pile is never removed"
+}
+
 test "an offer is never erased or rewritten" {
   (hauler, kg) = each(("ann", 1), ("bo", 100))
   rewritten = Load { ..offered_by(hauler, kg), stage: :canceled }
