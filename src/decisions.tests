@@ -129,6 +129,27 @@ test "if a load is canceled just as it's accepted, only one of the two happens" 
   })
 }
 
+test "if a pile is closed just as a load is accepted for it, only one of the two happens"
+    with scenarios {
+  play(() => {
+    (site, (meg, _)) = (Yard(), invited("meg", :manager))
+    load = seen(site.ann, offered(site.ann, 500, site.grounds))
+    north = Seen.of(meg.send(Server.piles.one(site.north)))
+    simulate(only: [], () => {
+      replies = tasks.map_index(2, i => match i {
+        0 => site.manager.post_call(Server.decisions.accept(load, site.north))
+        else => meg.post_call(Server.piles.set_open(north, false))
+      })
+
+      expect replies.count(reply => reply.status() == 200) == 1
+      expect meg.send(Server.piles.one(site.north)).is_open == (replies[0].status() == 200)
+    })
+
+    site.ann.send(Server.loads.cancel(seen(site.ann, load.value.id)))
+    expect site.held() == Mix {}
+  })
+}
+
 test "a pair is saved once and whole, through a crash or a failing disk" with scenarios {
   set_time_limit(3m)
   play(() => {

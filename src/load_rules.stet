@@ -35,6 +35,21 @@ fn stays_on_its_pile(was: Load?, now: Load?) -> Bool {
   now?.stage != :delivered or now?.placement?.pile_id == was?.placement?.pile_id
 }
 
+// ## Loads that are on their way
+
+// Whether a load is on its way to a pile that's closed, or isn't there.
+fn State.strands(self, load: Load?) -> Bool {
+  pile_id = load?.placement?.pile_id else return false
+  load?.stage == :accepted and @piles.get(pile_id)?.is_open != true
+}
+
+// This is true of a new server, and `State.invariants` proves that it stays true.
+pub spec fn State.strands_no_load(self) -> Bool {
+  every id: Text { not @strands(@loads.row(id)) }
+}
+
+pub proof fn new_state_strands_no_load() { claim State {}.strands_no_load() }
+
 // ## What a load adds to its pile
 
 fn placed_kg(load: Load) -> Int {

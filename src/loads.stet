@@ -116,7 +116,30 @@ fn check_day(day: time.Date, now: Moment) {
 
 // A load that isn't coming can't be made to, so this goes through even if it unbalances a pile.
 export mutation cancel(user: User, edit db: State, edit tx: Tx, seen: Seen<Load>) {
+  // Nothing that has become of a load's pile or material can take away its hauler's right to
+  // cancel.
+  claim if (old db).strands_no_load() and user.id == old tx.user_id {
+    succeeds == may_cancel(old db, user, seen.value)
+  }
+
+  claim if succeeds { db.loads.row(seen.value.id)?.stage == :canceled }
+
   found = to_decide(db, user, seen, [:waiting, :accepted])
   access.check_is_hauler(tx, found)
   ledger.withdraw(edit db, edit tx, found, stage: :canceled, event: :canceled)
+}
+
+// The load is the user's own, is still to come, and is as their screen shows it.
+spec fn may_cancel(db: State, user: User, seen: Load) -> Bool {
+  db.loads.row(seen.id) is some(stored)
+    and stored.offer.owner == user.id
+    and stored.stage is :waiting | :accepted
+    and is_current(db, user, seen)
+}
+
+pub spec fn is_current(db: State, user: User, seen: Load) -> Bool {
+  stored = db.loads.row(seen.id) else return false
+  found = access.read_load(user, seen.id, stored) else return false
+  current = shown(db, found) catch _ { return false }
+  current == seen
 }

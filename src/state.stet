@@ -235,5 +235,22 @@ pub State is saved_state.Stored {
     )
     kept_water = checks.keeps_rule("a pile has the water that its loads do", water_adds_up)
     proved require kept_water
+
+    // A load can't be taken off a closed pile, so its hauler could no longer cancel it. Ruling that
+    // out takes two rules, since it could come from saving a load or from closing a pile.
+    sent_to_open = after.loads.all_changes(before.loads, (_, _, now) => not after.strands(now))
+    kept_open = checks.keeps_rule("a load is only on its way to an open pile", sent_to_open)
+    proved require kept_open
+
+    none_expected = after.piles.all_changes(before.piles, (id, _, now) => {
+      now?.is_open == true or after.loads.count_by(it => it.expected_at, id) == 0
+    })
+
+    kept_expected =
+      checks.keeps_rule("a pile isn't closed while a load is on its way", none_expected)
+    proved require kept_expected
+
+    // Those two are enough for every load, and so the index misses none.
+    proved require if before.strands_no_load() and checks.have_passed() { after.strands_no_load() }
   }
 }

@@ -31,6 +31,10 @@ fn force(
   _ = db.piles.update(pile_id, pile => { pile.held = Mix {}.plus(placement.portion) })
 }
 
+fn close_north(edit db: State) {
+  _ = db.piles.update("north", pile => { pile.is_open = false })
+}
+
 // Returns the name of the rule that this edit breaks, or "" if it's allowed.
 fn broken(
   user_id: Str,
@@ -144,11 +148,19 @@ test "a load can't change piles as it's weighed in or corrected" {
   expect rule.contains("accepted for")
 }
 
+test "a pile can be closed once its loads have come, and not before" {
+  (stage, rule) =
+    each((Stage.delivered, ""), (:accepted, "a pile isn't closed while a load is on its way"))
+  var before = sample()
+  force(edit before, stage)
+  expect broken("meg", manager, before, db => close_north(edit db)) == rule
+}
+
 test "what's on a closed pile doesn't change" {
   var before = sample()
   force(edit before, :delivered)
   expect broken("meg", manager, before, db => force(edit db, :delivered, kg: 90)) == ""
-  _ = before.piles.update("north", pile => { pile.is_open = false })
+  close_north(edit before)
   expect broken("meg", manager, before, db => force(edit db, :delivered, kg: 90)).contains("closed")
 }
 
