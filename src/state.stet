@@ -1,5 +1,6 @@
 // What the server saves, and the rules that it follows. Rows are held in memory, and each change is
 // synced to a log on disk before the reply is sent.
+part history_rules
 part load_rules
 
 import time
@@ -207,9 +208,46 @@ pub State is saved_state.Stored {
     kept_closed = tx.keeps_rule("what's on a closed pile doesn't change", closed_stay)
     proved require kept_closed
 
+    // What a pile's history has to say.
+
     history_stays = history.all_old_rows(before.history, _ => false)
     kept_history = tx.keeps_rule("a pile's history is only added to", history_stays)
     proved require kept_history
+
+    piles_noted = piles.all_changes(before.piles, (id, _, _) => gains_line(before, after, id))
+    kept_piles_noted =
+      tx.keeps_rule("each change to a pile adds one line to its history", piles_noted)
+    proved require kept_piles_noted
+
+    // A load that weighs just what was offered leaves its pile as it was, and still needs a line.
+    loads_noted = loads.all_changes(before.loads, (id, was, now) => {
+      place = last_place(was, now) else return true
+      is_in_new_line(before, after, place.pile_id, id)
+    })
+
+    kept_loads_noted = tx.keeps_rule("a new line names each load that moved", loads_noted)
+    proved require kept_loads_noted
+
+    true_figures = history.all_changes(
+      before.history,
+      (key, _, now) => now is some(line) and has_true_figures(after, key.0, line),
+    )
+    kept_figures = tx.keeps_rule("a new line has its pile's true figures", true_figures)
+    proved require kept_figures
+
+    true_events = history.all_changes(
+      before.history,
+      (key, _, now) => now is some(line) and tells_what_happened(before, after, key.0, line),
+    )
+    kept_events = tx.keeps_rule("a new line tells what happened", true_events)
+    proved require kept_events
+
+    signed = history.all_changes(
+      before.history,
+      (_, _, now) => now?.user_id == tx.user_id and now?.at == tx.now,
+    )
+    kept_signed = tx.keeps_rule("a new line says who made the change, and when", signed)
+    proved require kept_signed
   }
 
   // These are proved too, and a new release tests them on the rows that it starts with.

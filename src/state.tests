@@ -18,6 +18,18 @@ fn sample(water: Percent = 55) -> State {
   db
 }
 
+// Adds the line that Meg's change to a pile needs, so that only the rule under test is broken.
+fn note(edit db: State, event: Event, moved: [Moved] = [], pile_id: Str = "north") {
+  Pile { held, limits, .. } = db.piles.get(pile_id) else panic("no such pile")
+  line = Entry { at: Moment.epoch(), user_id: "meg", event, moved, held, limits }
+  db.history.insert((pile_id, "{db.history.size() + 1}"), line)
+}
+
+fn change_north(edit db: State, pile: Pile) {
+  db.piles.put("north", pile)
+  note(edit db, if pile.is_open { :changed } else { :closed })
+}
+
 // Puts Ann's load on a pile, with none of the mutations' checks.
 fn force(
   edit db: State,
@@ -27,12 +39,20 @@ fn force(
   pile_id: Str = "north",
 ) {
   placement = Placement { pile_id, portion: Portion { kg, water } }
+  event: Event = match (db.loads.get("load")?.stage, stage) {
+    (some(:delivered), _) => :corrected
+    (_, :delivered) => :weighed
+    else => :accepted
+  }
+
   db.loads.put("load", Load { ..offered_by("ann"), stage, placement })
   _ = db.piles.update(pile_id, pile => { pile.held = Mix {}.plus(placement.portion) })
+  note(edit db, event, [Moved { load_id: "load", portion: placement.portion }], pile_id)
 }
 
 fn close_north(edit db: State) {
   _ = db.piles.update("north", pile => { pile.is_open = false })
+  note(edit db, :closed)
 }
 
 // Returns the name of the rule that this edit breaks, or "" if it's allowed.
@@ -66,7 +86,7 @@ test "only a manager opens, changes or closes a pile" {
     Pile { ..north, limits: Limits { capacity: 1_000, wettest: 90 } },
     Pile { ..north, is_open: false },
   )
-  expect broken("meg", manager, db => db.piles.put("north", changed)) == ""
+  expect broken("meg", manager, db => change_north(edit db, changed)) == ""
   expect broken("ann", db => db.piles.put(each("north", "new"), changed)).contains("closes a pile")
 }
 
@@ -126,8 +146,8 @@ test "a load can't be made to fit by accepting it at other figures, or for a clo
 test "a pile holds just what its loads add up to" {
   heavier = Pile { ..north, held: Mix { kg: 1 } }
   wetter = Pile { ..north, held: Mix { water: 1 } }
-  expect broken("meg", manager, db => db.piles.put("north", heavier)).contains("weighs")
-  expect broken("meg", manager, db => db.piles.put("north", wetter)).contains("water")
+  expect broken("meg", manager, db => change_north(edit db, heavier)).contains("weighs")
+  expect broken("meg", manager, db => change_north(edit db, wetter)).contains("water")
 }
 
 test "a load can't get onto a pile by skipping its acceptance" {
@@ -165,17 +185,73 @@ test "what's on a closed pile doesn't change" {
 }
 
 test "a pile's history is only added to" {
-  entry = Entry {
-    at: Moment.epoch(),
-    user_id: "meg",
-    event: :opened,
-    moved: [],
-    held: north.held,
-    limits: north.limits,
-  }
-
   var before = sample()
-  before.history.insert(("north", "1"), entry)
-  expect broken("meg", manager, before, db => db.history.put(("north", "2"), entry)) == ""
-  expect broken("meg", manager, before, db => db.history.remove(("north", "1"))).contains("history")
+  note(edit before, :opened)
+  expect broken("meg", manager, before, db => close_north(edit db)) == ""
+  expect broken("meg", manager, before, db => db.history.remove(("north", "1")))
+    .contains("only added to")
+  expect broken("meg", manager, before, db => alter(edit db, line => { line.event = :closed }))
+    .contains("only added to")
+}
+
+// Edits the first line of North's history.
+fn alter(edit db: State, make_edit: fn(edit Entry)) {
+  _ = db.history.update(("north", "1"), make_edit)
+}
+
+test "each change to a pile adds one line to its own history" {
+  var before = sample()
+  before.piles.insert("south", Pile { ..north, name: "South" })
+  changed = each(
+    Pile { ..north, name: "Mine" },
+    Pile { ..north, limits: Limits { capacity: 900 } },
+    Pile { ..north, is_open: false },
+  )
+  noted_under = each("", "south", "north north")
+  rule = broken("meg", manager, before, db => {
+    db.piles.put("north", changed)
+    for pile_id in noted_under.words() { note(edit db, :changed, pile_id: pile_id) }
+  })
+
+  expect rule.contains("adds one line")
+}
+
+test "a load that's weighed in just as it was offered still needs a line" {
+  var before = sample()
+  force(edit before)
+  expect broken("meg", manager, before, db => force(edit db, :delivered)) == ""
+  rule = broken("meg", manager, before, db => {
+    _ = db.loads.update("load", load => { load.stage = :delivered })
+  })
+
+  expect rule.contains("each load that moved")
+}
+
+// Returns the rule that's broken if Ann's load is accepted, with this mistake in its line.
+fn misreported(mistake: fn(edit Entry)) -> Text {
+  broken("meg", manager, db => {
+    force(edit db)
+    alter(edit db, mistake)
+  })
+}
+
+test "each part of a new line has to be true" {
+  expect misreported(_ => {}) == ""
+  expect misreported(line => { line.held = Mix {} }).contains("true figures")
+  expect misreported(line => { line.limits.capacity = 900 }).contains("true figures")
+  expect misreported(line => line.moved.clear()).contains("each load that moved")
+  expect misreported(line => { line.event = :weighed }).contains("what happened")
+  expect misreported(line => { line.moved[0].portion.kg = 99 }).contains("what happened")
+  expect misreported(line => { line.user_id = "ann" }).contains("who made the change")
+  expect misreported(line => { line.at += 1s }).contains("and when")
+}
+
+test "a line can't name a load twice, or one that didn't move" {
+  extra = Moved { load_id: each("load", "other"), portion: Portion { kg: 100, water: 55 } }
+  expect misreported(line => line.moved.push(extra)).contains("what happened")
+}
+
+test "there's no line for what didn't happen" {
+  event = Event.all[each(0..Event.all.size)]
+  expect broken("meg", manager, db => note(edit db, event)).contains("what happened")
 }

@@ -1,0 +1,59 @@
+// What `State.rules` asks of a pile's history. It works out what happened from the rows before and
+// after a change, so it doesn't take a mutation's word for that.
+part of state
+
+// ## Nothing is left out
+
+fn gains_line(before: State, after: State, pile_id: Str) -> Bool {
+  after.history.count_under(pile_id) == before.history.count_under(pile_id) + 1
+}
+
+// `all_changes` is the way to visit just the new lines, so this says that not all of them omit it.
+fn is_in_new_line(before: State, after: State, pile_id: Str, load_id: Str) -> Bool {
+  not after.history.all_changes(before.history, (key, _, now) => {
+    line = now else return true
+    key.0 != pile_id or line.moved.all(moved => moved.load_id != load_id)
+  })
+}
+
+// Where a load is after a change, or else where it was taken from.
+fn last_place(was: Load?, now: Load?) -> Placement? { now?.placement else was?.placement }
+
+// ## Nothing is made up
+
+fn has_true_figures(after: State, pile_id: Str, line: Entry) -> Bool {
+  pile = after.piles.get(pile_id) else return false
+  (line.held, line.limits) == (pile.held, pile.limits)
+}
+
+fn tells_what_happened(before: State, after: State, pile_id: Str, line: Entry) -> Bool {
+  if line.moved.is_empty() {
+    (was, now) = (before.piles.get(pile_id), after.piles.get(pile_id))
+    return was != now and pile_event(was?.is_open, now?.is_open) == line.event
+  }
+
+  line.moved.all(moved => {
+    (was, now) = (before.loads.get(moved.load_id), after.loads.get(moved.load_id))
+    was != now
+      and load_event(was?.stage, now?.stage) == line.event
+      and last_place(was, now) == Placement { pile_id, portion: moved.portion }
+      and line.moved.count(other => other.load_id == moved.load_id) == 1
+  })
+}
+
+table pile_event(was_open: Bool?, is_open: Bool?) -> Event? {
+  none        | some(true)  => :opened
+  some(true)  | some(true)  => :changed
+  some(true)  | some(false) => :closed
+  some(false) | some(true)  => :reopened
+  _           | _           => none
+}
+
+table load_event(earlier: Stage?, later: Stage?) -> Event? {
+  some(:waiting)   | some(:accepted)  => :accepted
+  some(:accepted)  | some(:delivered) => :weighed
+  some(:delivered) | some(:delivered) => :corrected
+  some(:accepted)  | some(:waiting)   => :put_back
+  some(:accepted)  | some(:canceled)  => :canceled
+  _                | _                => none
+}
