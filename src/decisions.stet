@@ -1,7 +1,7 @@
 // What a manager decides about a load.
 import calls { CallError, Seen }
 import server/backend { Staff, Tx, User }
-import ../share/mix { Mix, Problem }
+import ../share/mix { Mix, Portion, Problem }
 import ../share/words
 import ./access
 import ./history
@@ -13,6 +13,12 @@ pub type Reason = state.Note
 
 // The pile isn't compared with what the manager saw. It's judged as it is at this moment.
 export mutation accept(staff: Staff, edit db: State, edit tx: Tx, seen: Seen<Load>, pile_id: Text) {
+  // `State.rules` would hold if every load were refused, or sent to some other pile that fits.
+  claim succeeds
+    == (loads.is_current(old db, User.of_staff(staff), seen.value, [:waiting])
+      and would_take(old db, pile_id, [seen.value.portion]))
+  claim if succeeds { is_accepted(db, seen.value, pile_id) }
+
   found = loads.to_decide(db, User.of_staff(staff), seen, [:waiting])
   portion = loads.portion_of(db, found)
   pile = access.open_pile(db, pile_id)
@@ -30,6 +36,17 @@ export mutation accept_pair(
   seen_second: Seen<Load>,
   pile_id: Text,
 ) {
+  spec one = seen_first.value
+  spec other = seen_second.value
+  claim succeeds
+    == (one.id != other.id
+      and loads.is_current(old db, User.of_staff(staff), one, [:waiting])
+      and loads.is_current(old db, User.of_staff(staff), other, [:waiting])
+      and would_take(old db, pile_id, [one.portion, other.portion]))
+  claim if succeeds {
+    is_accepted(db, one, pile_id) and is_accepted(db, other, pile_id)
+  }
+
   first = loads.to_decide(db, User.of_staff(staff), seen_first, [:waiting])
   second = loads.to_decide(db, User.of_staff(staff), seen_second, [:waiting])
   if first.id == second.id { fail calls.invalid("A pair needs two different loads.") }
@@ -45,13 +62,31 @@ export mutation accept_pair(
   ])
 }
 
+spec fn would_take(db: State, pile_id: Str, portions: [Portion]) -> Bool {
+  Pile { limits, held, is_open, .. } = db.piles.row(pile_id) else return false
+  (kg, water) = (portions.sum(it => Int(it.kg)), portions.sum(it => it.kg * it.water))
+  is_open and mix.is_workable(limits, held.kg + kg, held.water + water)
+}
+
+spec fn is_accepted(db: State, load: Load, pile_id: Str) -> Bool {
+  db.loads.row(load.id) is some(saved)
+    and saved.stage is :accepted
+    and saved.placement == Placement { pile_id, portion: load.portion }
+}
+
 export mutation decline(staff: Staff, edit db: State, seen: Seen<Load>, reason: Reason) {
+  claim succeeds == loads.is_current(old db, User.of_staff(staff), seen.value, [:waiting])
+  claim if succeeds {
+    db.loads.row(seen.value.id) is some(saved)
+      and saved.stage is :declined
+      and saved.reason == reason
+  }
+
   var found = loads.to_decide(db, User.of_staff(staff), seen, [:waiting])
   found.load.reason = reason
   ledger.move(edit db, found, :declined)
 }
 
-// `State.rules` would hold if every load were refused, so this claims that a workable one isn't.
 fn check_takes(pile: Pile, after: Mix) {
   claim succeeds == mix.is_workable(pile.limits, after.kg, after.water)
 

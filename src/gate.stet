@@ -23,6 +23,16 @@ export mutation weigh_in(
   seen: Seen<Load>,
   portion: Portion,
 ) {
+  // The scale's figures are saved whatever they do to the moisture, so long as there's room.
+  claim succeeds
+    == (loads.is_current(old db, User.of_staff(staff), seen.value, [:accepted, :delivered])
+      and has_room(old db, seen.value.id, portion.kg))
+  claim if succeeds {
+    db.loads.row(seen.value.id) is some(saved)
+      and saved.stage is :delivered
+      and saved.placement?.portion == portion
+  }
+
   found = loads.to_decide(db, User.of_staff(staff), seen, [:accepted, :delivered])
   earlier = found.load.placement else panic("a load at those stages has a pile")
   pile = access.open_pile(db, earlier.pile_id)
@@ -36,8 +46,21 @@ export mutation weigh_in(
   history.record(edit db, edit tx, earlier.pile_id, event, [Moved { load_id: found.id, portion }])
 }
 
+// The load's pile is open, and would be within its capacity if the load weighed `kg`.
+spec fn has_room(db: State, load_id: Str, kg: Int) -> Bool {
+  place = db.loads.row(load_id)?.placement else return false
+  pile = db.piles.row(place.pile_id) else return false
+  pile.is_open and pile.held.kg - place.portion.kg + kg <= pile.limits.capacity
+}
+
 // For a load that didn't come, or was accepted by mistake. This too may unbalance its pile.
 export mutation put_back(staff: Staff, edit db: State, edit tx: Tx, seen: Seen<Load>) {
+  claim if (old db).strands_no_load() {
+    succeeds == loads.is_current(old db, User.of_staff(staff), seen.value, [:accepted])
+  }
+
+  claim if succeeds { db.loads.row(seen.value.id)?.stage == :waiting }
+
   found = loads.to_decide(db, User.of_staff(staff), seen, [:accepted])
   ledger.withdraw(edit db, edit tx, found, stage: :waiting, event: :put_back)
 }

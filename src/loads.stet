@@ -89,6 +89,12 @@ export query mine(user: User, db: State, now: Now) -> List<Load> {
 const most_waiting = 25
 
 export mutation offer(user: User, edit db: State, edit tx: Tx, offer: Offer) -> Text {
+  claim if succeeds {
+    db.loads.row(result)?.offer == Private(old tx.user_id, offer)
+  }
+
+  claim if succeeds { db.materials.row(offer.material_id)?.is_taken == true }
+
   material = access.material(db, offer.material_id)
   if not material.is_taken {
     fail calls.invalid("The site isn't taking {material.name} just now.", field: "material_id")
@@ -131,15 +137,14 @@ export mutation cancel(user: User, edit db: State, edit tx: Tx, seen: Seen<Load>
 
 // The load is the user's own, is still to come, and is as their screen shows it.
 spec fn may_cancel(db: State, user: User, seen: Load) -> Bool {
-  db.loads.row(seen.id) is some(stored)
-    and stored.offer.owner == user.id
-    and stored.stage is :waiting | :accepted
-    and is_current(db, user, seen)
+  db.loads.row(seen.id)?.offer.owner == user.id
+    and is_current(db, user, seen, [:waiting, :accepted])
 }
 
-pub spec fn is_current(db: State, user: User, seen: Load) -> Bool {
+// The saved load is at one of these stages, and a fresh screen would show it to the user as `seen`.
+pub spec fn is_current(db: State, user: User, seen: Load, stages: [Stage]) -> Bool {
   stored = db.loads.row(seen.id) else return false
   found = access.read_load(user, seen.id, stored) else return false
   current = shown(db, found) catch _ { return false }
-  current == seen
+  stages.has(stored.stage) and current == seen
 }
