@@ -1,7 +1,7 @@
 // What a load's chances are, and what would improve them. Haulers are told this too, so all that it
 // knows of other people's loads is their material and weight.
 import server/backend { User }
-import ../share/mix { Portion }
+import ../share/mix { heaviest_load, is_workable, Percent, Portion }
 import ../share/wanted { Amount }
 import ./access { Anonymous }
 import ./loads
@@ -31,13 +31,56 @@ fn Situation.new(db: State) -> Situation {
 
 // `id` keeps a waiting load from being its own partner.
 fn Situation.outlook(self, portion: Portion, id: Str = "") -> Outlook {
+  spec fits_alone = any pile in @open { takes(pile, portion) }
+  spec has_partner = any other in @waiting {
+    other.id != id and @go_together(portion, other.portion)
+  }
+
+  // A hauler is given the best news that's true.
+  claim (result is :fits(_)) == fits_alone
+  claim (result is :fits_with(_, _, _)) == (has_partner and not fits_alone)
+  claim (result is :no_room)
+    == every pile in @open { pile.held.kg + portion.kg > pile.limits.capacity }
+  claim if result is :no_match {
+    every listed in @taken { not @could_help(portion, listed.1.water, heaviest_load) }
+  }
+
+  // Nobody is told to bring what would be refused.
+  claim if result is :fits(names) {
+    every name in names {
+      any pile in @open { pile.name == name and takes(pile, portion) }
+    }
+      and every pile in @open {
+        if takes(pile, portion) { names.has(pile.name) }
+      }
+  }
+
+  claim if result is :fits_with(material, kg, name) {
+    any other in @waiting {
+      other.id != id
+        and other.material == material
+        and other.portion.kg == kg
+        and any pile in @open {
+          pile.name == name and takes_with(pile, portion, kg, other.portion.water)
+        }
+    }
+  }
+
+  claim if result is :needs(one_of) {
+    not one_of.is_empty() and every wish in one_of { @would_work(portion, wish) }
+  }
+
   roomy = @open.filter(pile => pile.held.plus(portion).problem(pile.limits) != :no_room)
   if roomy.is_empty() { return :no_room }
 
   fitting = roomy.filter(pile => pile.held.plus(portion).problem(pile.limits) is none)
   if not fitting.is_empty() { return :fits(fitting.map(pile => Text(pile.name))) }
 
-  for other in @waiting {
+  for at, other in @waiting {
+    invariant every earlier in @waiting[..at] {
+      earlier.id == id or not @go_together(portion, earlier.portion)
+    }
+
     if other.id == id { continue }
     for pile in roomy {
       if pile.held.plus(portion).plus(other.portion).problem(pile.limits) is none {
@@ -50,19 +93,88 @@ fn Situation.outlook(self, portion: Portion, id: Str = "") -> Outlook {
   if wishes.is_empty() { :no_match } else { :needs(wishes) }
 }
 
-// Gives the three lightest. Each amount is for the pile that needs the least of that material.
+// Gives the three lightest.
 fn Situation.wishes(self, portion: Portion) -> List<Wish> {
+  claim every wish in result { @would_work(portion, wish) }
+  claim if result.is_empty() {
+    every listed in @taken { not @could_help(portion, listed.1.water, heaviest_load) }
+  }
+
   var wishes = List<Wish>()
-  for (material_id, material) in @taken {
-    amounts =
-      @open.filter_map(pile => wanted.amount(pile.held.plus(portion), pile.limits, material.water))
-    amount = amounts.min_by(it => it.least) else continue
+  for at, (material_id, material) in @taken {
+    invariant every wish in wishes { @would_work(portion, wish) }
+    invariant if wishes.is_empty() {
+      every listed in @taken[..at] { not @could_help(portion, listed.1.water, heaviest_load) }
+    }
+
+    amount = @least_amount(portion, material.water) else continue
     wishes.push(Wish { material_id, material: material.name, amount })
   }
 
   wishes.sort_by(wish => wish.amount.least)
   wishes.truncate(3)
   wishes
+}
+
+// How much of a material to bring, for the pile that needs the least of it.
+fn Situation.least_amount(self, portion: Portion, water: Percent) -> Amount? {
+  claim if result is some(amount) {
+    any pile in @open { suits(pile, portion, water, amount) }
+  }
+
+  claim not @could_help(
+    portion,
+    water,
+    if result is some(amount) { amount.least - 1 } else { heaviest_load },
+  )
+
+  var best: Amount? = none
+  for pile in @open {
+    amount = wanted.amount(pile.held.plus(portion), pile.limits, water) else continue
+    if best is some(earlier) and earlier.least <= amount.least { continue }
+    best = amount
+  }
+
+  best
+}
+
+spec fn takes(pile: Pile, load: Portion) -> Bool {
+  is_workable(pile.limits, pile.held.kg + load.kg, pile.held.water + load.kg * load.water)
+}
+
+// Whether a pile would accept a load, along with `kg` of something that has this water content.
+spec fn takes_with(pile: Pile, load: Portion, kg: Int, water: Int) -> Bool {
+  is_workable(
+    pile.limits,
+    pile.held.kg + load.kg + kg,
+    pile.held.water + load.kg * load.water + kg * water,
+  )
+}
+
+spec fn Situation.go_together(self, load: Portion, other: Portion) -> Bool {
+  any pile in @open { takes_with(pile, load, other.kg, other.water) }
+}
+
+// The material may be offered, and on some pile the wish's weights are exactly those that work.
+spec fn Situation.would_work(self, load: Portion, wish: Wish) -> Bool {
+  any listed in @taken {
+    listed.0 == wish.material_id
+      and listed.1.name == wish.material
+      and any pile in @open { suits(pile, load, listed.1.water, wish.amount) }
+  }
+}
+
+spec fn suits(pile: Pile, load: Portion, water: Int, amount: Amount) -> Bool {
+  1 <= amount.least <= amount.most <= heaviest_load and every kg in 1..=heaviest_load {
+    (amount.least <= kg <= amount.most) == takes_with(pile, load, kg, water)
+  }
+}
+
+// Whether some pile would take the load with a second one of up to `most` kilograms.
+spec fn Situation.could_help(self, load: Portion, water: Int, most: Int) -> Bool {
+  any pile in @open {
+    any kg in 1..=most { takes_with(pile, load, kg, water) }
+  }
 }
 
 // For a load that's still being typed.
