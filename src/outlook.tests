@@ -1,7 +1,12 @@
+import calls { Edit, Seen }
+import random
 import test_tabs { css }
 import server/scenarios { wait }
+import ./decisions
 import ./loads
 import ./main { play }
+import ./materials { Details, Material }
+import ./queue
 import ./yard { new_pile, offered, seen, Yard }
 
 test "a hauler learns a load's chances while typing it" with scenarios, test_tabs {
@@ -52,6 +57,7 @@ test "a load isn't taken for its own partner, and another hauler isn't sent its 
     site.bo.send(Server.loads.cancel(seen(site.bo, chips)))
     half_enough = offered(site.bo, 100, site.chips)
     expect site.bo.send(Server.outlook.of_waiting()).get(half_enough) is some(:needs(_))
+    expect site.ann.send(Server.outlook.unmatched()).map(load => load.kg) == [100]
     expect site.ann.send(Server.outlook.of_waiting()).size == 0
   })
 }
@@ -76,5 +82,145 @@ test "a partner is sized for the pile that needs the least of it" with scenarios
       site.bo.send(Server.outlook.of_offer(Portion { kg: 400, water: 80 })) else never
     expect wishes.map(it => (it.material, it.amount.least, it.amount.most))
       == [("Chips", 80, 200), ("Grounds", 267, 600)]
+  })
+}
+
+test "a partner at either end of the advised weights is accepted, and one just outside isn't"
+    with scenarios {
+  (kg, is_accepted) = each((199, false), (200, true), (400, true), (401, false))
+  play(() => {
+    site = Yard()
+    scraps = seen(site.ann, offered(site.ann, 400, site.scraps))
+    wish = site.bo.send(Server.outlook.unmatched())[0].one_of[0]
+    expect wish.amount == Amount { least: 200, most: 400 }
+    partner = seen(site.bo, offered(site.bo, kg, wish.material_id))
+    accepting = Server.decisions.accept_pair(scraps, partner, site.north)
+    if is_accepted {
+      site.manager.send(accepting)
+    } else {
+      expect site.manager.send(accepting) fails e and e.message.starts_with("North would be too")
+    }
+  })
+}
+
+// ## Against a plain model, which tries every weight
+// The claims don't cover which piles, loads and materials the advice is given, or its order.
+
+fn plainly_takes(pile: Pile, portions: [Portion]) -> Bool {
+  kg = pile.held.kg + portions.sum(it => Int(it.kg))
+  moisture = F64(pile.held.water + portions.sum(it => it.kg * it.water)) / F64(kg)
+  pile.is_open
+    and kg <= pile.limits.capacity
+    and F64(pile.limits.driest) <= moisture <= F64(pile.limits.wettest)
+}
+
+// The site, as its manager sees it.
+data Plain { piles: List<Pile>, materials: List<Material>, queue: List<loads.Load> }
+
+fn Plain.new(site: Yard) -> Plain {
+  Plain {
+    piles: site.manager.send(Server.piles.list()),
+    materials: site.manager.send(Server.materials.list()),
+    queue: site.manager.send(Server.queue.waiting()),
+  }
+}
+
+fn Plain.outlook(self, portion: Portion, id: Str) -> Outlook {
+  fitting = @piles.filter(pile => plainly_takes(pile, [portion]))
+  if not fitting.is_empty() { return :fits(fitting.map(pile => Text(pile.name))) }
+
+  for other in @queue.filter(load => load.id != id) {
+    pile = @piles.first_where(it => plainly_takes(it, [portion, other.portion])) else continue
+    return :fits_with(other.material, other.portion.kg, pile.name)
+  }
+
+  var wishes = @materials.filter_map(material => @wish(portion, material))
+  wishes.sort_by(wish => (wish.amount.least, wish.material_id[..]))
+  wishes.truncate(3)
+  if not wishes.is_empty() { return :needs(wishes) }
+
+  has_room = @piles.any(pile => pile.is_open and pile.held.kg + portion.kg <= pile.limits.capacity)
+  if has_room { :no_match } else { :no_room }
+}
+
+fn Plain.wish(self, portion: Portion, material: Material) -> Wish? {
+  Details { name, water, is_taken } = material.details
+  if not is_taken { return none }
+
+  var amounts = List<Amount>()
+  for pile in @piles {
+    weights = List
+      .filled_by(pile.limits.capacity, i => i + 1)
+      .filter(kg => plainly_takes(pile, [portion, Portion { kg, water }]))
+    if (weights.first(), weights.last()) is (some(least), some(most)) {
+      amounts.push(Amount { least, most })
+    }
+  }
+
+  Wish { material_id: material.id, material: name, amount: try amounts.min_by(it => it.least) }
+}
+
+// The server may refuse the step, as when a load doesn't fit.
+fn take_a_step(site: Yard, plain: Plain, edit dice: random.Rng) {
+  (pile, material) =
+    (plain.piles[dice.below(plain.piles.size)], plain.materials[dice.below(plain.materials.size)])
+  load = Seen.of(plain.queue[dice.below(plain.queue.size)])
+  edited = Details { ..material.details, water: dice.below(101), is_taken: dice.below(2) == 0 }
+  reply = match dice.below(6) {
+    0 => site.ann.post_call(Server.loads.cancel(load))
+    1 => site.manager.post_call(Server.decisions.decline(load, ""))
+    2 => site.manager.post_call(Server.piles.set_open(Seen.of(pile), not pile.is_open))
+    3 => site.manager.post_call(
+      Server.materials.update(material.id, Edit.of(material.details, edited))
+    )
+    else => site.manager.post_call(Server.decisions.accept(load, pile.id))
+  }
+
+  expect reply.status() < 500
+}
+
+test "haulers get the advice that a plain model gives, as the site changes" with scenarios {
+  set_time_limit(3m)
+  seed = each(0..12)
+  play(() => {
+    site = Yard()
+    var dice = random.new(seed)
+    site.set_open(false)
+    _ = (
+      new_pile(site.manager, "East", 60),
+      new_pile(site.manager, "West", 40, driest: 55, wettest: 70),
+    )
+    for (name, water) in [("Leaves", 35), ("Straw", 12)] {
+      _ = site.manager.send(Server.materials.add(Details { name, water }))
+    }
+
+    // Mostly scraps, so that more than eight loads are often stuck.
+    for i in 0..18 {
+      material = match i {
+        3 => site.chips
+        5 | 9 => site.grounds
+        else => site.scraps
+      }
+
+      _ = offered(site.ann, 1 + dice.below(45), material)
+    }
+
+    for _ in 0..16 {
+      plain = Plain(site)
+      typed = Portion { kg: 1 + dice.below(65), water: dice.below(101) }
+      expect site.bo.send(Server.outlook.of_offer(typed)) == plain.outlook(typed, "")
+
+      outlooks = Map.of(plain.queue, load => (load.id, plain.outlook(load.portion, load.id)))
+      expect site.ann.send(Server.outlook.of_waiting()) == outlooks
+
+      var stuck = plain.queue.filter_map(load => {
+        some(:needs(one_of)) = outlooks.get(load.id) else return none
+        some(Unmatched { material: load.material, kg: load.portion.kg, one_of })
+      })
+
+      stuck.truncate(8)
+      expect site.bo.send(Server.outlook.unmatched()) == stuck
+      take_a_step(site, plain, edit dice)
+    }
   })
 }
