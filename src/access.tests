@@ -1,8 +1,11 @@
 import calls { Edit, Seen }
+import extra/data_table { Query }
 import server/access_test { Customer }
-import server/scenarios { anonymous }
+import server/scenarios { anonymous, Reply, TestClient }
 import server/two_worlds
+import ../share/mix { Limits }
 import ./account { joined, signed_in }
+import ./book
 import ./decisions
 import ./gate
 import ./loads
@@ -42,20 +45,64 @@ test "only staff can tell what a member's email address is" with scenarios {
   })
 }
 
-test "a hauler can't tell who else has offered a load, for which day or with what note"
+// What becomes of the hidden load. The yard asks for a partner for one that's stuck. One that's
+// waiting is named as a partner for Bo's load, and one that's paired is accepted with his.
+type Fate = stuck | waiting | accepted | paired | delivered | declined | canceled
+
+test "a hauler can't tell whose another load is, its day, its note or why it was declined"
     with scenarios {
-  set_time_limit(5m)
+  set_time_limit(15m)
+  fate = Fate.all[each(0..Fate.all.size)]
   two_worlds.run(play, worlds => {
     (site, cy) = (Yard(), joined("cy"))
-    anns = Offer { material_id: site.scraps, kg: 400, day: march(2), note: "From the school" }
+    _ = site.accepted(1_000, site.grounds)
+    bos = seen(site.bo, offered(site.bo, 300, site.chips))
+
+    kg = if fate is :stuck { 701 } else { 250 }
+    anns = Offer { material_id: site.scraps, kg, day: march(2), note: "From the school" }
     cys = Offer { ..anns, day: march(9), note: "From the hotel" }
-    _ = worlds.secretly_either(
+    secret = worlds.secretly_either(
       owner: site.manager,
       outsiders: [site.bo, anonymous()],
-      () => site.ann.post_call(Server.loads.offer(anns)),
-      () => cy.post_call(Server.loads.offer(cys)),
+      () => play_out(site, site.ann, anns, fate, partner: bos, reason: "It has plastic in it"),
+      () => play_out(site, cy, cys, fate, partner: bos, reason: "The bill is unpaid"),
     )
+
+    // The test can't make these calls up. `guess` is exactly right in the first world.
+    rows = Server.book.page(Query {}).result_in(secret.body)?.page.rows else never
+    guess = rows.first_where(it => it.material == "Scraps") else never
+    north = Settings { name: "North", limits: Limits { capacity: 2_000 } }
+    for outsider in [site.bo, anonymous()] {
+      _ = outsider.post_call(Server.loads.cancel(Seen.of(guess)))
+      _ = outsider.post_call(Server.piles.update(site.north, Edit.of(north, north)))
+    }
   })
+}
+
+// Offers a load, and takes it to its fate. Returns the manager's book.
+fn play_out(
+  site: Yard,
+  hauler: TestClient,
+  offer: Offer,
+  fate: Fate,
+  partner: Seen<loads.Load>,
+  reason: Str,
+) -> Reply {
+  id = hauler.send(Server.loads.offer(offer))
+  if fate is :accepted | :delivered | :canceled {
+    site.manager.send(Server.decisions.accept(seen(hauler, id), site.north))
+  }
+
+  hidden = seen(hauler, id)
+  match fate {
+    :stuck | :waiting | :accepted => {}
+    :paired => site.manager.send(Server.decisions.accept_pair(hidden, partner, site.north))
+    :delivered => site.manager.send(Server.gate.weigh_in(hidden, Portion { kg: 400, water: 80 }))
+    :declined => site.manager.send(Server.decisions.decline(hidden, reason))
+    :canceled => hauler.send(Server.loads.cancel(hidden))
+  }
+
+  site.manager.post_call(Server.book.page(Query {}))
 }
 
 // List what a lower role may use after `except`, so that a route that's added later is refused too.

@@ -130,6 +130,11 @@ export mutation cancel(user: User, edit db: State, edit tx: Tx, seen: Seen<Load>
 
   claim if succeeds { db.loads.row(seen.value.id)?.stage == :canceled }
 
+  // The refusal tells a hauler nothing about someone else's load, however well they've guessed.
+  claim if user.role == 0 and (old db).loads.row(seen.value.id)?.offer.owner != user.id {
+    fails calls.CallError(refusal) and refusal == calls.not_found("There's no such load.")
+  }
+
   found = to_decide(db, user, seen, [:waiting, :accepted])
   access.check_is_hauler(tx, found)
   ledger.withdraw(edit db, edit tx, found, stage: :canceled, event: :canceled)
