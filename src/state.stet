@@ -145,7 +145,9 @@ pub State is saved_state.Stored {
     // Who may change what.
 
     only_own_name = names.all_changes(before.names, (member_id, _, _) => member_id == tx.user_id)
-    tx.guard_rule("only a manager sets someone else's name", only_own_name or is_manager)
+    kept_names =
+      tx.keeps_rule("only a manager sets someone else's name", only_own_name or is_manager)
+    proved require kept_names
 
     same_materials = materials.all_changes(before.materials, (_, _, _) => false)
     kept_materials =
