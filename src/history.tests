@@ -1,9 +1,13 @@
+import calls { Edit, Seen }
 import test_tabs { css }
+import extra/data_table { Query }
 import server/scenarios
 import ../share/mix { Portion }
+import ./book
 import ./gate
 import ./loads
 import ./main { play }
+import ./piles { Settings }
 import ./yard { new_pile, seen, Yard }
 
 test "a pile's history shows what threw it out of balance" with scenarios, test_tabs {
@@ -27,6 +31,38 @@ test "a pile's history shows what threw it out of balance" with scenarios, test_
     expect tab.texts(css(".chart .danger")) == ["76.0%"]
     dots = tab.bounding_boxes(css(".chart span"))
     expect dots[0].y > dots[1].y > dots[2].y
+  })
+}
+
+test "each line says what was done, and keeps the range that the pile had then" with scenarios {
+  play(() => {
+    site = Yard()
+    (came, stayed_away) = (site.accepted(100, site.grounds), site.accepted(200, site.grounds))
+    site.manager.send(Server.gate.put_back(seen(site.ann, stayed_away)))
+    for kg in [110, 101] {
+      rows = site.manager.send(Server.book.page(Query {})).page.rows
+      load = rows.first_where(it => it.id == came) else never
+      site.manager.send(Server.gate.weigh_in(Seen.of(load), Portion { kg, water: 55 }))
+    }
+
+    was = Settings { name: "North", limits: Limits { capacity: 2_000 } }
+    narrowed = Settings { ..was, limits: Limits { capacity: 2_000, wettest: 54 } }
+    _ = site.manager.send(Server.piles.update(site.north, Edit.of(was, narrowed)))
+    site.set_open(false)
+    site.set_open(true)
+
+    lines = site.manager.send(Server.history.of_pile(site.north))
+    expect lines.map(line => "{line.what}: {line.held.kg} kg, {words.range(line.limits)}") == [
+      "Reopened by Admin: 101 kg, 50–54%",
+      "Closed by Admin: 101 kg, 50–54%",
+      "Settings changed by Admin: 101 kg, 50–54%",
+      "Corrected by Admin: 101 kg, 50–60%",
+      "Weighed in by Admin: 110 kg, 50–60%",
+      "Put back by Admin: 100 kg, 50–60%",
+      "Accepted by Admin: 300 kg, 50–60%",
+      "Accepted by Admin: 100 kg, 50–60%",
+      "Opened by Admin: 0 kg, 50–60%",
+    ]
   })
 }
 

@@ -2,6 +2,7 @@ import calls { Edit }
 import test_tabs { css, open_blank_tab }
 import server/scenarios { anonymous, wait }
 import ./account { sign_in_by_form }
+import ./decisions
 import ./main { play }
 import ./yard { march, offered, seen, Yard }
 
@@ -114,5 +115,28 @@ test "a hauler west of the server can still offer for today in their evening"
     tab.type("Weight (kg)", "300")
     tab.click("Offer it")
     expect tab.is_visible("20% water · today")
+  })
+}
+
+test "a day can be offered from a year ahead until it's over in every time zone" {
+  midnight_in_the_far_west = time.parse("2027-03-02T12:00:00Z") else never
+  expect check_day(march(1), midnight_in_the_far_west - 1s) succeeds
+  expect check_day(march(1), midnight_in_the_far_west) fails e and e.message.contains("has passed")
+
+  [last, too_late] = [2, 3].map(day => time.Date.of(2028, 3, day) else never) else never
+  expect check_day(last, midnight_in_the_far_west) succeeds
+  expect check_day(too_late, midnight_in_the_far_west) fails e and e.message.contains("next year")
+}
+
+test "a declined load is still listed a week after its day, and not the day after that"
+    with scenarios {
+  play(() => {
+    site = Yard()
+    load = seen(site.ann, offered(site.ann, 10, site.chips, day: 1))
+    site.manager.send(Server.decisions.decline(load, ""))
+    wait(24h * 7)
+    expect site.ann.send(Server.loads.mine()).size == 1
+    wait(24h)
+    expect site.ann.send(Server.loads.mine()).size == 0
   })
 }
