@@ -9,7 +9,7 @@
 ## Rules that always hold
 Who may see and do what:
 - A visitor sees nothing but the sign-in form. Anyone may join, and starts as a hauler.
-- A hauler sees the materials, the piles, what's wanted and their own loads. They never see who else has offered a load, for which day, or with what note.
+- A hauler sees the materials, the piles, what's wanted and their own loads. They never see who else has offered a load, for which day, with what note, or why it was declined, whatever becomes of it.
 - A hauler offers loads only in their own name. Nobody else can cancel one, not even a manager.
 - Only a manager lists materials, opens, changes and closes piles, and accepts, declines, puts back and weighs in loads. Managers see every load, and may offer loads too.
 - An admin is a manager who also gives out roles.
@@ -21,24 +21,25 @@ The piles:
 - A pile holds exactly the loads that are accepted for it or delivered to it, and each load counts once.
 - A pile never holds more than its capacity.
 - A pile is flagged exactly when it holds something and its moisture is out of range, whatever put it there.
-- What's on a closed pile doesn't change.
+- A load is delivered to the pile that it was accepted for. To send it to another, a manager puts it back and accepts it again.
+- A pile can't be closed while a load is on its way to it, and what's on a closed pile doesn't change.
 
 The book:
 - A load is never erased, and what was offered is never rewritten.
 - A canceled or declined load stays that way, and a delivered load stays delivered.
-- A pile's history is only ever added to.
+- Materials and piles are never removed.
+- A pile's history is only ever added to. It gains a line, with the true figures, whenever the pile or a load on it changes.
 
 ## Other rules
 - A pile's moisture and room count accepted loads as if they had come. The two loads of a pair may be for different days.
 - Moisture is shown to the nearest tenth, except that a flagged pile never shows a figure inside its range.
 - Water content and moisture ranges are whole percentages. A load weighs 1 to 100,000 kg, and a pile holds up to 10,000,000 kg.
-- Materials and piles are never removed. A material can be paused, which stops new offers of it, and a pile can be closed and reopened.
+- A material can be paused, which stops new offers of it, and a pile can be closed and reopened.
 - No two materials share a name, and no two open piles do. Case and outer spaces don't count.
 - A pile's capacity can't be lowered below what it holds. Its range can be changed freely, which may flag it.
 - An offer names a day, up to a year ahead. A day counts as past once it's over in every time zone. A load whose day has passed is marked, and otherwise stays as it is.
 - A hauler can't offer another load while 25 of theirs are waiting. To change an offer, they cancel it and offer again.
 - A hauler may cancel until the load is delivered, even if that unbalances its pile. The other half of a pair stays accepted.
-- A pile can't be closed while a load is on its way to it.
 - The queue lists the load that has waited longest first. A declined load stays on its hauler's screen, with the reason, until a week after its day.
 - The queue suggests one partner for each load that has any: the one that has waited longest, preferring one that isn't in a pair already. A manager may accept any two loads that fit together.
 - Haulers can learn the material and weight of other people's waiting loads, so that they can offer a partner. The yard asks for partners for the eight stuck loads that have waited longest, and names the three lightest materials for each.

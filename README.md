@@ -12,28 +12,51 @@ To check it, run `stet prove --thorough`, and then `stet test --thorough --scrip
 
 ## What's proved
 
-For every mutation (src/state.stet):
+For every change to the saved data, whichever mutation makes it (src/state.stet):
 - A load or a pair is accepted only if its pile is open, has room and ends up in range, counting the offered weight and the material's listed water content.
+- A load is delivered to the pile that it was accepted for, and stays there when it's corrected.
 - A pile's weight and water are the sums of its loads', and don't change while it's closed.
-- Haulers offer and cancel only their own loads. Only a manager makes any other change to a load, to a material, or to a pile's settings.
-- No offer or line of history is erased or rewritten, and a canceled, declined or delivered load stays that way.
+- No load is ever on its way to a closed pile.
+- Haulers offer and cancel only their own loads. Only a manager makes any other change to a load, a material, a pile's settings or someone else's name.
+- No material or pile is removed. No offer or line of history is erased or rewritten, and a canceled, declined or delivered load stays that way.
+- Each change to a pile, or to a load on it, adds a line to that pile's history. The line says what was done, by whom and when, names just the loads that moved, and has their true figures and the pile's.
 
-For the functions that do the arithmetic (share/ and src/pairing.stet):
-- The check for an acceptance passes every workable mix, and a mix is flagged exactly when it's out of range.
+For the mutations that handle a load (src/loads.stet, src/decisions.stet and src/gate.stet), when the caller's screen is up to date:
+- A hauler's cancellation is never refused while their load is waiting or accepted.
+- A manager is never refused when accepting a workable load or pair, declining a waiting load, putting back an accepted one, or recording a weight that its open pile has room for.
+- Each saves what was asked for: the offer, the chosen pile, both halves of a pair, the reason or the scale's figures.
+
+For the functions that do the arithmetic and give the advice (share/, src/pairing.stet and src/outlook.stet):
+- A mix is flagged exactly when it's out of range.
 - The rounded moisture is within a tenth of a point, and is in range exactly when the true one is.
 - The weights that a pile is said to want of a material are exactly those that it could take as one load.
 - Each suggested pair works only together, on some pile, and every load that has such a partner is in a pair.
+- A load is said to fit exactly the piles that would take it. If none would, a waiting partner is named whenever there is one, along with a pile that takes both.
+- The weights that are advised for a new partner are exactly those that work on one of the piles.
+- A hauler is told that no pile has room, or that no second load would help, only if that's so.
 
-Of privacy, it's proved that the function which opens a whole offer does so only for its hauler or a manager. The compiler checks that the only other ways in are the rules and the anonymous list of waiting loads.
+Of privacy:
+- The function that opens a whole offer does so only for its hauler or a manager. The compiler checks that the only other ways in are the rules and the anonymous list of waiting loads.
+- A hauler who tries to cancel someone else's load gets the same refusal as if it didn't exist.
 
-Two things are checked on every call instead: that a pile stays within its capacity when it's edited or a load is weighed in, and that a recipe for filling one is workable.
+### Where the proofs stop
+- They're about calls that don't panic, and they trust Stet's store and its sign-in.
+- The rules are about this build's changes. Of rows that were saved earlier, a new release checks only the piles' sums, and that no load is on its way to a closed pile.
+- "Up to date" is judged by `loads.shown`, which the mutations use too, and which is only tested.
+- The arithmetic and the advice are proved for the piles, loads and materials that they're given. Finding those is only tested, as is leaving out closed piles and paused materials.
+
+## What's checked on every call
+- A pile stays within its capacity when it's edited or a load is weighed in.
+- No two materials share a name, and no two open piles do.
+- A recipe for filling a pile is workable.
 
 ## What's only tested
-- That those functions are given the right piles and loads, that a workable load is then saved, and that a pair is saved whole.
-- That a hauler can't learn who else has offered a load, for which day or with what note.
-- The advice on a load's chances and partners, the book, and what a pile's history says.
+- That no other reply tells a hauler who else has offered a load, for which day, with what note, or why it was declined. src/access.tests compares two worlds at each stage of a load, on every route but reset/set_password, for which it has no valid link. A load's hauler and the reason for a decline are saved outside the private part, so no proof stops a new query from leaking them.
+- That a valid offer, or a valid change to a material or a pile, goes through, and the limits on an offer's day and on how many may wait.
+- Which partner is named first, and which three materials and eight stuck loads are listed. The advice is compared with a plain model that tries every weight.
+- The book, and how a pile's history is worded and ordered.
 - The page, where tests read back figures that were worked out by hand.
-- Stale screens, people acting at once, lost replies, crashes and restarts, random days against a plain model, and a site with 3,000 loads.
+- Accounts and roles, stale screens, people acting at once, lost replies, crashes and restarts, random days against a plain model, and a site with 3,000 loads.
 
 ## Reading it
 Start with share/mix.stet for the arithmetic, src/state.stet for the data and its rules, and src/access.stet for who may see what. The other files in src/ export what the screens in site/src/ call.
