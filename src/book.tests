@@ -56,3 +56,22 @@ test "the book filters by status, and its total covers every page" with scenario
     expect second.page.rows.map(load => load.material) == ["Chips"] and second.delivered_kg == 420
   })
 }
+
+test "correcting a weight doesn't undo someone else's correction of the water"
+    with scenarios, test_tabs {
+  play(() => {
+    site = Yard()
+    id = site.accepted(400, site.grounds)
+    site.manager.send(Server.gate.weigh_in(site.booked(id), Portion { kg: 400, water: 55 }))
+    tab = site.manager.open_tab("/book")
+    tab.click("Correct 400 kg Grounds")
+    tab.type("Weight (kg)", "410")
+
+    site.manager.send(Server.gate.weigh_in(site.booked(id), Portion { kg: 400, water: 70 }))
+    wait(5s)
+    tab.click("Record it")
+    expect site.booked(id).value.portion == Portion { kg: 400, water: 70 }
+    tab.click("Record it")
+    expect site.booked(id).value.portion == Portion { kg: 410, water: 70 }
+  })
+}

@@ -1,9 +1,11 @@
 // The site that most scenes start from, and short ways to act in it.
 import calls { Edit, Seen }
 import time
+import extra/data_table { Query }
 import server/scenarios { TestClient }
 import ../share/mix { Capacity, Kilograms, Limits, Mix, Percent }
 import ./account { joined, signed_in }
+import ./book
 import ./decisions
 import ./loads { Load, Offer }
 import ./materials { Details }
@@ -59,6 +61,12 @@ pub fn offered(
 // One of a hauler's loads that are still to come, as it is now.
 pub fn seen(hauler: TestClient, id: Str) -> Seen<Load> {
   Seen.of(hauler.send(Server.loads.mine()).first_where(it => it.id == id) else panic("not listed"))
+}
+
+// Any load, as the manager's book has it now.
+pub fn Yard.booked(self, id: Str) -> Seen<Load> {
+  rows = @manager.send(Server.book.page(Query {})).page.rows
+  Seen.of(rows.first_where(it => it.id == id) else panic("not on the first page"))
 }
 
 // Ann offers a load, and the manager accepts it for North.
