@@ -28,7 +28,7 @@ pub view WeighButton(load: Load, pile: Pile) {
 }
 
 view WeighingForm(load: Load, seen: Seen<Load>, pile: Pile, on.close) {
-  var draft = Draft<Portion>.blank().preset((edit new) => new.set(load.portion))
+  var draft = Draft.of(load.portion)
 
   <form
     edits={edit @draft}
