@@ -2,6 +2,7 @@ import test_tabs { css }
 import server/scenarios { wait }
 import ./decisions
 import ./main { play }
+import ./materials { Details }
 import ./yard { new_pile, offered, seen, Yard }
 
 test "the queue shows what each load would do to each pile, and follows an acceptance"
@@ -108,6 +109,19 @@ test "a manager tries loads on a pile, and accepts two of their own choosing"
     expect tab.is_disabled("Try 700 kg Grounds")
     tab.click("Accept both")
     expect tab.is_visible("1,500 of 2,000 kg") and tab.texts(css(".bench .badge")) == ["No room"]
+  })
+}
+
+test "a tried load that has turned out wetter isn't still shown as in range"
+    with scenarios, test_tabs {
+  play(() => {
+    site = Yard()
+    _ = offered(site.ann, 400, site.grounds)
+    tab = site.manager.open_tab("/piles/{site.north}")
+    tab.click("Try 400 kg Grounds")
+    site.edit_grounds(Details { name: "Grounds", water: 70 })
+    wait(5s)
+    expect tab.texts(css(".bench .badge")) == ["70.0%, too wet"]
   })
 }
 

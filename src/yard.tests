@@ -94,3 +94,8 @@ pub fn Yard.pause_chips(self) {
   pausing = Edit.of(chips, Details { ..chips, is_taken: false })
   _ = @manager.send(Server.materials.update(@chips, pausing))
 }
+
+pub fn Yard.edit_grounds(self, details: Details) {
+  editing = Edit.of(Details { name: "Grounds", water: 55 }, details)
+  _ = @manager.send(Server.materials.update(@grounds, editing))
+}
