@@ -2,10 +2,13 @@
 import test_tabs { BrowserTab, css }
 import server/scenarios { wait }
 import ../share/mix { Portion }
+import ./decisions
 import ./gate
+import ./loads
 import ./main { play }
+import ./materials { Details }
 import ./people { invited }
-import ./yard { Yard }
+import ./yard { offered, Yard }
 
 // Every form that changes something that's saved.
 table Form   | submit: Str {
@@ -72,5 +75,58 @@ test "if two managers change different fields of a form, both changes are kept"
 
     form.open(quick, site)
     for (label, text) in [mine, theirs] { expect quick.value(label) == text }
+  })
+}
+
+// What can become of a waiting load of grounds, or go on around it.
+type Upset = wetter | renamed | accepted | put_back | declined | canceled | pile_filled
+
+fn Upset.befall(self, site: Yard, id: Str) {
+  if self is :accepted | :put_back {
+    site.manager.send(Server.decisions.accept(site.booked(id), site.north))
+  }
+
+  match self {
+    :wetter => site.edit_grounds(Details { name: "Grounds", water: 58 })
+    :renamed => site.edit_grounds(Details { name: "Coffee", water: 55 })
+    :accepted => {}
+    :put_back => site.manager.send(Server.gate.put_back(site.booked(id)))
+    :declined => site.manager.send(Server.decisions.decline(site.booked(id), ""))
+    :canceled => site.ann.send(Server.loads.cancel(site.booked(id)))
+    :pile_filled => _ = site.accepted(100, site.grounds)
+  }
+}
+
+test "whatever happens during a trial, it reads as a fresh one would, and can be accepted"
+    with scenarios, test_tabs {
+  set_time_limit(3m)
+  upset = Upset.all[each(0..Upset.all.size)]
+  play(() => {
+    site = Yard()
+    _ = site.accepted(1_000, site.grounds)
+    (id, _) = (offered(site.ann, 400, site.grounds), offered(site.bo, 50, site.chips))
+    tab = site.manager.open_tab("/piles/{site.north}")
+    tab.click("Try 400 kg Grounds")
+    tab.click("Try 50 kg Chips")
+    upset.befall(site, id)
+    wait(5s)
+
+    // Half of a pair isn't left under the manager's finger.
+    expect not tab.is_visible("Accept it")
+
+    fresh = site.manager.open_tab("/piles/{site.north}")
+    boxes = tab.texts(css(".bench li strong")).map(title => "Try {title}")
+    for box in boxes {
+      if tab.is_checked(box) { fresh.click(box) }
+    }
+
+    for part in [css(".bench li"), css(".trial")] { expect tab.texts(part) == fresh.texts(part) }
+
+    for box in boxes {
+      if not tab.is_checked(box) { tab.click(box) }
+    }
+
+    tab.click(css(".trial .primary"))
+    expect tab.is_visible("Nothing is waiting.")
   })
 }
