@@ -109,6 +109,7 @@ test "a manager tries loads on a pile, and accepts two of their own choosing"
     expect tab.is_disabled("Try 700 kg Grounds")
     tab.click("Accept both")
     expect tab.is_visible("1,500 of 2,000 kg") and tab.texts(css(".bench .badge")) == ["No room"]
+    expect tab.count(css(".bench .alert")) == 0
   })
 }
 
@@ -122,6 +123,7 @@ test "a tried load that has turned out wetter isn't still shown as in range"
     site.edit_grounds(Details { name: "Grounds", water: 70 })
     wait(5s)
     expect tab.texts(css(".bench .badge")) == ["70.0%, too wet"]
+    expect tab.has_text(css(".bench .alert"), "A load that you ticked has changed")
   })
 }
 

@@ -13,23 +13,25 @@ import ./load_text { LoadText, title }
 pub view Bench(pile: Pile) {
   live waiting = Server.queue.waiting()
 
-  // These are the loads as they were when ticked. If one is canceled meanwhile, the server refuses
-  // the pair, and the other isn't accepted alone by surprise.
-  var ticked: List<Load> = []
+  // These are the loads as they were when ticked. If one has changed since, both are unticked, so
+  // that the other isn't accepted alone by surprise.
+  var chosen: List<Load> = []
+  live is_outdated = @waiting is some(queue) and not @chosen.all(load => queue.has(load))
+  live ticked = @chosen.filter(_ => not @is_outdated)
   live after = mixed(pile.held, @ticked)
 
   action accept() {
     skip if running
 
     match @ticked {
-      // allow(unchecked-edit): No refresh changes a ticked copy.
+      // allow(unchecked-edit): A refresh that changes a load unticks it.
       [one] => await Server.decisions.accept(Seen.of(one), pile.id)
       // allow(unchecked-edit): The same goes for two.
       [one, other] => await Server.decisions.accept_pair(Seen.of(one), Seen.of(other), pile.id)
       else => return
     }
 
-    @ticked = []
+    @chosen = []
     toasts.show("Accepted for {pile.name}.", kind: :success)
   }
 
@@ -49,7 +51,8 @@ pub view Bench(pile: Pile) {
             checked={is_ticked}
             disabled={not is_ticked and @ticked.size == 2}
             on.change={
-              if checked { @ticked.push(load) } else { @ticked.retain(it => it.id != load.id) }
+              @chosen = @ticked.filter(it => it.id != load.id)
+              if checked { @chosen.push(load) }
             }
           />
           <LoadText load={load}/>
@@ -59,6 +62,11 @@ pub view Bench(pile: Pile) {
         </li>
       }
     </ul>
+    if @is_outdated and not accept.running {
+      <p class="alert warning" role="status">
+        "A load that you ticked has changed, or has left the queue. Choose again."
+      </p>
+    }
     if not @ticked.is_empty() {
       <div class="stack trial">
         <div class="row spread">
@@ -73,7 +81,7 @@ pub view Bench(pile: Pile) {
           >
             if @ticked.size == 1 { "Accept it" } else { "Accept both" }
           </button>
-          <button class="ghost" on.click={@ticked = []}>"Start over"</button>
+          <button class="ghost" on.click={@chosen = []}>"Start over"</button>
         </div>
       </div>
     }
