@@ -49,6 +49,16 @@ test "a name can be used again, but not by two open piles" with scenarios {
   })
 }
 
+test "a Close that arrives late doesn't undo reopening the pile" with scenarios {
+  play(() => {
+    site = Yard()
+    closing = Server.piles.set_open(Seen.of(site.manager.send(Server.piles.one(site.north))), false)
+    site.set_open(false)
+    site.set_open(true)
+    expect site.manager.send(closing) fails e and e.code == "changed_elsewhere"
+  })
+}
+
 test "a hauler can't open, change or close a pile" with scenarios, test_tabs {
   play(() => {
     (ann, id) = (joined("ann"), signed_in("admin").send(Server.piles.open(north)))
