@@ -1,4 +1,5 @@
 // What a manager has on their screen, while another changes the same thing.
+import calls { Seen }
 import test_tabs { BrowserTab, css }
 import server/scenarios { wait }
 import ../share/mix { Portion }
@@ -8,6 +9,7 @@ import ./loads
 import ./main { play }
 import ./materials { Details }
 import ./people { invited }
+import ./piles
 import ./yard { offered, Yard }
 
 // Every form that changes something that's saved.
@@ -128,5 +130,64 @@ test "whatever happens during a trial, it reads as a fresh one would, and can be
 
     tab.click(css(".trial .primary"))
     expect tab.is_visible("Nothing is waiting.")
+  })
+}
+
+// Every mutation that decides on what a screen showed.
+type Decision =
+  | accept
+  | accept_pair
+  | decline
+  | cancel
+  | weigh_in
+  | put_back
+  | correct
+  | close
+  | reopen
+
+test "a decision that arrives late is refused, even if things are back as they were"
+    with scenarios {
+  decision = Decision.all[each(0..Decision.all.size)]
+  play(() => {
+    site = Yard()
+    (id, other) = (offered(site.ann, 400, site.grounds), offered(site.bo, 50, site.grounds))
+    as_offered = Portion { kg: 400, water: 55 }
+    if decision is :weigh_in | :put_back | :correct { Upset.accepted.befall(site, id) }
+    if decision is :correct {
+      site.manager.send(Server.gate.weigh_in(site.booked(id), as_offered))
+    }
+
+    if decision is :reopen { site.set_open(false) }
+
+    (load, pile) = (site.booked(id), Seen.of(site.manager.send(Server.piles.one(site.north))))
+    late = match decision {
+      :accept => Server.decisions.accept(load, site.north)
+      :accept_pair => Server.decisions.accept_pair(site.booked(other), load, site.north)
+      :decline => Server.decisions.decline(load, "")
+      :cancel => Server.loads.cancel(load)
+      :weigh_in | :correct => Server.gate.weigh_in(load, Portion { kg: 410, water: 55 })
+      :put_back => Server.gate.put_back(load)
+      :close | :reopen => Server.piles.set_open(pile, decision is :reopen)
+    }
+
+    // Someone else makes a change, and takes it back.
+    match decision {
+      :accept | :accept_pair | :decline | :cancel => Upset.put_back.befall(site, id)
+      :weigh_in | :put_back => {
+        site.manager.send(Server.gate.put_back(load))
+        Upset.accepted.befall(site, id)
+      }
+      :correct => {
+        site.manager.send(Server.gate.weigh_in(load, Portion { kg: 410, water: 55 }))
+        site.manager.send(Server.gate.weigh_in(site.booked(id), as_offered))
+      }
+      :close | :reopen => {
+        site.set_open(not pile.value.is_open)
+        site.set_open(pile.value.is_open)
+      }
+    }
+
+    caller = if decision is :cancel { site.ann } else { site.manager }
+    expect caller.send(late) fails e and e.code == "changed_elsewhere"
   })
 }
