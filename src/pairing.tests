@@ -8,6 +8,7 @@ import ./yard { new_pile, offered, seen, Yard }
 fn pile(held: Mix = Mix {}) -> Pile {
   Pile {
     id: "",
+    revision: 1,
     name: "North",
     limits: Limits { capacity: 2_000 },
     held,

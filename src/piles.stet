@@ -10,8 +10,10 @@ import ./state { Name, State }
 
 pub data Settings { name: Name, limits: Limits }
 
+// `revision` goes up with each change, so that a late Close can't undo a newer Reopen.
 pub data Pile {
   key id: Text,
+  revision: Int,
   name: Name,
   limits: Limits,
   held: Mix,
@@ -19,21 +21,22 @@ pub data Pile {
   opened_at: Moment,
 }
 
-fn shown(id: Str, saved: state.Pile) -> Pile {
+fn shown(db: State, id: Str, saved: state.Pile) -> Pile {
   state.Pile { name, limits, held, is_open, opened_at } = saved
-  Pile { id, name, limits, held, is_open, opened_at }
+  revision = db.history.count_under(id)  // `State.rules` has each change add a line.
+  Pile { id, revision, name, limits, held, is_open, opened_at }
 }
 
 // Gives the oldest first.
 pub fn open_piles(db: State) -> List<Pile> {
-  db.piles.all().map(row => shown(row.key(), row.value())).filter(pile => pile.is_open)
+  db.piles.all().map(row => shown(db, row.key(), row.value())).filter(pile => pile.is_open)
 }
 
 export query list(_: User, db: State) -> List<Pile> {
-  db.piles.all().map(row => shown(row.key(), row.value()))
+  db.piles.all().map(row => shown(db, row.key(), row.value()))
 }
 
-export query one(_: User, db: State, id: Text) -> Pile { shown(id, access.pile(db, id)) }
+export query one(_: User, db: State, id: Text) -> Pile { shown(db, id, access.pile(db, id)) }
 
 export mutation open(_: Staff, edit db: State, edit tx: Tx, settings: Settings) -> Text {
   id = tx.new_id()
@@ -74,7 +77,7 @@ export mutation update(
 export mutation set_open(_: Staff, edit db: State, edit tx: Tx, seen: Seen<Pile>, is_open: Bool) {
   id = seen.value.id
   pile = access.pile(db, id)
-  seen.check_unchanged(shown(id, pile))
+  seen.check_unchanged(shown(db, id, pile))
   if is_open == pile.is_open { return }
 
   expected = db.loads.count_by(it => it.expected_at, id)

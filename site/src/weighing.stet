@@ -2,7 +2,6 @@
 import calls { Seen }
 import editing { Draft }
 import widgets/dialog { Dialog }
-import ../../share/mix { Portion }
 import ../../share/words
 import ../../src/gate
 import ../../src/loads { Load }
