@@ -1,9 +1,11 @@
 import test_tabs { css }
 import server/scenarios
 import ./account { joined, signed_in }
+import ./decisions
+import ./gate
 import ./loads
 import ./main { play }
-import ./yard { seen, Yard }
+import ./yard { offered, seen, Yard }
 
 const north = Settings { name: "North", limits: Limits { capacity: 2_000 } }
 
@@ -109,5 +111,21 @@ test "a new range can flag a pile, and the form warns of that first" with scenar
     tab.click("Yard")
     expect tab.texts(css(".flag"))
       == ["North is too dry, at 55.0%. No single load can bring it back."]
+  })
+}
+
+test "the queue doesn't deny that a load can mend a pile, while one that would is waiting"
+    with scenarios, test_tabs {
+  play(() => {
+    site = Yard()
+    (wet, dry) = (offered(site.ann, 500, site.scraps), offered(site.bo, 300, site.chips))
+    site.manager.send(Server.decisions.accept_pair(site.booked(wet), site.booked(dry), site.north))
+    site.pause_chips()
+    site.manager.send(Server.gate.put_back(site.booked(dry)))
+
+    tab = site.manager.open_tab("/queue")
+    expect tab.texts(css(".verdict")) == ["Accept for North ends at 57.5%"]
+    expect tab.texts(css(".flag"))
+      == ["North is too wet, at 80.0%. Only a paused material could bring it back in one load."]
   })
 }
