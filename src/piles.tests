@@ -1,10 +1,12 @@
 import test_tabs { css }
 import server/scenarios
+import ../share/mix { Portion }
 import ./account { joined, signed_in }
 import ./decisions
 import ./gate
 import ./loads
 import ./main { play }
+import ./materials { Details }
 import ./yard { offered, seen, Yard }
 
 const north = Settings { name: "North", limits: Limits { capacity: 2_000 } }
@@ -127,5 +129,31 @@ test "the queue doesn't deny that a load can mend a pile, while one that would i
     expect tab.texts(css(".verdict")) == ["Accept for North ends at 57.5%"]
     expect tab.texts(css(".flag"))
       == ["North is too wet, at 80.0%. Only a paused material could bring it back in one load."]
+  })
+}
+
+test "a pile is said to be past help from one load just when no weight of any material would do"
+    with scenarios, test_tabs {
+  set_time_limit(3m)
+  (kg, water) = (each(400, 500, 1_900), each(20, 55, 80))
+  paused = each("", "Chips", "Scraps", "Chips Grounds Scraps")
+  play(() => {
+    site = Yard()
+    id = site.accepted(100, site.grounds)
+    site.manager.send(Server.gate.weigh_in(site.booked(id), Portion { kg, water }))
+    listed = site.manager.send(Server.materials.list())
+    for material in listed.filter(it => paused.contains(it.details.name)) {
+      pausing = Edit.of(material.details, Details { ..material.details, is_taken: false })
+      _ = site.manager.send(Server.materials.update(material.id, pausing))
+    }
+
+    weights = List.filled_by(2_000 - kg, i => i + 1)
+    can_help = listed.any(material => weights.any(added => {
+      50.0 <= F64(kg * water + added * material.details.water) / F64(kg + added) <= 60.0
+    }))
+
+    yard = site.ann.open_tab("/").screen()
+    expect yard.contains("No load would do by itself.") == not can_help
+    expect yard.contains("No single load can bring it back.") == (water != 55 and not can_help)
   })
 }
