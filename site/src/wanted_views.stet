@@ -13,6 +13,13 @@ fn wishes(pile: Pile, materials: [Material]) -> List<(Material, Amount)> {
   })
 }
 
+// A paused material isn't asked for, but a load of it that's already waiting can be accepted.
+fn paused_would_do(pile: Pile, materials: [Material]) -> Bool {
+  materials
+    .filter(it => not it.details.is_taken)
+    .any(it => wanted.amount(pile.held, pile.limits, it.details.water) is not none)
+}
+
 pub view WantedList(pile: Pile, materials: [Material]) {
   live listed = wishes(pile, materials)
 
@@ -22,6 +29,8 @@ pub view WantedList(pile: Pile, materials: [Material]) {
     </h3>
     if pile.held.kg == pile.limits.capacity {
       <p class="muted">"Nothing. It's full."</p>
+    } else if @listed.is_empty() and paused_would_do(pile, materials) {
+      <p class="muted">"Only a paused material would do by itself."</p>
     } else if @listed.is_empty() {
       <p class="muted">"No load would do by itself."</p>
     }
@@ -63,6 +72,8 @@ pub view Flags(open: [Pile], materials: [Material]) {
         </strong>
         if wishes(pile, materials).min_by(wish => wish.1.least) is some((material, amount)) {
           " It can be brought back with {words.amount(amount)} {material.details.name}."
+        } else if paused_would_do(pile, materials) {
+          " Only a paused material could bring it back in one load."
         } else {
           " No single load can bring it back."
         }
