@@ -75,3 +75,17 @@ test "correcting a weight doesn't undo someone else's correction of the water"
     expect site.booked(id).value.portion == Portion { kg: 410, water: 70 }
   })
 }
+
+test "a whole note can be searched for, but not thousands of words" with scenarios {
+  play(() => {
+    site = Yard()
+    note = "é".repeat(200)
+    _ = offered(site.ann, 10, site.chips, note: note)
+    stages = "stage:waiting,stage:accepted,stage:delivered,stage:declined,stage:canceled"
+    longest = Query { search: "Chips ann {note}", filter: stages, sort: "-portion.water" }
+    expect site.ann.send(Server.book.page(longest)).page.rows.size == 1
+
+    search = List.filled_by(2_000, i => "w{i}").join(" ")
+    expect site.ann.send(Server.book.page(Query { search })) fails e and e.kind is :invalid
+  })
+}
