@@ -1,7 +1,7 @@
 #!/usr/bin/env python3
 # Fills the built server as a large site would, with 3,000 loads, 1,000 of them waiting, and 20 piles.
 # No two waiting loads go together, which is the longest search. Each screen's query has to answer
-# in good time, and the figures have to be the same after the server is killed.
+# in good time, however long its request, and the figures have to be the same after a kill.
 import http.client, json, os, subprocess, time, uuid
 
 PORT = int(os.environ["PORT"])
@@ -23,7 +23,7 @@ def start():
     raise SystemExit("The server didn't start.")
 
 
-def call(name, **arguments):
+def post(name, arguments):
     global cookie
     headers = {
         "content-type": "application/json",
@@ -34,9 +34,14 @@ def call(name, **arguments):
     connection.request("POST", f"/_calls/{name}", json.dumps(arguments), headers)
     reply = connection.getresponse()
     body = reply.read()
-    assert reply.status == 200, (name, reply.status, body)
     if given := reply.headers.get_all("set-cookie"):
         cookie = "; ".join(line.split(";")[0] for line in given)
+    return reply.status, body
+
+
+def call(name, **arguments):
+    status, body = post(name, arguments)
+    assert status == 200, (name, status, body)
     return json.loads(body)
 
 
@@ -47,6 +52,28 @@ def timed(name, **arguments):
     print(f"{name}: {seconds:.3f} s")
     assert seconds < 5, f"{name} is too slow."
     return result
+
+
+# Gives copies of `value`, each with `text` in place of one of its strings.
+def with_each_string(value, text):
+    if isinstance(value, str):
+        yield text
+    elif isinstance(value, dict):
+        for key, part in value.items():
+            for changed in with_each_string(part, text):
+                yield {**value, key: changed}
+
+
+# The call may be answered or refused, but has to be quick, up to the largest body that's let in.
+def lengthened(name, **arguments):
+    for count in [100, 10_000, 100_000]:
+        for joint in [" ", ",", ",stage:"]:
+            text = joint.join(f"{number:x}" for number in range(count))
+            for longer in with_each_string(arguments, text):
+                began = time.monotonic()
+                status, _ = post(name, longer)
+                seconds = time.monotonic() - began
+                assert status < 500 and seconds < 5, f"{name} took {seconds:.0f} s over {count} words."
 
 
 def open_pile(name, wettest):
@@ -86,6 +113,13 @@ try:
     assert len(timed("history/of_pile", pile_id=sump)) == 4_041
     assert timed("book/page", query={"search": "scraps", "sort": "hauler"})["page"]["total"] == 3_000
     assert len(timed("book/spreadsheet", query={}).splitlines()) == 3_001
+
+    # These are the calls in which a hauler can send text.
+    for name in ["book/page", "book/spreadsheet"]:
+        lengthened(name, query={"search": "", "filter": "", "sort": ""})
+    lengthened("piles/one", id=sump)
+    lengthened("loads/offer", offer=offer)
+    lengthened("loads/cancel", seen=call("queue/waiting")[0])
 
     server.kill()
     server.wait()
