@@ -1,4 +1,5 @@
 // The delivery book, which has every load that the user may see.
+import calls
 import csv
 import text_search
 import extra/data_table { Query, ServerPage }
@@ -43,12 +44,19 @@ export query spreadsheet(user: User, db: State, query: Query) -> Text {
   "\u{feff}{sheet.take_text()}"
 }
 
+// Reading a query takes time by the square of its length. This leaves room for a whole note.
+const longest_query = 500
+
 fn matching(db: State, user: User, query: Query) -> List<Load> {
+  if (query.search + query.filter + query.sort).char_count() > longest_query {
+    fail calls.invalid("That search is too long.")
+  }
+
   (stages, words) = (query.filter_values("stage"), query.search_words())
   var found = access.visible_loads(db, user)
     .filter(it => stages.is_empty() or stages.has(it.load.stage.name))
     .map(it => loads.shown(db, it))
-  found.retain(load => words.all(word => mentions(load, word)))
+  if not words.is_empty() { found.retain(load => mentions_all(load, words)) }
 
   order = query.order("-day")
   match order.field {
@@ -65,6 +73,8 @@ fn matching(db: State, user: User, query: Query) -> List<Load> {
   found
 }
 
-fn mentions(load: Load, word: Str) -> Bool {
-  text_search.contains("{load.material} {load.hauler} {load.pile} {load.note}", word)
+// `words` are already folded.
+fn mentions_all(load: Load, words: [Text]) -> Bool {
+  text = text_search.fold("{load.material} {load.hauler} {load.pile} {load.note}")
+  words.all(word => text.contains(word))
 }

@@ -84,6 +84,7 @@ test "a whole note can be searched for, but not thousands of words" with scenari
     stages = "stage:waiting,stage:accepted,stage:delivered,stage:declined,stage:canceled"
     longest = Query { search: "Chips ann {note}", filter: stages, sort: "-portion.water" }
     expect site.ann.send(Server.book.page(longest)).page.rows.size == 1
+    expect site.ann.send(Server.book.page(Query { search: "EEE CHÎPS" })).page.rows.size == 1
 
     search = List.filled_by(2_000, i => "w{i}").join(" ")
     expect site.ann.send(Server.book.page(Query { search })) fails e and e.kind is :invalid
