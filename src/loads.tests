@@ -1,4 +1,4 @@
-import calls { Edit }
+import calls { Edit, Seen }
 import test_tabs { css, open_blank_tab }
 import server/scenarios { anonymous, wait }
 import ./account { sign_in_by_form }
@@ -66,6 +66,29 @@ test "each hauler may have 25 loads waiting" with scenarios {
     _ = offered(site.bo, 10, site.chips)
     site.ann.send(Server.loads.cancel(seen(site.ann, ids[0])))
     _ = offered(site.ann, 10, site.chips)
+  })
+}
+
+test "a hauler can offer 500 loads in a day, and no more, whatever becomes of them" with scenarios {
+  set_time_limit(3m)
+  is_honest = each(true, false)
+  play(() => {
+    site = Yard()
+    for _ in 0..20 {
+      for _ in 0..25 { _ = offered(site.ann, 1, site.grounds, day: 9) }
+      for load in site.ann.send(Server.loads.mine()).filter(it => it.stage is :waiting) {
+        if is_honest {
+          site.manager.send(Server.decisions.accept(Seen.of(load), site.north))
+        } else {
+          site.ann.send(Server.loads.cancel(Seen.of(load)))
+        }
+      }
+    }
+
+    expect offered(site.ann, 1, site.grounds, day: 9) fails e and e.message.contains("in a day")
+    _ = offered(site.bo, 1, site.grounds, day: 9)
+    wait(24h)
+    _ = offered(site.ann, 1, site.grounds, day: 9)
   })
 }
 
