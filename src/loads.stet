@@ -2,8 +2,9 @@
 import calls { Seen }
 import fields
 import time
-import server/backend { Now, Tx, User }
+import server/backend { After, Now, Tx, User }
 import server/private_rows { Private }
+import server/rate
 import ../share/mix { Kilograms, Portion }
 import ./access { Found }
 import ./account
@@ -85,10 +86,27 @@ export query mine(user: User, db: State, now: Now) -> List<Load> {
     .sorted_by(load => load.day)
 }
 
-// Anyone can join, so this keeps one account from burying the queue.
+// Anyone can join, so these keep one account from burying the queue, and from filling the book with
+// canceled loads, which are never erased.
 const most_waiting = 25
+const daily_offers = rate.Rate { name: "offers", n: 500, per: 24h }
 
-export mutation offer(user: User, edit db: State, edit tx: Tx, offer: Offer) -> Text {
+// Counting offers needs a port, which a transaction can't use, so NewLoad's `save` is the change.
+export mutation offer(user: User, offer: Offer) -> After<NewLoad, Text> {
+  if not access.is_manager(user) and not rate.spend(daily_offers, user.id, 1) {
+    fail calls.invalid("You can't make more than {daily_offers.n} offers in a day.")
+  }
+
+  After(NewLoad { offer })
+}
+
+data NewLoad { offer: Offer }
+
+NewLoad is backend.Change {
+  fn save(self, _: User, edit db: State, edit tx: Tx) -> Text { add(edit db, edit tx, @offer) }
+}
+
+fn add(edit db: State, edit tx: Tx, offer: Offer) -> Text {
   claim if succeeds {
     db.loads.row(result)?.offer == Private(old tx.user_id, offer)
   }
@@ -101,7 +119,7 @@ export mutation offer(user: User, edit db: State, edit tx: Tx, offer: Offer) -> 
   }
 
   check_day(offer.day, tx.now)
-  if access.own_loads(db, user).count(it => it.load.stage is :waiting) >= most_waiting {
+  if db.loads.count_by(it => it.waiting_from, tx.user_id) >= most_waiting {
     fail calls.invalid(
       "You have {most_waiting} loads waiting already. Cancel one, or wait for an answer."
     )

@@ -71,6 +71,7 @@ pub data Load {
 pub data LoadIndexes {
   hauler: store.Index<Text>,
   stage: store.Index<Text>,
+  waiting_from: store.Index<Text>,
   expected_at: store.Index<Text>,
 }
 
@@ -78,6 +79,7 @@ pub LoadIndexes is store.Indexes<Text, Load> {
   fn add_keys(edit self, _id: Text, load: Load) {
     @hauler.add(load.offer.owner)
     @stage.add(load.stage.name)
+    if load.stage is :waiting { @waiting_from.add(load.offer.owner) }
     if load.stage is :accepted and load.placement is some(place) { @expected_at.add(place.pile_id) }
   }
 }
