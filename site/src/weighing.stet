@@ -27,6 +27,7 @@ pub view WeighButton(load: Load, pile: Pile) {
 }
 
 view WeighingForm(load: Load, seen: Seen<Load>, pile: Pile, on.close) {
+  // allow(unchecked-edit): `seen` has these figures, so someone else's change stops the save.
   var draft = Draft.of(load.portion)
 
   <form
