@@ -27,12 +27,17 @@ fn has_true_figures(after: State, pile_id: Str, line: Entry) -> Bool {
 }
 
 fn tells_what_happened(before: State, after: State, pile_id: Str, line: Entry) -> Bool {
+  (old_pile, pile) = (before.piles.get(pile_id), after.piles.get(pile_id))
+
+  // A change has only one line, so one that says something else mustn't hide new settings.
+  same_settings = old_pile?.name == pile?.name and old_pile?.limits == pile?.limits
+  if line.event is not :opened | :changed and not same_settings { return false }
+
   if line.moved.is_empty() {
-    (was, now) = (before.piles.get(pile_id), after.piles.get(pile_id))
-    return was != now and pile_event(was?.is_open, now?.is_open) == line.event
+    return old_pile != pile and pile_event(old_pile?.is_open, pile?.is_open) == line.event
   }
 
-  line.moved.all(moved => {
+  old_pile?.is_open == pile?.is_open and line.moved.all(moved => {
     (was, now) = (before.loads.get(moved.load_id), after.loads.get(moved.load_id))
     was != now
       and load_event(was?.stage, now?.stage) == line.event

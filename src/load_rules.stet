@@ -16,7 +16,7 @@ table may_follow(earlier: Stage?, later: Stage?) -> Bool {
 }
 
 // This spells the brief's rule out again, so that a slip in share/mix.stet can't get past it.
-fn fits_if_accepted(after: State, now: Load?) -> Bool {
+fn fits_if_accepted(before: State, after: State, now: Load?) -> Bool {
   load = now else return true
   if load.stage is not :accepted { return true }
 
@@ -24,7 +24,11 @@ fn fits_if_accepted(after: State, now: Load?) -> Bool {
   offer = load.offer.read(private_rows.read_as(load.offer.owner)) else return false
   material = after.materials.get(offer.material_id) else return false
   Pile { limits, held, is_open, .. } = after.piles.get(pile_id) else return false
-  (portion.kg, portion.water) == (offer.kg, material.water)
+
+  // Otherwise a change could make any load fit, by moving the limits or the water content to suit.
+  before.piles.get(pile_id)?.limits == limits
+    and before.materials.get(offer.material_id)?.water == material.water
+    and (portion.kg, portion.water) == (offer.kg, material.water)
     and is_open
     and held.kg <= limits.capacity
     and limits.driest * held.kg <= held.water <= limits.wettest * held.kg

@@ -196,7 +196,7 @@ pub State is saved_state.Stored {
     kept_order = tx.keeps_rule("a load goes through its stages in order", in_order)
     proved require kept_order
 
-    all_fit = loads.all_changes(before.loads, (_, _, now) => fits_if_accepted(after, now))
+    all_fit = loads.all_changes(before.loads, (_, _, now) => fits_if_accepted(before, after, now))
     kept_balance = tx.keeps_rule("a load is accepted only if its pile ends up workable", all_fit)
     proved require kept_balance
 

@@ -143,6 +143,22 @@ test "a load can't be made to fit by accepting it at other figures, or for a clo
   expect broken("meg", manager, before, db => force(edit db)).contains("workable")
 }
 
+test "a load can't be made to fit by changing the pile or the material along with it" {
+  var before = sample(80)
+  before.piles.put("north", Pile { ..north, limits: Limits { capacity: each(99, 1_000) } })
+  widened = broken("meg", manager, before, db => {
+    db.piles.put("north", Pile { ..north, limits: Limits { capacity: 1_000, wettest: 80 } })
+    force(edit db, water: 80)
+  })
+
+  dried = broken("meg", manager, sample(80), db => {
+    db.materials.put("grounds", Material { name: "Grounds", water: 55 })
+    force(edit db)
+  })
+
+  expect widened.contains("workable") and dried.contains("workable")
+}
+
 test "a pile holds just what its loads add up to" {
   heavier = Pile { ..north, held: Mix { kg: 1 } }
   wetter = Pile { ..north, held: Mix { water: 1 } }
@@ -254,4 +270,32 @@ test "a line can't name a load twice, or one that didn't move" {
 test "there's no line for what didn't happen" {
   event = Event.all[each(0..Event.all.size)]
   expect broken("meg", manager, db => note(edit db, event)).contains("what happened")
+}
+
+test "a line about something else can't hide a change to the pile's settings" {
+  var before = sample()
+  force(edit before, :delivered)
+  is_closing = each(true, false)
+  (name, wettest) = each(("Mine", 60), ("North", 90))
+  rule = broken("meg", manager, before, db => {
+    _ = db.piles.update("north", pile => {
+      pile.name = name
+      pile.limits.wettest = wettest
+    })
+
+    if is_closing { close_north(edit db) } else { force(edit db, :delivered, water: 80) }
+  })
+
+  expect rule.contains("what happened")
+}
+
+test "nor can it hide that the pile was closed" {
+  var before = sample()
+  force(edit before)
+  rule = broken("meg", manager, before, db => {
+    _ = db.piles.update("north", pile => { pile.is_open = false })
+    force(edit db, :delivered)
+  })
+
+  expect rule.contains("what happened")
 }
