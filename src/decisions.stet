@@ -18,6 +18,7 @@ export mutation accept(staff: Staff, edit db: State, edit tx: Tx, seen: Seen<Loa
     == (loads.is_current(old db, User.of_staff(staff), seen.value, [:waiting])
       and would_take(old db, pile_id, [seen.value.portion]))
   claim if succeeds { is_accepted(db, seen.value, pile_id) }
+  claim if succeeds { db.loads.differs_only_at(old db.loads, seen.value.id) }
 
   found = loads.to_decide(db, User.of_staff(staff), seen, [:waiting])
   portion = loads.portion_of(db, found)
@@ -45,6 +46,12 @@ export mutation accept_pair(
       and would_take(old db, pile_id, [one.portion, other.portion]))
   claim if succeeds {
     is_accepted(db, one, pile_id) and is_accepted(db, other, pile_id)
+  }
+
+  claim if succeeds {
+    every id: Text {
+      id == one.id or id == other.id or db.loads.row(id) == (old db).loads.row(id)
+    }
   }
 
   first = loads.to_decide(db, User.of_staff(staff), seen_first, [:waiting])
@@ -81,6 +88,8 @@ export mutation decline(staff: Staff, edit db: State, seen: Seen<Load>, reason: 
       and saved.stage is :declined
       and saved.reason == reason
   }
+
+  claim if succeeds { db.loads.differs_only_at(old db.loads, seen.value.id) }
 
   var found = loads.to_decide(db, User.of_staff(staff), seen, [:waiting])
   found.load.reason = reason

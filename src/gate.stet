@@ -33,6 +33,8 @@ export mutation weigh_in(
       and saved.placement?.portion == portion
   }
 
+  claim if succeeds { db.loads.differs_only_at(old db.loads, seen.value.id) }
+
   found = loads.to_decide(db, User.of_staff(staff), seen, [:accepted, :delivered])
   earlier = found.load.placement else panic("a load at those stages has a pile")
   pile = access.open_pile(db, earlier.pile_id)
@@ -60,6 +62,7 @@ export mutation put_back(staff: Staff, edit db: State, edit tx: Tx, seen: Seen<L
   }
 
   claim if succeeds { db.loads.row(seen.value.id)?.stage == :waiting }
+  claim if succeeds { db.loads.differs_only_at(old db.loads, seen.value.id) }
 
   found = loads.to_decide(db, User.of_staff(staff), seen, [:accepted])
   ledger.withdraw(edit db, edit tx, found, stage: :waiting, event: :put_back)

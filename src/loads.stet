@@ -112,6 +112,7 @@ fn add(edit db: State, edit tx: Tx, offer: Offer) -> Text {
   }
 
   claim if succeeds { db.materials.row(offer.material_id)?.is_taken == true }
+  claim if succeeds { db.loads.differs_only_at(old db.loads, result) }
 
   material = access.material(db, offer.material_id)
   if not material.is_taken {
@@ -147,6 +148,7 @@ export mutation cancel(user: User, edit db: State, edit tx: Tx, seen: Seen<Load>
   }
 
   claim if succeeds { db.loads.row(seen.value.id)?.stage == :canceled }
+  claim if succeeds { db.loads.differs_only_at(old db.loads, seen.value.id) }
 
   // The refusal tells a hauler nothing about someone else's load, however well they've guessed.
   claim if user.role == 0 and (old db).loads.row(seen.value.id)?.offer.owner != user.id {
