@@ -1,10 +1,10 @@
 import calls { Edit, Seen }
 import extra/data_table { Query }
 import server/access_test { Customer }
-import server/scenarios { anonymous, Reply, TestClient }
+import server/scenarios { anonymous, checkpoint, Reply, TestClient }
 import server/two_worlds
 import ../share/mix { Limits }
-import ./account { joined, signed_in }
+import ./account { joined, mailed_code, signed_in }
 import ./book
 import ./decisions
 import ./gate
@@ -13,6 +13,7 @@ import ./main { play }
 import ./materials { Details }
 import ./people { invited }
 import ./piles { Settings }
+import ./reset
 import ./yard { march, new_pile, offered, seen, Yard }
 
 // This fails if a user can see or change what's another's, or use what's only for staff. It finds
@@ -75,6 +76,13 @@ test "a hauler can't tell whose another load is, its day, its note or why it was
     for outsider in [site.bo, anonymous()] {
       _ = outsider.post_call(Server.loads.cancel(Seen.of(guess)))
       _ = outsider.post_call(Server.piles.update(site.north, Edit.of(north, north)))
+    }
+
+    // The links are for other people, since using one signs its member out.
+    for (outsider, name) in [(site.bo, "dee"), (anonymous(), "eve")] {
+      since = checkpoint()
+      site.manager.send(Server.people.invite(name, "{name}@example.com", :hauler))
+      outsider.send(Server.reset.set_password(mailed_code(name, since), "a-password"))
     }
   })
 }
