@@ -46,6 +46,21 @@ test "a load that comes in heavy flags its pile, and is refused if there's no ro
   })
 }
 
+test "a weight that's typed just before midnight can be recorded just after"
+    with scenarios, test_tabs {
+  play(() => {
+    site = Yard()
+    _ = site.accepted(400, site.grounds)
+    wait(14h + 55m)
+    tab = site.manager.open_tab("/gate")
+    tab.click("Weigh in 400 kg Grounds")
+    tab.type("Weight (kg)", "417")
+    wait(10m)
+    tab.click("Record it")
+    expect site.held().kg == 417 and tab.count(css("dialog")) == 0
+  })
+}
+
 test "putting a load back frees its place, after a warning" with scenarios, test_tabs {
   play(() => {
     site = Yard()
