@@ -2,6 +2,8 @@
 import test_tabs { open_tab }
 import server/scenarios
 import ./account { join_by_form, joined }  // `joined` is for stet eval.
+import ./gate
+import ./yard { offered, Yard }
 
 // Starts the server and runs a scene. Put any settings that the server needs here, as in "LIMIT=5".
 pub fn play(scene: fn()) {
@@ -27,5 +29,31 @@ test "a visitor gets the sign-in form at every address, and can join" with scena
     join_by_form(tab, "ann")
     expect tab.is_visible("The site isn't taking any materials just now.")
     expect tab.is_visible("You have no loads to bring.")
+  })
+}
+
+test "an open form keeps its typing as the day changes, on each screen that lists loads"
+    with scenarios, test_tabs {
+  set_time_limit(3m)
+  day = each(1, 2)
+  (address, button, field) = each(
+    ("/queue", "Decline 100 kg Grounds", "Reason, for the hauler"),
+    ("/book", "Correct 300 kg Grounds", "Weight (kg)"),
+    ("/loads", "", "Weight (kg)"),
+    ("/", "Open a pile", "Name"),
+    ("/gate", "Weigh in 200 kg Grounds", "Weight (kg)"),
+  )
+  play(() => {
+    site = Yard()
+    _ = (offered(site.ann, 100, site.grounds, day), site.accepted(200, site.grounds, day))
+    came = site.booked(site.accepted(300, site.grounds, day))
+    site.manager.send(Server.gate.weigh_in(came, came.value.portion))
+    scenarios.wait(14h + 55m)
+
+    tab = site.manager.open_tab(address)
+    if button != "" { tab.click(button) }
+    tab.type(field, "417")
+    scenarios.wait(10m)
+    expect tab.value(field) == "417"
   })
 }
