@@ -10,7 +10,7 @@ import ../../src/loads { Load }
 import ../../src/piles { Pile }
 import ./layout { Shell }
 import ./load_text { Remarks, StageBadge }
-import ./weighing { WeighButton }
+import ./weighing { WeighButton, WeighingDialog }
 
 view BookScreen(
   edit search: Text = "",
@@ -97,8 +97,17 @@ view BookCell(load: Load, field: Str, all_piles: [Pile]) {
     else => {
       open_pile = all_piles.first_where(it => it.id == load.pile_id and it.is_open)
       if load.stage is :delivered and open_pile is some(pile) {
-        <WeighButton load={load} pile={pile}/>
+        <Correction load={load} pile={pile}/>
       }
     }
+  }
+}
+
+view Correction(load: Load, pile: Pile) {
+  var is_open = false
+
+  <WeighButton load={load} on.click={@is_open = true}/>
+  if @is_open {
+    <WeighingDialog load={load} pile={pile} on.close={@is_open = false}/>
   }
 }

@@ -10,20 +10,21 @@ import ./gauges { MoistureGauge }
 import ./layout { DialogButtons, Field }
 import ./load_text { effect, title }
 
-// Weighs in an accepted load, or corrects a delivered one.
-pub view WeighButton(load: Load, pile: Pile) {
-  live decision = calls.deciding_on(load)
-  live verb = if load.stage is :delivered { "Correct" } else { "Weigh in" }
-  var is_open = false
+fn verb(load: Load) -> Str {
+  if load.stage is :delivered { "Correct" } else { "Weigh in" }
+}
 
-  <button class="small" aria-label="{@verb} {title(load)}" on.click={@is_open = true}>
-    {@verb}
-  </button>
-  if @is_open {
-    <Dialog aria-label="{@verb} a load" on.close={@is_open = false}>
-      <WeighingForm load={load} seen={@decision.seen} pile={pile} on.close={@is_open = false}/>
-    </Dialog>
-  }
+pub view WeighButton(load: Load, ...button) {
+  <button class="small" aria-label="{verb(load)} {title(load)}" ...>{verb(load)}</button>
+}
+
+// Weighs in an accepted load, or corrects a delivered one.
+pub view WeighingDialog(load: Load, pile: Pile, on.close) {
+  live decision = calls.deciding_on(load)
+
+  <Dialog aria-label="{verb(load)} a load" on.close={on.close()}>
+    <WeighingForm load={load} seen={@decision.seen} pile={pile} on.close={on.close()}/>
+  </Dialog>
 }
 
 view WeighingForm(load: Load, seen: Seen<Load>, pile: Pile, on.close) {
