@@ -1,8 +1,12 @@
 # Notes
 
 ## Open questions
+- **Should a pile be flagged by what's on the ground, too?** Today its flag counts accepted loads as if they had come, and the two loads of a pair may be for different days. So once a pair's scraps are delivered, a heap at 80% reads "In balance" for as long as its chips are still expected, even if they're overdue or months away. The alternatives are a second flag for the delivered loads alone, or pairing only loads for the same day.
+- **Should anyone be able to join?** Today they can, under any name, even another hauler's or a manager's, and a load shows only that name. Each account can have 25 loads waiting, which a manager can only decline one by one, and the queue takes seconds to load once 10,000 are. The alternative is invitations only, by `anyone_may_join` in share/joining.stet.
+- **Should a hauler always be shown that a load was declined?** Today it stays on their screen until a week after its day. So one that's declined later than that just disappears, and only their book has the reason. Counting from the decline needs its time to be saved.
+- **Should the book keep a material as it was at the time?** Today a new name shows on every past load and line of history, and a canceled or declined load shows today's water content. No pile's figures change.
 - **May a flagged pile take a load that helps, but not enough?** Today it may not: the brief accepts a load only if the moisture ends up in range. The yard says how much would be enough.
-- **Should a new water content for a material reach loads that are already accepted?** Today it reaches only waiting loads, so that a wet month doesn't rewrite old piles. A manager can correct one load's figure when weighing it in, or afterward.
+- **Should a new water content for a material reach loads that are already accepted?** Today it doesn't, so that a wet month doesn't rewrite old piles. A manager can correct one load's figure when weighing it in, or afterward.
 - **What if the scale disagrees with the offer?** Today the scale wins, and the pile is flagged if that unbalances it. A weight that the pile has no room for is refused.
 - **Does "only together" look at one pile or at all of them?** Today at one: two loads are a pair for a pile that takes both and would take neither alone, even if another pile would.
 
@@ -15,7 +19,7 @@ Who may see and do what:
 - An admin is a manager who also gives out roles.
 
 The piles:
-- A load or a pair is accepted only if, at that moment, the pile is open, has room for it, and ends up within its moisture range. Both ends of the range count as within it.
+- A load or a pair is accepted only if, at that moment, the pile is open, has room for it, and ends up within the moisture range that it already had. Both ends of the range count as within it.
 - Moisture is weighted by whole kilograms, and is never rounded before it's compared.
 - A pair is accepted whole or not at all.
 - A pile holds exactly the loads that are accepted for it or delivered to it, and each load counts once.
@@ -31,18 +35,22 @@ The book:
 - A pile's history is only ever added to. It gains a line, with the true figures, whenever the pile or a load on it changes.
 
 ## Other rules
-- A pile's moisture and room count accepted loads as if they had come. The two loads of a pair may be for different days.
+- A pile's moisture and room count accepted loads as if they had come.
 - Moisture is shown to the nearest tenth, except that a flagged pile never shows a figure inside its range.
 - Water content and moisture ranges are whole percentages. A load weighs 1 to 100,000 kg, and a pile holds up to 10,000,000 kg.
-- A material can be paused, which stops new offers of it, and a pile can be closed and reopened.
+- A material can be paused, which stops new offers of it, though waiting ones can still be accepted. A pile can be closed and reopened.
 - No two materials share a name, and no two open piles do. Case and outer spaces don't count.
 - A pile's capacity can't be lowered below what it holds. Its range can be changed freely, which may flag it.
 - An offer names a day, up to a year ahead. A day counts as past once it's over in every time zone. A load whose day has passed is marked, and otherwise stays as it is.
 - A hauler can't offer another load while 25 of theirs are waiting. To change an offer, they cancel it and offer again.
+- A hauler may make 500 offers in any 24 hours, counting those that are refused. A restart clears the count, and managers have no such limit.
 - A hauler may cancel until the load is delivered, even if that unbalances its pile. The other half of a pair stays accepted.
 - The queue lists the load that has waited longest first. A declined load stays on its hauler's screen, with the reason, until a week after its day.
 - The queue suggests one partner for each load that has any: the one that has waited longest, preferring one that isn't in a pair already. A manager may accept any two loads that fit together.
 - Haulers can learn the material and weight of other people's waiting loads, so that they can offer a partner. The yard asks for partners for the eight stuck loads that have waited longest, and names the three lightest materials for each.
 - A manager can put an accepted load back in the queue, where it keeps its old place, and can correct a delivered load's figures while its pile is open. Either may flag the pile.
 - A closed pile that's out of range keeps its flag, but gets no warning at the top of the yard.
+- A decision on a load, or to close or reopen a pile, is refused if that has changed since it was shown, even if it has been changed back.
+- In "Try a mix", a change to either ticked load unticks both.
+- A search of the book, with its filter and order, can be up to 500 characters.
 - Nobody is mailed about a load. Open screens update by themselves.

@@ -13,18 +13,18 @@ To check it, run `stet prove --thorough`, and then `stet test --thorough --scrip
 ## What's proved
 
 For every change to the saved data, whichever mutation makes it (src/state.stet):
-- A load or a pair is accepted only if its pile is open, has room and ends up in range, counting the offered weight and the material's listed water content.
+- A load or a pair is accepted only if its pile is open, has room and ends up in range, counting the offered weight and the material's listed water content. The same change can't move the pile's limits or that water content to suit.
 - A load is delivered to the pile that it was accepted for, and stays there when it's corrected.
 - A pile's weight and water are the sums of its loads', and don't change while it's closed.
 - No load is ever on its way to a closed pile.
 - Haulers offer and cancel only their own loads. Only a manager makes any other change to a load, a material, a pile's settings or someone else's name.
 - No material or pile is removed. No offer or line of history is erased or rewritten, and a canceled, declined or delivered load stays that way.
-- Each change to a pile, or to a load on it, adds a line to that pile's history. The line says what was done, by whom and when, names just the loads that moved, and has their true figures and the pile's.
+- Each change to a pile, or to a load on it, adds a line to that pile's history. The line says what was done, by whom and when, names just the loads that moved, and has their true figures and the pile's. A pile's name or limits change only with a line that says so.
 
 For the mutations that handle a load (src/loads.stet, src/decisions.stet and src/gate.stet), when the caller's screen is up to date:
 - A hauler's cancellation is never refused while their load is waiting or accepted.
 - A manager is never refused when accepting a workable load or pair, declining a waiting load, putting back an accepted one, or recording a weight that its open pile has room for.
-- Each saves what was asked for: the offer, the chosen pile, both halves of a pair, the reason or the scale's figures.
+- Each saves what was asked for: the offer, the chosen pile, both halves of a pair, the reason or the scale's figures. It leaves every other load alone.
 
 For the functions that do the arithmetic and give the advice (share/, src/pairing.stet and src/outlook.stet):
 - A mix is flagged exactly when it's out of range.
@@ -43,6 +43,7 @@ Of privacy:
 - They're about calls that don't panic, and they trust Stet's store and its sign-in.
 - The rules are about this build's changes. Of rows that were saved earlier, a new release checks only the piles' sums, and that no load is on its way to a closed pile.
 - "Up to date" is judged by `loads.shown`, which the mutations use too, and which is only tested.
+- A pile's weight, moisture and flag count the loads that are on their way. Nothing is proved of the delivered ones alone (see the first question in NOTES.md).
 - The arithmetic and the advice are proved for the piles, loads and materials that they're given. Finding those is only tested, as is leaving out closed piles and paused materials.
 
 ## What's checked on every call
@@ -51,12 +52,12 @@ Of privacy:
 - A recipe for filling a pile is workable.
 
 ## What's only tested
-- That no other reply tells a hauler who else has offered a load, for which day, with what note, or why it was declined. src/access.tests compares two worlds at each stage of a load, on every route but reset/set_password, for which it has no valid link. A load's hauler and the reason for a decline are saved outside the private part, so no proof stops a new query from leaking them.
-- That a valid offer, or a valid change to a material or a pile, goes through, and the limits on an offer's day and on how many may wait.
+- That no other reply tells a hauler who else has offered a load, for which day, with what note, or why it was declined. src/access.tests compares two worlds at each stage of a load, on every route. A load's hauler and the reason for a decline are saved outside the private part, so no proof stops a new query from leaking them.
+- That a valid offer, or a valid change to a material or a pile, goes through, and the limits on an offer's day, on how many may wait and on how many are made in a day.
 - Which partner is named first, and which three materials and eight stuck loads are listed. The advice is compared with a plain model that tries every weight.
 - The book, and how a pile's history is worded and ordered.
-- The page, where tests read back figures that were worked out by hand.
-- Accounts and roles, stale screens, people acting at once, lost replies, crashes and restarts, random days against a plain model, and a site with 3,000 loads.
+- The page, including that it shows each flag. Its tests read back figures that were worked out by hand.
+- Accounts and roles, stale screens, late decisions, people acting at once, lost replies, crashes and restarts, random days against a plain model, a site with 3,000 loads, and requests with huge texts.
 
 ## Reading it
 Start with share/mix.stet for the arithmetic, src/state.stet for the data and its rules, and src/access.stet for who may see what. The other files in src/ export what the screens in site/src/ call.
