@@ -93,6 +93,8 @@ const daily_offers = rate.Rate { name: "offers", n: 500, per: 24h }
 
 // Counting offers needs a port, which a transaction can't use, so NewLoad's `save` is the change.
 export mutation offer(user: User, offer: Offer) -> After<NewLoad, Text> {
+  claim if succeeds { result.value.offer == offer }
+
   if not access.is_manager(user) and not rate.spend(daily_offers, user.id, 1) {
     fail calls.invalid("You can't make more than {daily_offers.n} offers in a day.")
   }
@@ -103,32 +105,30 @@ export mutation offer(user: User, offer: Offer) -> After<NewLoad, Text> {
 data NewLoad { offer: Offer }
 
 NewLoad is backend.Change {
-  fn save(self, _: User, edit db: State, edit tx: Tx) -> Text { add(edit db, edit tx, @offer) }
-}
+  fn save(self, _: User, edit db: State, edit tx: Tx) -> Text {
+    claim if succeeds {
+      db.loads.row(result)?.offer == Private(old tx.user_id, @offer)
+    }
 
-fn add(edit db: State, edit tx: Tx, offer: Offer) -> Text {
-  claim if succeeds {
-    db.loads.row(result)?.offer == Private(old tx.user_id, offer)
+    claim if succeeds { db.materials.row(@offer.material_id)?.is_taken == true }
+    claim if succeeds { db.loads.differs_only_at(old db.loads, result) }
+
+    material = access.material(db, @offer.material_id)
+    if not material.is_taken {
+      fail calls.invalid("The site isn't taking {material.name} just now.", field: "material_id")
+    }
+
+    check_day(@offer.day, tx.now)
+    if db.loads.count_by(it => it.waiting_from, tx.user_id) >= most_waiting {
+      fail calls.invalid(
+        "You have {most_waiting} loads waiting already. Cancel one, or wait for an answer."
+      )
+    }
+
+    id = tx.new_id()
+    db.loads.insert(id, state.Load { offer: Private(tx.user_id, @offer) })
+    id
   }
-
-  claim if succeeds { db.materials.row(offer.material_id)?.is_taken == true }
-  claim if succeeds { db.loads.differs_only_at(old db.loads, result) }
-
-  material = access.material(db, offer.material_id)
-  if not material.is_taken {
-    fail calls.invalid("The site isn't taking {material.name} just now.", field: "material_id")
-  }
-
-  check_day(offer.day, tx.now)
-  if db.loads.count_by(it => it.waiting_from, tx.user_id) >= most_waiting {
-    fail calls.invalid(
-      "You have {most_waiting} loads waiting already. Cancel one, or wait for an answer."
-    )
-  }
-
-  id = tx.new_id()
-  db.loads.insert(id, state.Load { offer: Private(tx.user_id, offer) })
-  id
 }
 
 // The server doesn't know the hauler's time zone, so a day has passed once it's over everywhere.
