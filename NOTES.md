@@ -1,18 +1,12 @@
 # Notes
 
 ## Open questions
-- **Should a pile be flagged by what's on the ground, too?** Today its flag counts accepted loads as if they had come, and the two loads of a pair may be for different days. So once a pair's scraps are delivered, a heap at 80% reads "In balance" for as long as its chips are still expected, even if they're overdue or months away. The alternatives are a second flag for the delivered loads alone, or pairing only loads for the same day.
-- **Should anyone be able to join?** Today they can, under any name, even another hauler's or a manager's, and a load shows only that name. Each account can have 25 loads waiting, which a manager can only decline one by one, and the queue takes seconds to load once 10,000 are. The alternative is invitations only, by `anyone_may_join` in share/joining.stet.
-- **Should a hauler always be shown that a load was declined?** Today it stays on their screen until a week after its day. So one that's declined later than that just disappears, and only their book has the reason. Counting from the decline needs its time to be saved.
-- **Should the book keep a material as it was at the time?** Today a new name shows on every past load and line of history, and a canceled or declined load shows today's water content. No pile's figures change.
-- **May a flagged pile take a load that helps, but not enough?** Today it may not: the brief accepts a load only if the moisture ends up in range. The yard says how much would be enough.
-- **Should a new water content for a material reach loads that are already accepted?** Today it doesn't, so that a wet month doesn't rewrite old piles. A manager can correct one load's figure when weighing it in, or afterward.
-- **What if the scale disagrees with the offer?** Today the scale wins, and the pile is flagged if that unbalances it. A weight that the pile has no room for is refused.
-- **Does "only together" look at one pile or at all of them?** Today at one: two loads are a pair for a pile that takes both and would take neither alone, even if another pile would.
+- **Should the previews warn of the mark, too?** Today the dialogs that weigh in, put back or cancel a load, and a pile's settings, speak only of the reading that counts accepted loads. So weighing in a pair's scraps says "North will be in balance", and North is then marked "Too wet on the ground".
 
 ## Rules that always hold
 Who may see and do what:
-- A visitor sees nothing but the sign-in form. Anyone may join, and starts as a hauler.
+- A visitor sees nothing but the sign-in form.
+- Only an admin named at start-up gets a new account without an invitation. Any other attempt to join is refused, and nothing is mailed for it.
 - A hauler sees the materials, the piles, what's wanted and their own loads. They never see who else has offered a load, for which day, with what note, or why it was declined, whatever becomes of it.
 - A hauler offers loads only in their own name. Nobody else can cancel one, not even a manager.
 - Only a manager lists materials, opens, changes and closes piles, and accepts, declines, puts back and weighs in loads. Managers see every load, and may offer loads too.
@@ -25,6 +19,7 @@ The piles:
 - A pile holds exactly the loads that are accepted for it or delivered to it, and each load counts once.
 - A pile never holds more than its capacity.
 - A pile is flagged exactly when it holds something and its moisture is out of range, whatever put it there.
+- What's on the ground is exactly a pile's delivered loads, at their recorded figures. A pile whose heap is out of range is always marked or flagged.
 - A load is delivered to the pile that it was accepted for. To send it to another, a manager puts it back and accepts it again.
 - A pile can't be closed while a load is on its way to it, and what's on a closed pile doesn't change.
 
@@ -35,17 +30,26 @@ The book:
 - A pile's history is only ever added to. It gains a line, with the true figures, whenever the pile or a load on it changes.
 
 ## Other rules
-- A pile's moisture and room count accepted loads as if they had come.
-- Moisture is shown to the nearest tenth, except that a flagged pile never shows a figure inside its range.
+- A pile's moisture, room, advice and flag count accepted loads as if they had come, and a pair may be for different days.
+- While a load is on its way to a pile, the yard and the pile's page also show everyone its reading "On the ground", or "Nothing on the ground yet". With nothing on its way, there's one reading, and no mark.
+- If that second reading is out of range, the pile is marked "Too wet on the ground" or "Too dry on the ground", in place of "In balance" or "Full" and beside any flag. The mark refuses nothing.
+- The top of the yard warns of each marked pile. For managers only, the warning lists the loads on their way to it, soonest first.
+- Moisture is shown to the nearest tenth, except that a reading that's out of range never shows a figure inside the range.
+- A flagged pile refuses a load that helps, but not enough.
+- The scale wins over the offer, even if that flags the pile, but a weight that the pile has no room for is refused.
 - Water content and moisture ranges are whole percentages. A load weighs 1 to 100,000 kg, and a pile holds up to 10,000,000 kg.
 - A material can be paused, which stops new offers of it, though waiting ones can still be accepted. A pile can be closed and reopened.
+- A material's new water content doesn't reach accepted or delivered loads.
+- A material's new name shows on past loads and in piles' histories. Canceled and declined loads show its present water content.
 - No two materials share a name, and no two open piles do. Case and outer spaces don't count.
 - A pile's capacity can't be lowered below what it holds. Its range can be changed freely, which may flag it.
 - An offer names a day, up to a year ahead. A day counts as past once it's over in every time zone. A load whose day has passed is marked, and otherwise stays as it is.
 - A hauler can't offer another load while 25 of theirs are waiting. To change an offer, they cancel it and offer again.
 - A hauler may make 500 offers in any 24 hours, counting those that are refused. A restart clears the count, and managers have no such limit.
 - A hauler may cancel until the load is delivered, even if that unbalances its pile. The other half of a pair stays accepted.
-- The queue lists the load that has waited longest first. A declined load stays on its hauler's screen, with the reason, until a week after its day.
+- The queue lists the load that has waited longest first.
+- A declined load leaves My loads a week after its day, however late it was declined. Its hauler's book still has the reason.
+- "Only together" is judged pile by pile: two loads are a pair for a pile that takes both and would take neither alone, even if another pile would.
 - The queue suggests one partner for each load that has any: the one that has waited longest, preferring one that isn't in a pair already. A manager may accept any two loads that fit together.
 - Haulers can learn the material and weight of other people's waiting loads, so that they can offer a partner. The yard asks for partners for the eight stuck loads that have waited longest, and names the three lightest materials for each.
 - A manager can put an accepted load back in the queue, where it keeps its old place, and can correct a delivered load's figures while its pile is open. Either may flag the pile.
