@@ -1,6 +1,7 @@
 // Plays random days at the yard against a plain model, which adds each pile up from scratch.
 import calls { ExportCall, Seen }
 import random
+import test_tabs { css }
 import extra/data_table { Query }
 import server/scenarios
 import ../share/mix { Mix, Portion }
@@ -62,33 +63,82 @@ fn call(site: Yard, step: Step, one: Str, other: Str, weighed: Portion) -> Expor
   }
 }
 
+// Offers 21 loads, and tries 120 of these steps on them. `check` is given the model after each.
+fn play_days(site: Yard, seed: Int, steps: [Step], check: fn([Plain])) {
+  var dice = random.new(seed)
+  var model = List<Plain>()
+  for (material, water) in [(site.scraps, 80), (site.chips, 20), (site.grounds, 55)] {
+    for _ in 0..7 {
+      kg = 100 * (1 + dice.below(6))
+      model.push(Plain { id: offered(site.ann, kg, material), kg, water })
+    }
+  }
+
+  for _ in 0..120 {
+    (step, one, other) = (steps[dice.below(steps.size)], dice.below(21), dice.below(21))
+    weighed = Portion { kg: 100 * (1 + dice.below(9)), water: 40 + dice.below(30) }
+    caller = if step is :cancel { site.ann } else { site.manager }
+    status = caller.post_call(call(site, step, model[one].id, model[other].id, weighed)).status()
+    if predict(model, step, one, other, weighed) is some(after) {
+      expect status == 200
+      model = after
+    } else {
+      expect 400 <= status < 500
+    }
+
+    check(model)
+  }
+}
+
 test "the server allows just what a plain model does, and their piles agree" with scenarios {
   set_time_limit(3m)
   seed = each(0..12)
   play(() => {
     site = Yard()
-    var dice = random.new(seed)
-    var model = List<Plain>()
-    for (material, water) in [(site.scraps, 80), (site.chips, 20), (site.grounds, 55)] {
-      for _ in 0..7 {
-        kg = 100 * (1 + dice.below(6))
-        model.push(Plain { id: offered(site.ann, kg, material), kg, water })
-      }
-    }
+    play_days(site, seed, Step.all, model => { expect site.held() == total(model) })
+  })
+}
 
-    for _ in 0..120 {
-      (step, one, other) = (Step.all[dice.below(5)], dice.below(21), dice.below(21))
-      weighed = Portion { kg: 100 * (1 + dice.below(9)), water: 40 + dice.below(30) }
-      caller = if step is :cancel { site.ann } else { site.manager }
-      status = caller.post_call(call(site, step, model[one].id, model[other].id, weighed)).status()
-      if predict(model, step, one, other, weighed) is some(after) {
-        expect status == 200
-        model = after
-      } else {
-        expect 400 <= status < 500
-      }
+fn delivered(model: [Plain]) -> Mix { total(model.filter(it => it.stage is :delivered)) }
 
-      expect site.held() == total(model)
-    }
+// Says which way a mix is out of North's range, if it is.
+fn off_range(mix: Mix) -> Str? {
+  if mix.kg == 0 { return none }
+  percent = F64(mix.water) / F64(mix.kg)
+  if percent > 60.0 { "wet" } else if percent < 50.0 { "dry" } else { none }
+}
+
+fn badges(model: [Plain]) -> List<Text> {
+  var shown = List<Text>()
+  if off_range(total(model)) is some(way) { shown.push("Flagged: too {way}") }
+  if model.any(it => it.stage is :accepted) and off_range(delivered(model)) is some(way) {
+    shown.push("Too {way} on the ground")
+  }
+
+  if not shown.is_empty() { return shown }
+  match total(model).kg {
+    0 => ["Not started"]
+    2_000 => ["Full"]
+    else => ["In balance"]
+  }
+}
+
+test "on any day, a heap that's out of range is marked or flagged, and is warned of"
+    with scenarios, test_tabs {
+  set_time_limit(5m)
+  seed = each(0..6)
+  play(() => {
+    site = Yard()
+    tab = site.bo.open_tab("/")
+
+    // A mark needs loads on the ground and on their way at once, so few are canceled.
+    steps = Step.all + List.filled(5, Step.accept_pair) + List.filled(5, Step.weigh_in)
+    play_days(site, seed, steps, model => {
+      scenarios.wait(1s)
+      expect tab.texts(css(".pile .badge")) == badges(model)
+      if off_range(delivered(model)) is some(way) {
+        expect tab.texts(css(".alert strong")).any(it => it.starts_with("North is too {way}"))
+      }
+    })
   })
 }
