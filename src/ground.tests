@@ -1,11 +1,13 @@
 // What's on the ground, while other loads are still on their way.
 import test_tabs { css }
 import server/scenarios
-import ../share/mix { Portion }
+import ../share/mix { Mix, Portion }
 import ./decisions
 import ./gate
 import ./main { play }
-import ./yard { offered, Yard }
+import ./materials { Details }
+import ./piles
+import ./yard { new_pile, offered, Yard }
 
 // Ann's 400 kg of scraps for March 2 and Bo's 300 kg of chips for March 25 are accepted for North.
 fn accept_pair(site: Yard) -> (Text, Text) {
@@ -29,5 +31,21 @@ test "a heap of scraps whose chips haven't come is marked wherever its badge is 
       expect site.manager.open_tab(address).texts(css(".card .row > .badge"))
         == ["Too wet on the ground"]
     }
+  })
+}
+
+test "each pile's ground has only its own delivered loads, at their recorded figures"
+    with scenarios {
+  play(() => {
+    site = Yard()
+    (south, other) = (new_pile(site.manager, "South", 500), offered(site.bo, 90, site.grounds))
+    site.manager.send(Server.decisions.accept(site.booked(other), south))
+    weigh_in(site, other)
+    weigh_in(site, site.accepted(400, site.grounds), kg: 410)
+    _ = site.accepted(50, site.grounds)
+    site.edit_grounds(Details { name: "Grounds", water: 70 })
+
+    expect site.ann.send(Server.piles.list()).map(pile => pile.ground)
+      == [Mix { kg: 410, water: 22_550 }, Mix { kg: 90, water: 4_950 }]
   })
 }

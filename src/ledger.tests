@@ -21,6 +21,8 @@ fn total(model: [Plain]) -> Mix {
   Mix { kg: placed.sum(it => it.kg), water: placed.sum(it => it.kg * it.water) }
 }
 
+fn delivered(model: [Plain]) -> Mix { total(model.filter(it => it.stage is :delivered)) }
+
 // Returns the loads as the step would leave them, or none if it should be refused.
 fn predict(before: [Plain], step: Step, one: Int, other: Int, weighed: Portion) -> List<Plain>? {
   var after: List<Plain> = copy before
@@ -95,11 +97,11 @@ test "the server allows just what a plain model does, and their piles agree" wit
   seed = each(0..12)
   play(() => {
     site = Yard()
-    play_days(site, seed, Step.all, model => { expect site.held() == total(model) })
+    play_days(site, seed, Step.all, model => {
+      expect site.held() == total(model) and site.ground() == delivered(model)
+    })
   })
 }
-
-fn delivered(model: [Plain]) -> Mix { total(model.filter(it => it.stage is :delivered)) }
 
 // Says which way a mix is out of North's range, if it is.
 fn off_range(mix: Mix) -> Str? {
@@ -135,6 +137,7 @@ test "on any day, a heap that's out of range is marked or flagged, and is warned
     steps = Step.all + List.filled(5, Step.accept_pair) + List.filled(5, Step.weigh_in)
     play_days(site, seed, steps, model => {
       scenarios.wait(1s)
+      expect site.ground() == delivered(model)
       expect tab.texts(css(".pile .badge")) == badges(model)
       if off_range(delivered(model)) is some(way) {
         expect tab.texts(css(".alert strong")).any(it => it.starts_with("North is too {way}"))

@@ -12,6 +12,7 @@ fn pile(held: Mix = Mix {}) -> Pile {
     name: "North",
     limits: Limits { capacity: 2_000 },
     held,
+    ground: held,
     is_open: true,
     opened_at: Moment.epoch(),
   }

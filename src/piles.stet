@@ -17,6 +17,7 @@ pub data Pile {
   name: Name,
   limits: Limits,
   held: Mix,
+  ground: Mix,  // the part of `held` that has been delivered
   is_open: Bool,
   opened_at: Moment,
 }
@@ -24,7 +25,15 @@ pub data Pile {
 fn shown(db: State, id: Str, saved: state.Pile) -> Pile {
   state.Pile { name, limits, held, is_open, opened_at } = saved
   revision = db.history.count_under(id)  // `State.rules` has each change add a line.
-  Pile { id, revision, name, limits, held, is_open, opened_at }
+  Pile { id, revision, name, limits, held, ground: on_ground(db, id), is_open, opened_at }
+}
+
+// The store builds its indexes as it starts, so these totals cover loads from any release.
+fn on_ground(db: State, id: Str) -> Mix {
+  Mix {
+    kg: db.loads.sum_by(it => it.delivered_kg, id),
+    water: db.loads.sum_by(it => it.delivered_water, id),
+  }
 }
 
 // Gives the oldest first.

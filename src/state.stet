@@ -73,6 +73,10 @@ pub data LoadIndexes {
   stage: store.Index<Text>,
   waiting_from: store.Index<Text>,
   expected_at: store.Index<Text>,
+
+  // These two keep each pile's totals on the ground, by its id.
+  delivered_kg: store.Index<Text>,
+  delivered_water: store.Index<Text>,
 }
 
 pub LoadIndexes is store.Indexes<Text, Load> {
@@ -81,6 +85,10 @@ pub LoadIndexes is store.Indexes<Text, Load> {
     @stage.add(load.stage.name)
     if load.stage is :waiting { @waiting_from.add(load.offer.owner) }
     if load.stage is :accepted and load.placement is some(place) { @expected_at.add(place.pile_id) }
+    if load.stage is :delivered and load.placement is some(Placement { pile_id, portion }) {
+      @delivered_kg.add_amount(pile_id, portion.kg)
+      @delivered_water.add_amount(pile_id, portion.kg * portion.water)
+    }
   }
 }
 

@@ -85,6 +85,8 @@ pub fn Yard.accepted_pair(self) -> (Text, Text) {
 
 pub fn Yard.held(self) -> Mix { @manager.send(Server.piles.one(@north)).held }
 
+pub fn Yard.ground(self) -> Mix { @manager.send(Server.piles.one(@north)).ground }
+
 pub fn Yard.set_open(self, is_open: Bool) {
   @manager.send(Server.piles.set_open(Seen.of(@manager.send(Server.piles.one(@north))), is_open))
 }
