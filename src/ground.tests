@@ -1,9 +1,10 @@
 // What's on the ground, while other loads are still on their way.
 import test_tabs { css }
-import server/scenarios
+import server/scenarios { TestClient }
 import ../share/mix { Mix, Portion }
 import ./decisions
 import ./gate
+import ./loads
 import ./main { play }
 import ./materials { Details }
 import ./piles
@@ -20,6 +21,11 @@ fn weigh_in(site: Yard, id: Str, kg: Int? = none) {
   load = site.booked(id)
   offered = load.value.portion
   site.manager.send(Server.gate.weigh_in(load, Portion { ..offered, kg: kg else offered.kg }))
+}
+
+// What someone reads of North on a fresh screen.
+fn north(user: TestClient, address: Str = "/") -> List<Text> {
+  user.open_tab(address).texts(css(".pile .badge, .reading p, .reading div > small, .ground"))
 }
 
 test "a heap of scraps whose chips haven't come is marked wherever its badge is shown"
@@ -47,5 +53,102 @@ test "each pile's ground has only its own delivered loads, at their recorded fig
 
     expect site.ann.send(Server.piles.list()).map(pile => pile.ground)
       == [Mix { kg: 410, water: 22_550 }, Mix { kg: 90, water: 4_950 }]
+  })
+}
+
+test "everyone gets the second reading, for as long as a load is on its way"
+    with scenarios, test_tabs {
+  (is_manager, is_yard) = (each(true, false), each(true, false))
+  play(() => {
+    site = Yard()
+    user = if is_manager { site.manager } else { site.ann }
+    address: Text = if is_yard { "/" } else { "/piles/{site.north}" }
+    expect north(user, address) == ["Not started", "Empty", "0 of 2,000 kg"]
+
+    (scraps, chips) = accept_pair(site)
+    expect north(user, address)
+      == ["In balance", "54.3% moisture", "700 of 2,000 kg", "Nothing on the ground yet"]
+    weigh_in(site, scraps)
+    expect north(user, address) == [
+      "Too wet on the ground",
+      "54.3% moisture",
+      "700 of 2,000 kg",
+      "On the ground 400 kg at 80.0%",
+    ]
+    weigh_in(site, chips)
+    expect north(user, address) == ["In balance", "54.3% moisture", "700 of 2,000 kg"]
+  })
+}
+
+test "a marked pile takes just the loads that it did before" with scenarios, test_tabs {
+  play(() => {
+    site = Yard()
+    weigh_in(site, accept_pair(site).1)
+    (mark, reading) = ("Too dry on the ground", "On the ground 300 kg at 20.0%")
+    expect north(site.ann) == [mark, "54.3% moisture", "700 of 2,000 kg", reading]
+    expect site.accepted(201, site.scraps) fails e and e.message.contains("too wet")
+    _ = site.accepted(200, site.scraps)
+    expect north(site.ann) == [mark, "60.0% moisture", "900 of 2,000 kg", reading]
+  })
+}
+
+test "the ground may be at the end of the range, and a kilogram more is marked"
+    with scenarios, test_tabs {
+  play(() => {
+    site = Yard()
+    (wet, dry) = (offered(site.ann, 400, site.scraps), offered(site.bo, 200, site.chips))
+    site.manager.send(Server.decisions.accept_pair(site.booked(wet), site.booked(dry), site.north))
+    _ = site.accepted(100, site.grounds)
+    for id in [wet, dry] { weigh_in(site, id) }
+    expect north(site.ann)
+      == ["In balance", "59.3% moisture", "700 of 2,000 kg", "On the ground 600 kg at 60.0%"]
+
+    weigh_in(site, wet, kg: 401)
+    expect north(site.ann) == [
+      "Too wet on the ground",
+      "59.3% moisture",
+      "701 of 2,000 kg",
+      "On the ground 601 kg at 60.1%",
+    ]
+  })
+}
+
+test "a pile shows both its flag and its mark, until nothing is on its way"
+    with scenarios, test_tabs {
+  play(() => {
+    site = Yard()
+    (scraps, chips) = accept_pair(site)
+    weigh_in(site, scraps, kg: 700)
+    expect north(site.ann) == [
+      "Flagged: too wet",
+      "Too wet on the ground",
+      "62.0% moisture",
+      "1,000 of 2,000 kg",
+      "On the ground 700 kg at 80.0%",
+    ]
+
+    site.bo.send(Server.loads.cancel(site.booked(chips)))
+    expect north(site.ann) == ["Flagged: too wet", "80.0% moisture", "700 of 2,000 kg"]
+  })
+}
+
+test "a flagged pile isn't marked if what's on the ground is in range" with scenarios, test_tabs {
+  play(() => {
+    site = Yard()
+    weigh_in(site, site.accepted(400, site.grounds))
+    site.bo.send(Server.loads.cancel(site.booked(accept_pair(site).1)))
+    expect north(site.ann)
+      == ["Flagged: too wet", "67.5% moisture", "800 of 2,000 kg", "On the ground 400 kg at 55.0%"]
+  })
+}
+
+test "the mark takes the place of Full" with scenarios, test_tabs {
+  play(() => {
+    site = Yard()
+    (scraps, _) = accept_pair(site)
+    _ = site.accepted(1_300, site.grounds)
+    expect site.ann.open_tab("/").texts(css(".pile .badge")) == ["Full"]
+    weigh_in(site, scraps)
+    expect site.ann.open_tab("/").texts(css(".pile .badge")) == ["Too wet on the ground"]
   })
 }

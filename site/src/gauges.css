@@ -28,6 +28,8 @@
 .reading strong { font: 600 2rem/1.15 var(--font-heading) }
 .reading p { margin: 0; white-space: nowrap }
 
+.ground { display: flex; flex-wrap: wrap; justify-content: space-between; column-gap: 1rem; margin: 0 }
+
 .heap { flex: 0 1 7.5rem; min-width: 0; height: auto }
 .heap .full { fill: var(--muted); stroke: var(--input); stroke-width: .75; stroke-dasharray: 2 2 }
 .heap .held { fill: var(--soil) }

@@ -1,6 +1,7 @@
 // Drawings of how a pile stands.
 import icons { Icon }
-import ../../share/mix { Limits, Mix }
+import ../../share/ground
+import ../../share/mix { Limits, Mix, Problem }
 import ../../share/words
 import ../../src/piles { Pile }
 
@@ -34,11 +35,25 @@ pub view Heap(pile: Pile) {
 
 const heap_outline: Literal = "M-50 0C-36 -8 -26 -50 0 -50S36 -8 50 0Z"
 
+table mark_words(problem: Problem) -> Str {
+  :too_wet => "Too wet on the ground"
+  else     => "Too dry on the ground"
+}
+
 pub view PileBadge(pile: Pile) {
+  flag = pile.held.imbalance(pile.limits)
+  mark = ground.mark(pile.held, pile.ground, pile.limits)
+
   if not pile.is_open { <span class="badge">"Closed"</span> }
-  if pile.held.imbalance(pile.limits) is some(problem) {
+  if flag is some(problem) {
     <span class="badge danger"><Icon name={icons.flag}/>"Flagged: {problem.words}"</span>
-  } else if pile.held.kg == 0 {
+  }
+  if mark is some(problem) {
+    <span class="badge warning"><Icon name={icons.triangle_alert}/>{mark_words(problem)}</span>
+  }
+  if flag is not none or mark is not none { return }
+
+  if pile.held.kg == 0 {
     <span class="badge">"Not started"</span>
   } else if pile.held.kg == pile.limits.capacity {
     <span class="badge success">"Full"</span>
@@ -61,6 +76,21 @@ pub view PileReading(pile: Pile) {
     <Heap pile={pile}/>
   </div>
   <MoistureGauge held={pile.held} limits={pile.limits}/>
+  if ground.is_expecting(pile.held, pile.ground) { <GroundReading pile={pile}/> }
+}
+
+view GroundReading(pile: Pile) {
+  <p class="ground">
+    if pile.ground.kg == 0 {
+      <span class="muted">"Nothing on the ground yet"</span>
+    } else {
+      <span class="muted">"On the ground"</span>
+      " "
+      <strong>
+        "{words.weight(pile.ground.kg)} at {words.moisture(pile.ground, pile.limits)}"
+      </strong>
+    }
+  </p>
 }
 
 // A pile in brief, for the top of a screen.
