@@ -47,8 +47,9 @@ test "only staff can tell what a member's email address is" with scenarios {
 }
 
 // What becomes of the hidden load. The yard asks for a partner for one that's stuck. One that's
-// waiting is named as a partner for Bo's load, and one that's paired is accepted with his.
-type Fate = stuck | waiting | accepted | paired | delivered | declined | canceled
+// waiting is named as a partner for Bo's load, and one that's paired is accepted with his. One
+// that's chased is what North is waiting for, after his has come and left it marked.
+type Fate = stuck | waiting | accepted | paired | chased | delivered | declined | canceled
 
 test "a hauler can't tell whose another load is, its day, its note or why it was declined"
     with scenarios {
@@ -105,6 +106,10 @@ fn play_out(
   match fate {
     :stuck | :waiting | :accepted => {}
     :paired => site.manager.send(Server.decisions.accept_pair(hidden, partner, site.north))
+    :chased => {
+      site.manager.send(Server.decisions.accept_pair(hidden, partner, site.north))
+      site.manager.send(Server.gate.weigh_in(site.booked(partner.value.id), partner.value.portion))
+    }
     :delivered => site.manager.send(Server.gate.weigh_in(hidden, Portion { kg: 400, water: 80 }))
     :declined => site.manager.send(Server.decisions.decline(hidden, reason))
     :canceled => hauler.send(Server.loads.cancel(hidden))

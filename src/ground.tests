@@ -1,6 +1,6 @@
 // What's on the ground, while other loads are still on their way.
 import test_tabs { css }
-import server/scenarios { TestClient }
+import server/scenarios { TestClient, wait }
 import ../share/mix { Mix, Portion }
 import ./decisions
 import ./gate
@@ -127,7 +127,13 @@ test "a pile shows both its flag and its mark, until nothing is on its way"
       "On the ground 700 kg at 80.0%",
     ]
 
+    tab = site.ann.open_tab("/")
+    expect tab.texts(css(".alert strong"))
+      == ["North is too wet, at 62.0%.", "North is too wet on the ground, at 80.0%."]
+
     site.bo.send(Server.loads.cancel(site.booked(chips)))
+    wait(5s)
+    expect tab.texts(css(".alert strong")) == ["North is too wet, at 80.0%."]
     expect north(site.ann) == ["Flagged: too wet", "80.0% moisture", "700 of 2,000 kg"]
   })
 }
@@ -150,5 +156,52 @@ test "the mark takes the place of Full" with scenarios, test_tabs {
     expect site.ann.open_tab("/").texts(css(".pile .badge")) == ["Full"]
     weigh_in(site, scraps)
     expect site.ann.open_tab("/").texts(css(".pile .badge")) == ["Too wet on the ground"]
+  })
+}
+
+test "the yard warns everyone of a marked pile, and tells only a manager whom to chase"
+    with scenarios, test_tabs {
+  play(() => {
+    site = Yard()
+    (scraps, chips) = accept_pair(site)
+    (office, cab) = (site.manager.open_tab("/"), site.ann.open_tab("/"))
+    for tab in [office, cab] { expect tab.count(css(".alert")) == 0 }
+
+    weigh_in(site, scraps)
+    wait(5s)
+    warning = "North is too wet on the ground, at 80.0%."
+    expect office.texts(css(".alert p, .alert .load > *"))
+      == ["{warning} On the way to it:", "300 kg Chips", "bo · 20% water · Thu, Mar 25"]
+    expect cab.texts(css(".alert")) == [warning]
+    expect not cab.screen().contains("bo ·") and not cab.screen().contains("Mar 25")
+
+    weigh_in(site, chips)
+    wait(5s)
+    for tab in [office, cab] { expect tab.count(css(".alert")) == 0 }
+  })
+}
+
+test "each warning lists just the loads on their way to its own pile, soonest first"
+    with scenarios, test_tabs {
+  play(() => {
+    site = Yard()
+    weigh_in(site, accept_pair(site).0)
+    for (kg, day) in [(10, 30), (20, 9), (30, 1)] { _ = site.accepted(kg, site.grounds, day) }
+    _ = offered(site.bo, 40, site.grounds)
+
+    south = new_pile(site.manager, "South", 500)
+    (wet, dry) = (offered(site.ann, 80, site.scraps), offered(site.bo, 60, site.chips))
+    site.manager.send(Server.decisions.accept_pair(site.booked(wet), site.booked(dry), south))
+    weigh_in(site, dry)
+
+    expect site.manager.open_tab("/").texts(css(".alert strong")) == [
+      "North is too wet on the ground, at 80.0%.",
+      "30 kg Grounds",
+      "20 kg Grounds",
+      "300 kg Chips",
+      "10 kg Grounds",
+      "South is too dry on the ground, at 20.0%.",
+      "80 kg Scraps",
+    ]
   })
 }

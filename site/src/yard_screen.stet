@@ -7,6 +7,7 @@ import ../../src/materials { Material }
 import ../../src/outlook
 import ../../src/piles { Pile }
 import ./gauges { PileBadge, PileReading }
+import ./ground_warnings { GroundWarnings }
 import ./layout { Shell }
 import ./outlook_views { UnmatchedLoads }
 import ./pile_forms { NewPile }
@@ -43,6 +44,7 @@ view YardScreen() at "/" in Shell {
     </p>
   }
   <Flags open={@open} materials={@listed}/>
+  <GroundWarnings open={@open} is_manager={@is_manager}/>
   if @open.is_empty() {
     <div class="empty"><Icon name={icons.shovel}/><p>"No piles are open."</p></div>
   }

@@ -1,0 +1,48 @@
+// The yard's warnings of heaps that are out of range until more loads come.
+import icons { Icon }
+import ../../share/ground
+import ../../share/words
+import ../../src/gate
+import ../../src/loads { Load }
+import ../../src/piles { Pile }
+import ./load_text { LoadText }
+
+pub view GroundWarnings(open: [Pile], is_manager: Bool) {
+  marked = open.filter(it => ground.mark(it.held, it.ground, it.limits) is not none)
+
+  if is_manager and not marked.is_empty() {
+    <WarningsWithLoads marked={marked}/>
+  } else {
+    <Warnings marked={marked} expected={[]}/>
+  }
+}
+
+// The server refuses this query to a hauler.
+view WarningsWithLoads(marked: [Pile]) {
+  live expected = Server.gate.expected()
+
+  <Warnings marked={marked} expected={@expected else []}/>
+}
+
+view Warnings(marked: [Pile], expected: [Load]) {
+  for pile in marked {
+    problem = pile.ground.imbalance(pile.limits) else continue
+    to_chase = expected.filter(it => it.pile_id == pile.id)
+    <div class="alert warning ground-warning">
+      <Icon name={icons.triangle_alert}/>
+      <div>
+        <p>
+          <strong>
+            "{pile.name} is {problem.words} on the ground, at {words.moisture(pile.ground, pile.limits)}."
+          </strong>
+          if not to_chase.is_empty() { " On the way to it:" }
+        </p>
+        if not to_chase.is_empty() {
+          <ul tabindex="0" aria-label="Loads on their way to {pile.name}">
+            for load in to_chase { <li><LoadText load={load}/></li> }
+          </ul>
+        }
+      </div>
+    </div>
+  }
+}
