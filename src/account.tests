@@ -80,3 +80,14 @@ test "nobody joins without the code that was mailed to their address" with scena
     expect anonymous().send(Server.account.sign_in("bo@example.com", "a-password")) fails _
   })
 }
+
+test "a stranger who asks to join as Ann is refused, and is mailed nothing" with scenarios {
+  play(() => {
+    (_, admin) = (invited("ann"), signed_in("admin"))
+    (everyone, since) = (admin.send(Server.people.list()), checkpoint())
+    joining = Server.account.join("Ann", "stranger@example.com", "a-password", none)
+    expect anonymous().send(joining) fails e and e.message == "You need an invitation to join."
+    scenarios.wait(1m)
+    expect since.outgoing_calls("MAIL").is_empty() and admin.send(Server.people.list()) == everyone
+  })
+}
