@@ -6,7 +6,9 @@ A delivery book for a composting site. Haulers offer loads by material and weigh
 
     ADMIN_EMAIL=you@example.com ADMIN_PASSWORD=… stet run --watch
 
-That needs Node 22.15 or later. Sign in at http://127.0.0.1:8081, list your materials, and open a pile. Haulers join by themselves, with a mailed code, which `stet run` prints. Admins make people managers under People, in the account menu, and can demote or disable each other.
+That needs Node 22.15 or later. Sign in at http://127.0.0.1:8081, list your materials, and open a pile.
+
+A hauler gets an account only by invitation. Any manager enters their name and email address under People, in the account menu. They're mailed a link, which `stet run` prints, and have a week to choose a password by it. If it expires, invite them again. Admins also make people managers there, and can demote or disable each other.
 
 To check it, run `stet prove --thorough`, and then `stet test --thorough --scripts`, which needs Chromium and Python 3.
 
@@ -72,4 +74,4 @@ For a hosting service, run `stet release --verify --target x86_64-linux-gnu` and
 - STET_BEHIND_PROXY=https says that a proxy in front of it handles TLS. With no proxy, as on a local network, set it to `none`. Passwords and cookies then travel unencrypted.
 - DATA is the folder that it saves in, which has to be on a disk that lasts. After the first start, set DATA_THERE=1, so that it won't start empty if that disk is missing. Back it up with `out/backup --from FOLDER --to NEW_FOLDER`, and never with cp.
 - ADMIN_EMAIL and ADMIN_PASSWORD add an admin. Use an address that's yours, since its mail can reset the password. If no admin can sign in, a new address adds another.
-- SMTP is the mail relay's HOST:PORT, and SMTP_LOGIN is user:password@HOST if it needs a login. MAIL_FROM is the sender's address, and SITE_URL is where a mail's links lead.
+- SMTP is the mail relay's HOST:PORT, and SMTP_LOGIN is user:password@HOST if it needs a login. MAIL_FROM is the sender's address, and SITE_URL is where a mail's links lead. Without these, nobody can be invited.

@@ -5,6 +5,7 @@ import server/scenarios {
 }
 import ./main { play }
 import ./people { invited }
+import ./reset
 
 // `Server.FILE.NAME(…)` makes the call that the page would. A client's `send` sends it and returns
 // the result, or fails as it would on the page. `post_call` returns the whole reply.
@@ -89,5 +90,15 @@ test "a stranger who asks to join as Ann is refused, and is mailed nothing" with
     expect anonymous().send(joining) fails e and e.message == "You need an invitation to join."
     scenarios.wait(1m)
     expect since.outgoing_calls("MAIL").is_empty() and admin.send(Server.people.list()) == everyone
+  })
+}
+
+test "a stranger gets no account, and no mail, by asking for a new password" with scenarios {
+  play(() => {
+    since = checkpoint()
+    anonymous().send(Server.reset.send_link("stranger@example.com"))
+    scenarios.wait(1m)
+    expect since.outgoing_calls("MAIL").is_empty()
+    expect signed_in("admin").send(Server.people.list()).size == 1
   })
 }

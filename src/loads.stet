@@ -86,8 +86,8 @@ export query mine(user: User, db: State, now: Now) -> List<Load> {
     .sorted_by(load => load.day)
 }
 
-// Anyone can join, so these keep one account from burying the queue, and from filling the book with
-// canceled loads, which are never erased.
+// These keep one account from burying the queue, and from filling the book with canceled loads,
+// which are never erased.
 const most_waiting = 25
 const daily_offers = rate.Rate { name: "offers", n: 500, per: 24h }
 

@@ -18,12 +18,14 @@ pub fn play(scene: fn()) {
   scenarios.run(main, settings: settings, scene)
 }
 
-test "a visitor gets the sign-in form at every address, and can join" with scenarios, test_tabs {
+test "a visitor gets the sign-in form at every address, and is told to ask for an invitation"
+    with scenarios, test_tabs {
   play(() => {
     tab = open_tab("/")
     for address in ["/queue", "/gate", "/book", "/materials", "/piles/1", "/loads"] {
       tab.visit(address)
-      expect tab.is_visible("Sign in")
+      expect tab.is_visible("Sign in") and not tab.is_visible("Create an account")
+      expect tab.is_visible("New here? Ask the site manager for an invitation.")
     }
 
     join_by_form(tab, "ann")

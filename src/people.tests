@@ -1,10 +1,12 @@
-import test_tabs { open_tab }
+import test_tabs { css, open_tab }
 import server/scenarios { TestClient, anonymous, checkpoint }
-import ./account { mailed_code, signed_in }
+import ./account { mailed_code, sign_in_by_form, signed_in }
 import ./main { play }
 import ./people
+import ./queue
 import ./reset
 import ./roles { Role }
+import ./yard { Yard }
 
 // Returns someone whom the admin has invited, and their account's id.
 pub fn invited(name: Str, role: Role = :hauler) -> (TestClient, Text) {
@@ -57,5 +59,30 @@ test "an admin can disable another, even the first, but not themselves" with sce
     ann.send(Server.people.set_disabled(id_of(ann, "admin"), true))
     expect first.send(Server.people.list()) fails e and e.kind is :signed_out
     expect ann.send(Server.people.set_disabled(ann_id, true)) fails e and e.kind is :forbidden
+  })
+}
+
+test "a manager invites a hauler, who then offers a load, and a hauler can invite nobody"
+    with scenarios, test_tabs {
+  play(() => {
+    (site, (meg, _)) = (Yard(), invited("meg", :manager))
+    (office, since) = (meg.open_tab("/people"), checkpoint())
+    office.type("Their name", "Cy")
+    office.type("Their email", "cy@example.com")
+    office.click("Invite")
+
+    cab = open_tab("/reset#{mailed_code("cy", since)}")
+    cab.type("Password", "a-password")
+    cab.click("Set password")
+    cab.click("Sign in with it")
+    sign_in_by_form(cab, "cy", "a-password")
+    cab.visit("/loads?material={site.chips}")
+    cab.type("Weight (kg)", "300")
+    cab.click(css("form .primary"))
+    expect meg.send(Server.queue.waiting()).map(it => "{it.hauler} {it.portion.kg} {it.material}")
+      == ["Cy 300 Chips"]
+
+    inviting = Server.people.invite("Dee", "dee@example.com", :hauler)
+    expect site.ann.send(inviting) fails e and e.kind is :forbidden
   })
 }
