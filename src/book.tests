@@ -90,3 +90,26 @@ test "a whole note can be searched for, but not thousands of words" with scenari
     expect site.ann.send(Server.book.page(Query { search })) fails e and e.kind is :invalid
   })
 }
+
+test "a correction stays open, and is saved, when new offers push its row onto the next page"
+    with scenarios, test_tabs {
+  play(() => {
+    site = Yard()
+    (scraps, _) = site.accepted_pair()
+    site.manager.send(Server.gate.weigh_in(site.booked(scraps), Portion { kg: 400, water: 80 }))
+    tab = site.manager.open_tab("/book")
+    tab.click("Correct 400 kg Scraps")
+    tab.type("Weight (kg)", "417")
+
+    for _ in 0..25 { _ = offered(site.ann, 10, site.grounds, day: 9) }
+    wait(5s)
+    expect tab.texts(css("td strong")) == List.filled(25, "Grounds")
+    expect tab.value("Weight (kg)") == "417"
+    tab.click("Record it")
+    expect tab.count(css("dialog")) == 0
+
+    tab.click("Yard")
+    expect tab.texts(css(".reading p, .reading div > small, .ground"))
+      == ["54.9% moisture", "717 of 2,000 kg", "On the ground 417 kg at 80.0%"]
+  })
+}
