@@ -1,16 +1,16 @@
 // What a manager has on their screen, while another changes the same thing.
-import calls { Seen }
+import calls { Edit, Seen }
 import test_tabs { BrowserTab, css }
 import server/scenarios { wait }
-import ../share/mix { Portion }
+import ../share/mix { Limits, Mix, Portion }
 import ./decisions
 import ./gate
 import ./loads
 import ./main { play }
 import ./materials { Details }
 import ./people { invited }
-import ./piles
-import ./yard { offered, Yard }
+import ./piles { Settings }
+import ./yard { new_pile, offered, Yard }
 
 // Every form that changes something that's saved.
 table Form   | submit: Str {
@@ -77,6 +77,80 @@ test "if two managers change different fields of a form, both changes are kept"
 
     form.open(quick, site)
     for (label, text) in [mine, theirs] { expect quick.value(label) == text }
+  })
+}
+
+test "an open form keeps its typing, whatever others do to the list that it was opened from"
+    with scenarios, test_tabs {
+  set_time_limit(3m)
+  correct = "Correct 300 kg Grounds"
+  (address, button, field) = each(
+    ("/queue", "Decline 100 kg Grounds", "Reason, for the hauler"),
+    ("/gate", "Weigh in 200 kg Grounds", "Weight (kg)"),
+    ("/materials", "Edit Chips", "Name"),
+    ("/", "Open a pile", "Name"),
+    ("/book", correct, "Weight (kg)"),
+    ("/book?sort=portion.kg", correct, "Weight (kg)"),
+    ("/book?filter=stage:delivered", correct, "Weight (kg)"),
+    ("/book?search=north", correct, "Weight (kg)"),
+  )
+  play(() => {
+    site = Yard()
+    _ = (offered(site.ann, 100, site.grounds), site.accepted(200, site.grounds))
+    came = site.booked(site.accepted(300, site.grounds))
+    site.manager.send(Server.gate.weigh_in(came, came.value.portion))
+    tab = site.manager.open_tab(address)
+    tab.click(button)
+    tab.type(field, "417")
+
+    // Each of these sorts ahead of that correction's row, or takes it out of the search.
+    south = new_pile(site.manager, "South", 1_000)
+    for _ in 0..25 {
+      id = offered(site.bo, 10, site.grounds, day: 9)
+      site.manager.send(Server.decisions.accept(site.booked(id), south))
+      site.manager.send(Server.gate.weigh_in(site.booked(id), Portion { kg: 10, water: 55 }))
+    }
+
+    north = Settings { name: "North", limits: Limits { capacity: 2_000 } }
+    renaming = Edit.of(north, Settings { ..north, name: "Bay 1" })
+    _ = site.manager.send(Server.piles.update(site.north, renaming))
+    _ = site.manager.send(Server.materials.add(Details { name: "Bark", water: 30 }))
+    wait(5s)
+    expect tab.value(field) == "417"
+  })
+}
+
+test "a correction shows another manager's figures before it replaces them, wherever its row is"
+    with scenarios, test_tabs {
+  set_time_limit(3m)
+  (offers, is_offline) = (each(0, 25), each(false, true))
+  theirs = each(Portion { kg: 410, water: 55 }, Portion { kg: 400, water: 70 })
+  play(() => {
+    site = Yard()
+    id = site.accepted(400, site.grounds)
+    site.manager.send(Server.gate.weigh_in(site.booked(id), Portion { kg: 400, water: 55 }))
+    (load, tab) = (site.booked(id), invited("meg", :manager).0.open_tab("/book"))
+    tab.click("Correct 400 kg Grounds")
+    tab.type("Weight (kg)", "417")
+    for _ in 0..offers { _ = offered(site.ann, 10, site.grounds, day: 9) }
+    wait(5s)
+
+    // A page that hasn't heard of the change yet is stopped by the server.
+    if is_offline { tab.set_network(:offline) }
+    site.manager.send(Server.gate.weigh_in(load, theirs))
+    wait(5s)
+    tab.click("Record it")
+    tab.set_network(:ok)
+    wait(1m)
+    expect site.ground() == Mix {}.plus(theirs)
+    expect tab.value("Water content (%)") == "{theirs.water}"
+    if theirs.kg == 410 {
+      expect tab.has_text(css("dialog"), "This changed to “410”")
+      tab.click("Keep mine")
+    }
+
+    tab.click("Record it")
+    expect site.ground() == Mix {}.plus(Portion { ..theirs, kg: 417 })
   })
 }
 
