@@ -55,6 +55,7 @@ The book:
 - A manager can put an accepted load back in the queue, where it keeps its old place, and can correct a delivered load's figures while its pile is open. Either may flag the pile.
 - A closed pile that's out of range keeps its flag, but gets no warning at the top of the yard.
 - A decision on a load, or to close or reopen a pile, is refused if that has changed since it was shown, even if it has been changed back.
+- A correction in the book stays open wherever its row goes. Another manager's change to that load is shown before it can be replaced, and if its pile has been closed, saving is refused.
 - In "Try a mix", a change to either ticked load unticks both.
 - A search of the book, with its filter and order, can be up to 500 characters.
 - Nobody is mailed about a load. Open screens update by themselves.

@@ -76,6 +76,7 @@ test "a hauler can't tell whose another load is, its day, its note or why it was
     north = Settings { name: "North", limits: Limits { capacity: 2_000 } }
     for outsider in [site.bo, anonymous()] {
       _ = outsider.post_call(Server.loads.cancel(Seen.of(guess)))
+      _ = outsider.post_call(Server.gate.one(guess.id))
       _ = outsider.post_call(Server.piles.update(site.north, Edit.of(north, north)))
     }
 

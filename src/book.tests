@@ -113,3 +113,42 @@ test "a correction stays open, and is saved, when new offers push its row onto t
       == ["54.9% moisture", "717 of 2,000 kg", "On the ground 417 kg at 80.0%"]
   })
 }
+
+test "a correction stays open if its pile is closed, and says why it can't be saved"
+    with scenarios, test_tabs {
+  play(() => {
+    site = Yard()
+    id = site.accepted(400, site.grounds)
+    site.manager.send(Server.gate.weigh_in(site.booked(id), Portion { kg: 400, water: 55 }))
+    tab = site.manager.open_tab("/book")
+    tab.click("Correct 400 kg Grounds")
+    tab.type("Weight (kg)", "417")
+    site.set_open(false)
+    wait(5s)
+    tab.click("Record it")
+    expect tab.has_text(css("dialog"), "North has been closed.") and site.held().kg == 400
+    tab.click("Cancel")
+    expect not tab.is_visible("Correct 400 kg Grounds")
+  })
+}
+
+test "each correction starts from its own load's figures" with scenarios, test_tabs {
+  play(() => {
+    site = Yard()
+    for kg in [400, 300] {
+      load = site.booked(site.accepted(kg, site.grounds))
+      site.manager.send(Server.gate.weigh_in(load, load.value.portion))
+    }
+
+    tab = site.manager.open_tab("/book")
+    tab.click("Correct 400 kg Grounds")
+    tab.type("Weight (kg)", "417")
+    tab.click("Cancel")
+    tab.click("Correct 300 kg Grounds")
+    expect tab.value("Weight (kg)") == "300"
+    tab.type("Weight (kg)", "310")
+    tab.click("Record it")
+    tab.click("Correct 310 kg Grounds")
+    expect tab.value("Weight (kg)") == "310" and site.ground().kg == 710
+  })
+}

@@ -15,6 +15,11 @@ export query expected(staff: Staff, db: State) -> List<Load> {
   accepted.map(found => loads.shown(db, found)).sorted_by(load => load.day)
 }
 
+// Lets a correction follow its load, whichever page of the book that's on.
+export query one(staff: Staff, db: State, id: Text) -> Load {
+  loads.shown(db, access.load(db, User.of_staff(staff), id))
+}
+
 // Records what really came, or corrects that record. If it unbalances the pile, that's flagged.
 export mutation weigh_in(
   staff: Staff,

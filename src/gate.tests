@@ -91,6 +91,7 @@ test "only a manager works the gate, and a delivered load stays delivered" with 
     load = seen(site.ann, site.accepted(100, site.grounds))
     weighing = Server.gate.weigh_in(load, Portion { kg: 2_000, water: 55 })
     expect site.ann.send(Server.gate.expected()) fails e and e.kind is :forbidden
+    expect site.ann.send(Server.gate.one(load.value.id)) fails e and e.kind is :forbidden
     expect site.ann.send(weighing) fails e and e.kind is :forbidden
     expect site.ann.send(Server.gate.put_back(load)) fails e and e.kind is :forbidden
 

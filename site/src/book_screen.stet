@@ -6,6 +6,7 @@ import extra/data_table { column, DataTable, Query }
 import ../../share/words
 import ../../src/account
 import ../../src/book
+import ../../src/gate
 import ../../src/loads { Load }
 import ../../src/piles { Pile }
 import ./layout { Shell }
@@ -48,6 +49,10 @@ view BookScreen(
     on.query: (@search, @filter, @sort, @page, @page_size) = value.parts(),
   )
 
+  // The load that's being corrected, as its row showed it. Its dialog isn't in that row, which other
+  // people's changes can push off the page.
+  var corrected: Load? = none
+
   action download() {
     skip if running
 
@@ -67,9 +72,12 @@ view BookScreen(
   </header>
   <DataTable table={@table} label="Loads" empty="No loads have been offered yet.">
     view cell(load, field) {
-      <BookCell load={load} field={field} all_piles={@all_piles}/>
+      <BookCell load={load} field={field} all_piles={@all_piles} on.correct={@corrected = load}/>
     }
   </DataTable>
+  if @corrected is some(load) and @all_piles.first_where(it => it.id == load.pile_id) is some(pile) {
+    <Correction key={load.id} clicked={load} pile={pile} on.close={@corrected = none}/>
+  }
 }
 
 fn columns(is_manager: Bool) -> List<data_table.Column> {
@@ -85,7 +93,7 @@ fn columns(is_manager: Bool) -> List<data_table.Column> {
   ].filter(it => is_manager or it.field is not "hauler" | "actions")
 }
 
-view BookCell(load: Load, field: Str, all_piles: [Pile]) {
+view BookCell(load: Load, field: Str, all_piles: [Pile], on.correct) {
   match field {
     "material" => <div class="load"><strong>{load.material}</strong><Remarks load={load}/></div>
     "day" => "{locale.date(load.day)}"
@@ -95,19 +103,16 @@ view BookCell(load: Load, field: Str, all_piles: [Pile]) {
     "stage" => <StageBadge load={load} names_pile={false}/>
     "pile" => "{load.pile}"
     else => {
-      open_pile = all_piles.first_where(it => it.id == load.pile_id and it.is_open)
-      if load.stage is :delivered and open_pile is some(pile) {
-        <Correction load={load} pile={pile}/>
+      if load.stage is :delivered and all_piles.any(it => it.id == load.pile_id and it.is_open) {
+        <WeighButton load={load} on.click={on.correct()}/>
       }
     }
   }
 }
 
-view Correction(load: Load, pile: Pile) {
-  var is_open = false
+// This follows the saved load, so that another manager's change to it is shown.
+view Correction(clicked: Load, pile: Pile, on.close) {
+  live saved = Server.gate.one(clicked.id)
 
-  <WeighButton load={load} on.click={@is_open = true}/>
-  if @is_open {
-    <WeighingDialog load={load} pile={pile} on.close={@is_open = false}/>
-  }
+  <WeighingDialog load={@saved else clicked} pile={pile} on.close={on.close()}/>
 }
