@@ -107,6 +107,9 @@ try:
     for number in range(19):
         open_pile(f"Bay {number}", wettest=60)
 
+    on_ground = {"kg": 40 * 86_683, "water": 40 * 86_683 * 80}
+    assert timed("piles/list")[0]["ground"] == on_ground
+    assert timed("gate/one", id=load["id"])["portion"]["kg"] == 86_683
     assert timed("queue/pairs") == []
     assert len(timed("outlook/of_waiting")) == 1_000
     assert len(timed("outlook/unmatched")) == 8
@@ -125,6 +128,7 @@ try:
     server.wait()
     server, connection = start()
     assert call("piles/one", id=sump)["held"] == {"kg": 10_000_000, "water": 800_000_000}
+    assert call("piles/one", id=sump)["ground"] == on_ground
 finally:
     server.kill()
     server.wait()
