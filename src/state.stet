@@ -81,6 +81,13 @@ pub data LoadIndexes {
 
 pub LoadIndexes is store.Indexes<Text, Load> {
   fn add_keys(edit self, _id: Text, load: Load) {
+    // A load counts as on the ground of the pile that it has been delivered to, and of no other.
+    claim every id: Text {
+      spec is_there = load.stage is :delivered and load.placement?.pile_id == id
+      @delivered_kg.has(id) == ((old @delivered_kg).has(id) or is_there)
+        and @delivered_water.has(id) == ((old @delivered_water).has(id) or is_there)
+    }
+
     @hauler.add(load.offer.owner)
     @stage.add(load.stage.name)
     if load.stage is :waiting { @waiting_from.add(load.offer.owner) }

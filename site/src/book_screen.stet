@@ -49,8 +49,8 @@ view BookScreen(
     on.query: (@search, @filter, @sort, @page, @page_size) = value.parts(),
   )
 
-  // The load that's being corrected, as its row showed it. Its dialog isn't in that row, which other
-  // people's changes can push off the page.
+  // The load that's being corrected, as its row showed it. Its dialog isn't in that row, which
+  // other people's changes can push off the page.
   var corrected: Load? = none
 
   action download() {
@@ -75,7 +75,8 @@ view BookScreen(
       <BookCell load={load} field={field} all_piles={@all_piles} on.correct={@corrected = load}/>
     }
   </DataTable>
-  if @corrected is some(load) and @all_piles.first_where(it => it.id == load.pile_id) is some(pile) {
+  if @corrected is some(load)
+      and @all_piles.first_where(it => it.id == load.pile_id) is some(pile) {
     <Correction key={load.id} clicked={load} pile={pile} on.close={@corrected = none}/>
   }
 }
