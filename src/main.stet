@@ -32,9 +32,11 @@ claim never uses private_rows.read_as except [
 claim never uses members.add_admin_from_env
 claim never uses members.add_admin_from_env_with except [people.add_first_admin]
 claim never uses password_reset.invite except [people.Invitation.save]
+claim never uses password_reset.invite_by_hand
 claim never uses members.add_account except [people.add_first_admin, people.Invitation.save]
 claim never uses members.sign_up
 claim never uses members.sign_up_and_log_in
+claim never uses members.sign_up_by_name
 claim never uses members.sign_up_with_identity
 claim never uses members.sign_up_as_guest
 claim never uses backend.sign_up
