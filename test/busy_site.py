@@ -117,12 +117,14 @@ try:
     assert timed("book/page", query={"search": "scraps", "sort": "hauler"})["page"]["total"] == 3_000
     assert len(timed("book/spreadsheet", query={}).splitlines()) == 3_001
 
-    # These are the calls in which a hauler can send text.
+    # These are the calls in which a hauler can send text, and two that a hauler is refused.
     for name in ["book/page", "book/spreadsheet"]:
         lengthened(name, query={"search": "", "filter": "", "sort": ""})
     lengthened("piles/one", id=sump)
     lengthened("loads/offer", offer=offer)
     lengthened("loads/cancel", seen=call("queue/waiting")[0])
+    lengthened("account/join", name="Ann", code="", **ADMIN)
+    lengthened("gate/one", id=load["id"])
 
     server.kill()
     server.wait()
