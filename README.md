@@ -1,6 +1,6 @@
 # Balanced Compost Deliveries
 
-A delivery book for a composting site. Haulers offer loads by material and weight. The app shows which pile can take each one, finds pairs that work only together, and says what's still wanted. A manager accepts loads and weighs them in, and any pile that's thrown out of balance is flagged. NOTES.md has the rules and the open questions.
+A delivery book for a composting site. Haulers offer loads by material and weight. The app shows which pile can take each one, finds pairs that work only together, and says what's still wanted. A manager accepts loads and weighs them in, and any pile that's thrown out of balance is flagged. A pile is also marked if what has been delivered so far is too wet or too dry. NOTES.md has the rules and the open questions.
 
 ## Starting it
 
@@ -30,12 +30,20 @@ For the mutations that handle a load (src/loads.stet, src/decisions.stet and src
 
 For the functions that do the arithmetic and give the advice (share/, src/pairing.stet and src/outlook.stet):
 - A mix is flagged exactly when it's out of range.
+- A pile is marked too wet or too dry on the ground exactly when its ground is so, and its two readings differ. A heap that's out of range is never left with neither a mark nor a flag.
 - The rounded moisture is within a tenth of a point, and is in range exactly when the true one is.
 - The weights that a pile is said to want of a material are exactly those that it could take as one load.
 - Each suggested pair works only together, on some pile, and every load that has such a partner is in a pair.
 - A load is said to fit exactly the piles that would take it. If none would, a waiting partner is named whenever there is one, along with a pile that takes both.
 - The weights that are advised for a new partner are exactly those that work on one of the piles.
 - A hauler is told that no pile has room, or that no second load would help, only if that's so.
+
+Of what's on the ground (src/state.stet):
+- A load is entered in a pile's totals on the ground exactly when it has been delivered to that pile.
+
+Of accounts (src/main.stet and src/account.stet):
+- A request to join is always refused, before the step that would mail a code or make an account.
+- The compiler checks that the only other code that makes an account is for an invitation, or for the admin who's named at start-up. It goes by a list of the library's functions that make one.
 
 Of privacy:
 - The function that opens a whole offer does so only for its hauler or a manager. The compiler checks that the only other ways in are the rules and the anonymous list of waiting loads.
@@ -45,7 +53,7 @@ Of privacy:
 - They're about calls that don't panic, and they trust Stet's store and its sign-in.
 - The rules are about this build's changes. Of rows that were saved earlier, a new release checks only the piles' sums, and that no load is on its way to a closed pile.
 - "Up to date" is judged by `loads.shown`, which the mutations use too, and which is only tested.
-- A pile's weight, moisture and flag count the loads that are on their way. Nothing is proved of the delivered ones alone (see the first question in NOTES.md).
+- The store adds up what's on the ground. That each load counts there at its recorded figures, and that the page is sent the right pile's totals, is only tested.
 - The arithmetic and the advice are proved for the piles, loads and materials that they're given. Finding those is only tested, as is leaving out closed piles and paused materials.
 
 ## What's checked on every call
@@ -58,8 +66,9 @@ Of privacy:
 - That a valid offer, or a valid change to a material or a pile, goes through, and the limits on an offer's day, on how many may wait and on how many are made in a day.
 - Which partner is named first, and which three materials and eight stuck loads are listed. The advice is compared with a plain model that tries every weight.
 - The book, and how a pile's history is worded and ordered.
-- The page, including that it shows each flag. Its tests read back figures that were worked out by hand.
-- Accounts and roles, stale screens, late decisions, people acting at once, lost replies, crashes and restarts, random days against a plain model, a site with 3,000 loads, and requests with huge texts.
+- The page, including that it shows each flag, mark and warning, whom a warning lists, and that a form stays open as its list changes. Its tests read back figures that were worked out by hand.
+- Accounts and roles, including that only a manager can invite.
+- Starting on an older release's data, stale screens, late decisions, people acting at once, lost replies, crashes and restarts, random days against a plain model, a site with 3,000 loads, and requests with huge texts.
 
 ## Reading it
 Start with share/mix.stet for the arithmetic, src/state.stet for the data and its rules, and src/access.stet for who may see what. The other files in src/ export what the screens in site/src/ call.
