@@ -65,7 +65,7 @@ def with_each_string(value, text):
 
 
 # The call may be answered or refused, but has to be quick, up to the largest body that's let in.
-def lengthened(name, **arguments):
+def lengthened(name, /, **arguments):
     for count in [100, 10_000, 100_000]:
         for joint in [" ", ",", ",stage:"]:
             text = joint.join(f"{number:x}" for number in range(count))
