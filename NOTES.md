@@ -1,7 +1,7 @@
 # Notes
 
 ## Open questions
-- **Should the previews warn of the mark, too?** Today the dialogs that weigh in, put back or cancel a load, and a pile's settings, speak only of the reading that counts accepted loads. So weighing in a pair's scraps says "North will be in balance", and North is then marked "Too wet on the ground".
+None.
 
 ## Rules that always hold
 Who may see and do what:
@@ -13,9 +13,10 @@ Who may see and do what:
 - An admin is a manager who also gives out roles.
 
 The piles:
-- A load or a pair is accepted only if, at that moment, the pile is open, has room for it, and ends up within the moisture range that it already had. Both ends of the range count as within it.
+- A load, a pair or a group is accepted only if, at that moment, the pile is open, has room for it, and ends up within the moisture range that it already had. Both ends of the range count as within it.
 - Moisture is weighted by whole kilograms, and is never rounded before it's compared.
-- A pair is accepted whole or not at all.
+- A pair or a group is accepted whole or not at all, and only the mix with all of its loads in it is judged.
+- Every suggested group is one that its pile would accept, with no load in it twice.
 - A pile holds exactly the loads that are accepted for it or delivered to it, and each load counts once.
 - A pile never holds more than its capacity.
 - A pile is flagged exactly when it holds something and its moisture is out of range, whatever put it there.
@@ -30,10 +31,11 @@ The book:
 - A pile's history is only ever added to. It gains a line, with the true figures, whenever the pile or a load on it changes.
 
 ## Other rules
-- A pile's moisture, room, advice and flag count accepted loads as if they had come, and a pair may be for different days.
+- A pile's moisture, room, advice and flag count accepted loads as if they had come, and the loads of a pair or a group may be for different days.
 - While a load is on its way to a pile, the yard and the pile's page also show everyone its reading "On the ground", or "Nothing on the ground yet". With nothing on its way, there's one reading, and no mark.
 - If that second reading is out of range, the pile is marked "Too wet on the ground" or "Too dry on the ground", in place of "In balance" or "Full" and beside any flag. The mark refuses nothing.
 - The top of the yard warns of each marked pile. For managers only, the warning lists the loads on their way to it, soonest first.
+- If weighing in, correcting, putting back, canceling or new settings would leave a pile marked, the preview says so, with the ground's moisture and beside any flag, and doesn't say "in balance".
 - Moisture is shown to the nearest tenth, except that a reading that's out of range never shows a figure inside the range.
 - A flagged pile refuses a load that helps, but not enough.
 - The scale wins over the offer, even if that flags the pile, but a weight that the pile has no room for is refused.
@@ -46,16 +48,25 @@ The book:
 - An offer names a day, up to a year ahead. A day counts as past once it's over in every time zone. A load whose day has passed is marked, and otherwise stays as it is.
 - A hauler can't offer another load while 25 of theirs are waiting. To change an offer, they cancel it and offer again.
 - A hauler may make 500 offers in any 24 hours, counting those that are refused. A restart clears the count, and managers have no such limit.
-- A hauler may cancel until the load is delivered, even if that unbalances its pile. The other half of a pair stays accepted.
+- A hauler may cancel until the load is delivered, even if that unbalances its pile. The rest of its pair or group stays accepted.
 - The queue lists the load that has waited longest first.
 - A declined load leaves My loads a week after its day, however late it was declined. Its hauler's book still has the reason.
 - "Only together" is judged pile by pile: two loads are a pair for a pile that takes both and would take neither alone, even if another pile would.
 - The queue suggests one partner for each load that has any: the one that has waited longest, preferring one that isn't in a pair already. A manager may accept any two loads that fit together.
+- A group is 3 to 30 different waiting loads, accepted together for one pile. Its history gains one line that names them all, and each load is then on its own.
+- The queue suggests at most one group for each open pile, and a load may be in several suggestions. A manager may accept any group that fits.
+  - Loads that are too heavy for the pile's room are left out. The rest are "wet" if their water content is above its range, and otherwise "dry".
+  - A candidate is any choice, even none, of the eight dry loads that have waited longest, topped up with wet loads, longest waiting first, to 30 loads at most. A wet load is passed over if it would overfill the pile or leave it too wet.
+  - The suggestion is the heaviest candidate of three or more loads that the pile would accept. In a tie, the one with the longest-waiting load that the other lacks wins.
+- A suggestion shows its loads in queue order, their total weight, their first and last day, and the moisture that the pile would end at. "Adjust" opens "Try a mix" with its loads ticked.
+- A load that fits neither alone nor with one partner, but is in a suggestion, is told of the oldest such pile and how many other loads it would go with, and isn't "Waiting for a partner". The offer form judges a typed load as the last in the queue.
+- An empty, open pile shows "Wanted together": the unpaused materials that are wetter than its range, and those that are drier, if there are both.
 - Haulers can learn the material and weight of other people's waiting loads, so that they can offer a partner. The yard asks for partners for the eight stuck loads that have waited longest, and names the three lightest materials for each.
 - A manager can put an accepted load back in the queue, where it keeps its old place, and can correct a delivered load's figures while its pile is open. Either may flag the pile.
 - A closed pile that's out of range keeps its flag, but gets no warning at the top of the yard.
-- A decision on a load, or to close or reopen a pile, is refused if that has changed since it was shown, even if it has been changed back.
+- A decision on a load, or to close or reopen a pile, is refused if that has changed since it was shown, even if it has been changed back. If one load of a pair or a group has changed, none is accepted.
 - A correction in the book stays open wherever its row goes. Another manager's change to that load is shown before it can be replaced, and if its pile has been closed, saving is refused.
-- In "Try a mix", a change to either ticked load unticks both.
+- In "Try a mix", a manager can tick up to 30 loads, and a change to any of them unticks them all.
 - A search of the book, with its filter and order, can be up to 500 characters.
+- With 1,000 loads waiting and 20 piles, each screen gets its answers within a second.
 - Nobody is mailed about a load. Open screens update by themselves.
