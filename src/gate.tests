@@ -29,12 +29,14 @@ test "a load that comes in heavy flags its pile, and is refused if there's no ro
     _ = site.accepted_pair()
     tab = site.manager.open_tab("/gate")
     tab.click("Weigh in 400 kg Scraps")
-    expect tab.is_visible("North will be in balance, at 54.3%.")
+    expect tab.is_visible("North will be too wet on the ground, at 80.0%.")
     tab.type("Weight (kg)", "1701")
     tab.click("Record it")
     expect tab.is_visible("North has room for only 1,700 kg of it.")
     tab.type("Weight (kg)", "700")
-    expect tab.is_visible("North will be flagged as too wet, at 62.0%.")
+    expect tab.is_visible(
+      "North will be flagged as too wet, at 62.0%. It will be too wet on the ground, at 80.0%."
+    )
     tab.click("Record it")
     expect tab.texts(css(".load strong")) == ["300 kg Chips"]
 

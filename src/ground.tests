@@ -205,3 +205,95 @@ test "each warning lists just the loads on their way to its own pile, soonest fi
     ]
   })
 }
+
+// ## Previews
+
+test "weighing in warns of the mark, until the last load is on the scale"
+    with scenarios, test_tabs {
+  play(() => {
+    site = Yard()
+    _ = accept_pair(site)
+    tab = site.manager.open_tab("/gate")
+    tab.click("Weigh in 300 kg Chips")
+    expect tab.texts(css("dialog .warning")) == ["North will be too dry on the ground, at 20.0%."]
+    tab.type("Weight (kg)", "1601")
+    expect tab.texts(css("dialog .warning")) == ["North has no room for that much."]
+    tab.type("Weight (kg)", "300")
+    tab.click("Record it")
+
+    tab.click("Weigh in 400 kg Scraps")
+    expect tab.texts(css("dialog .alert")) == ["North will be in balance, at 54.3%."]
+    expect tab.count(css("dialog .warning")) == 0
+    tab.type("Weight (kg)", "700")
+    expect tab.texts(css("dialog .warning")) == ["North will be flagged as too wet, at 62.0%."]
+  })
+}
+
+test "a correction's preview replaces the load's old figures on the ground"
+    with scenarios, test_tabs {
+  play(() => {
+    site = Yard()
+    for kg in [100, 300] { weigh_in(site, site.accepted(kg, site.grounds)) }
+    _ = site.accepted(400, site.grounds)
+    tab = site.manager.open_tab("/book")
+    tab.click("Correct 100 kg Grounds")
+    for (water, expected) in [
+      ("75", "North will be in balance, at 57.5%."),
+      ("76", "North will be too wet on the ground, at 60.3%."),
+      (
+        "11",
+        "North will be flagged as too dry, at 49.5%. It will be too dry on the ground, at 44.0%.",
+      ),
+    ] {
+      tab.type("Water content (%)", water)
+      expect tab.texts(css("dialog .alert")) == [expected]
+    }
+  })
+}
+
+test "putting back and canceling warn of the mark, if another load is still on its way"
+    with scenarios, test_tabs {
+  is_manager = each(true, false)
+  play(() => {
+    site = Yard()
+    (wet, dry) = (offered(site.ann, 400, site.scraps), offered(site.ann, 300, site.chips))
+    site.manager.send(Server.decisions.accept_pair(site.booked(wet), site.booked(dry), site.north))
+    weigh_in(site, wet)
+    _ = site.accepted(100, site.grounds)
+    (tab, verb, yes, no) = if is_manager {
+      (site.manager.open_tab("/gate"), "Put back", "Put it back", "Cancel")
+    } else {
+      (site.ann.open_tab("/loads"), "Cancel", "Cancel the load", "Keep it")
+    }
+
+    tab.click("{verb} 300 kg Chips")
+    expect tab.is_visible(
+      "North will be flagged as too wet, at 75.0%. It will be too wet on the ground, at 80.0%."
+    )
+    tab.click(css("dialog button", text: no))
+
+    tab.click("{verb} 100 kg Grounds")
+    expect tab.is_visible("North will be too wet on the ground, at 80.0%.")
+    tab.click(yes)
+
+    tab.click("{verb} 300 kg Chips")
+    expect tab.is_visible("North will be flagged as too wet, at 80.0%.")
+  })
+}
+
+test "a pile's settings warn of the mark that the typed range would leave"
+    with scenarios, test_tabs {
+  play(() => {
+    site = Yard()
+    weigh_in(site, accept_pair(site).0)
+    tab = site.manager.open_tab("/piles/{site.north}")
+    tab.click("Settings")
+    mark = "With this range, the pile will be too wet on the ground, at 80.0%."
+    expect tab.texts(css("dialog .alert")) == [mark]
+    tab.type("Highest moisture (%)", "54")
+    expect tab.texts(css("dialog .alert"))
+      == ["With this range, the pile is flagged as too wet.", mark]
+    tab.type("Highest moisture (%)", "80")
+    expect tab.count(css("dialog .alert")) == 0
+  })
+}

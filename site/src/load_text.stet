@@ -1,5 +1,6 @@
 // How a load is written wherever it's listed.
-import ../../share/mix { Mix }
+import ../../share/ground
+import ../../share/mix { Portion }
 import ../../share/words
 import ../../src/loads { Load, Stage }
 import ../../src/piles { Pile }
@@ -7,19 +8,36 @@ import ./calendar
 
 pub fn title(load: Load) -> Text { "{words.weight(load.portion.kg)} {load.material}" }
 
-// Says how a pile will stand with the mix `after`, for someone who's about to bring that about.
-pub fn effect(pile: Pile, after: Mix) -> Text {
-  if after.kg <= 0 { return "{pile.name} will be empty." }
-  moisture = words.moisture(after, pile.limits)
-  match after.problem(pile.limits) {
-    none => "{pile.name} will be in balance, at {moisture}."
-    some(:no_room) => "{pile.name} has no room for that much."
-    some(problem) => "{pile.name} will be flagged as {problem.words}, at {moisture}."
+// The pile as it will be once this load of its own is recorded at the scale's figures.
+pub fn after_weighing(load: Load, pile: Pile, weighed: Portion) -> Pile {
+  others = if load.stage is :delivered { pile.ground.minus(load.portion) } else { pile.ground }
+  Pile { ..pile, held: pile.held.minus(load.portion).plus(weighed), ground: others.plus(weighed) }
+}
+
+// Words a pile's mark, if it has one, as "too wet on the ground, at 80.0%".
+pub fn mark_text(pile: Pile) -> Text? {
+  problem = try ground.mark(pile.held, pile.ground, pile.limits)
+  "{problem.words} on the ground, at {words.moisture(pile.ground, pile.limits)}"
+}
+
+// Says how a pile will stand, for someone who's about to leave it as `after`.
+pub fn effect(after: Pile) -> Text {
+  Pile { name, held, limits, .. } = after
+  if held.kg <= 0 { return "{name} will be empty." }
+  moisture = words.moisture(held, limits)
+  match (held.problem(limits), mark_text(after)) {
+    (some(:no_room), _) => "{name} has no room for that much."
+    (none, none) => "{name} will be in balance, at {moisture}."
+    (none, some(mark)) => "{name} will be {mark}."
+    (some(flag), none) => "{name} will be flagged as {flag.words}, at {moisture}."
+    (some(flag), some(mark)) =>
+      "{name} will be flagged as {flag.words}, at {moisture}. It will be {mark}."
   }
 }
 
+// Only a load that hasn't come can leave, so the ground stays as it is.
 pub fn effect_of_leaving(load: Load, pile: Pile) -> Text {
-  effect(pile, pile.held.minus(load.portion))
+  effect(Pile { ..pile, held: pile.held.minus(load.portion) })
 }
 
 pub view LoadText(load: Load, names_hauler: Bool = true) {

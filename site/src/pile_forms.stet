@@ -3,6 +3,7 @@ import editing { Draft }
 import widgets/dialog { Dialog }
 import ../../src/piles { Pile, Settings }
 import ./layout { DialogButtons, Field }
+import ./load_text { mark_text }
 
 pub view NewPile(on.close) {
   var draft = Draft<Settings>.blank()
@@ -38,8 +39,13 @@ pub view PileEditor(pile: Pile, on.close) {
     >
       <h2>"Pile settings"</h2>
       <PileFields settings={edit @draft}/>
-      if @draft.limits.value() is some(limits) and pile.held.imbalance(limits) is some(problem) {
-        <p class="alert warning">"With this range, the pile is flagged as {problem.words}."</p>
+      if @draft.limits.value() is some(limits) {
+        if pile.held.imbalance(limits) is some(problem) {
+          <p class="alert warning">"With this range, the pile is flagged as {problem.words}."</p>
+        }
+        if mark_text(Pile { ..pile, limits }) is some(mark) {
+          <p class="alert warning">"With this range, the pile will be {mark}."</p>
+        }
       }
       <DialogButtons accept="Save" on.close={on.close()}/>
     </form>

@@ -8,7 +8,7 @@ import ../../src/loads { Load }
 import ../../src/piles { Pile }
 import ./gauges { MoistureGauge }
 import ./layout { DialogButtons, Field }
-import ./load_text { effect, title }
+import ./load_text { after_weighing, effect, mark_text, title }
 
 fn verb(load: Load) -> Str {
   if load.stage is :delivered { "Correct" } else { "Weigh in" }
@@ -48,11 +48,10 @@ view WeighingForm(load: Load, seen: Seen<Load>, pile: Pile, on.close) {
       <Field label="Water content (%)" value={edit @draft.water} inputmode="numeric" required/>
     </div>
     if @draft.value() is some(portion) {
-      after = pile.held.minus(load.portion).plus(portion)
-      <MoistureGauge held={after} limits={pile.limits}/>
-      <p class="alert" class.warning={after.problem(pile.limits) is not none}>
-        {effect(pile, after)}
-      </p>
+      after = after_weighing(load, pile, portion)
+      is_amiss = after.held.problem(pile.limits) is not none or mark_text(after) is not none
+      <MoistureGauge held={after.held} limits={pile.limits}/>
+      <p class="alert" class.warning={is_amiss}>{effect(after)}</p>
     }
     <DialogButtons accept="Record it" on.close={on.close()}/>
   </form>
