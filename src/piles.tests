@@ -7,7 +7,7 @@ import ./gate
 import ./loads
 import ./main { play }
 import ./materials { Details }
-import ./yard { offered, seen, Yard }
+import ./yard { new_pile, offered, seen, Yard }
 
 const north = Settings { name: "North", limits: Limits { capacity: 2_000 } }
 
@@ -98,6 +98,53 @@ test "the yard says what's wanted, and what would mend a flagged pile" with scen
     _ = site.accepted(200, site.chips)
     scenarios.wait(5s)
     expect tab.count(css(".flag")) == 0 and tab.is_visible("60.0%")
+  })
+}
+
+test "an empty pile asks for wet and dry materials together, while both can be offered"
+    with scenarios, test_tabs {
+  is_yard = each(true, false)
+  play(() => {
+    site = Yard()
+    south = site.only_south()
+    address: Text = if is_yard { "/" } else { "/piles/{south}" }
+    tab = site.ann.open_tab(address)
+    expect tab.texts(css(".wanted li")) == ["Grounds up to 40,000 kg"]
+    expect tab.is_visible("Wanted together")
+    expect tab.texts(css(".together > *")) == ["Wet", "Scraps", "Dry", "Chips"]
+
+    site.pause_chips()
+    scenarios.wait(5s)
+    expect not tab.is_visible("Wanted together")
+
+    chips = Details { name: "Chips", water: 20 }
+    resuming = Edit.of(Details { ..chips, is_taken: false }, chips)
+    _ = site.manager.send(Server.materials.update(site.chips, resuming))
+    scenarios.wait(5s)
+    expect tab.is_visible("Wanted together")
+
+    grounds = seen(site.ann, offered(site.ann, 500, site.grounds))
+    site.manager.send(Server.decisions.accept(grounds, south))
+    scenarios.wait(5s)
+    expect not tab.is_visible("Wanted together")
+  })
+}
+
+test "a material at the end of a range is neither wet nor dry, and a closed pile wants nothing"
+    with scenarios, test_tabs {
+  (driest, wettest, expected) = each(
+    (21, 54, "Wet / Scraps, Grounds / Dry / Chips"),
+    (56, 79, "Wet / Scraps / Dry / Grounds, Chips"),
+    (55, 55, "Wet / Scraps / Dry / Chips"),
+    (20, 60, ""),
+    (50, 80, ""),
+  )
+  play(() => {
+    site = Yard()
+    site.set_open(false)
+    _ = new_pile(site.manager, "South", 100, driest: driest, wettest: wettest)
+    expect site.ann.open_tab("/").texts(css(".together > *")).join(" / ") == expected
+    expect not site.ann.open_tab("/piles/{site.north}").is_visible("Wanted together")
   })
 }
 

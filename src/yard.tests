@@ -91,6 +91,12 @@ pub fn Yard.set_open(self, is_open: Bool) {
   @manager.send(Server.piles.set_open(Seen.of(@manager.send(Server.piles.one(@north))), is_open))
 }
 
+// Leaves a new, empty South as the only open pile, and returns its id.
+pub fn Yard.only_south(self, capacity: Capacity = 40_000) -> Text {
+  @set_open(false)
+  new_pile(@manager, "South", capacity)
+}
+
 pub fn Yard.pause_chips(self) {
   chips = Details { name: "Chips", water: 20 }
   pausing = Edit.of(chips, Details { ..chips, is_taken: false })

@@ -22,6 +22,7 @@ fn paused_would_do(pile: Pile, materials: [Material]) -> Bool {
 
 pub view WantedList(pile: Pile, materials: [Material]) {
   live listed = wishes(pile, materials)
+  live taken = materials.filter(it => it.details.is_taken)
 
   <div class="wanted">
     <h3>
@@ -43,8 +44,31 @@ pub view WantedList(pile: Pile, materials: [Material]) {
         </li>
       }
     </ul>
-    <FillingRecipe pile={pile} taken={materials.filter(it => it.details.is_taken)}/>
+    <WantedTogether pile={pile} taken={@taken}/>
+    <FillingRecipe pile={pile} taken={@taken}/>
   </div>
+}
+
+// An empty pile takes nothing wet or dry by itself, so its list above never names those.
+view WantedTogether(pile: Pile, taken: [Material]) {
+  wet = taken.filter(it => it.details.water > pile.limits.wettest)
+  dry = taken.filter(it => it.details.water < pile.limits.driest)
+  if pile.held.kg > 0 or wet.is_empty() or dry.is_empty() { return }
+
+  <h3>"Wanted together"</h3>
+  <dl class="together">
+    <dt class="muted">"Wet"</dt>
+    <dd><OfferLinks materials={wet}/></dd>
+    <dt class="muted">"Dry"</dt>
+    <dd><OfferLinks materials={dry}/></dd>
+  </dl>
+}
+
+view OfferLinks(materials: [Material]) {
+  for i, material in materials {
+    if i > 0 { ", " }
+    <a href="/loads?material={material.id}">{material.details.name}</a>
+  }
 }
 
 view FillingRecipe(pile: Pile, taken: [Material]) {
