@@ -12,6 +12,10 @@ pub type Kilograms = Int
 pub type Capacity = Int
   where 1 <= it <= 10_000_000, "Enter a capacity in whole kilograms, from 1 to 10,000,000."
 
+// How many loads may be accepted together as a group.
+pub const smallest_group = 3
+pub const largest_group = 30
+
 // Some of one material.
 pub data Portion { kg: Kilograms, water: Percent }
 
@@ -30,6 +34,13 @@ pub fn Mix.plus(self, portion: Portion) -> Mix {
   claim result.kg == @kg + portion.kg and result.water == @water + portion.kg * portion.water
 
   Mix { kg: @kg + portion.kg, water: @water + portion.kg * portion.water }
+}
+
+pub fn Mix.plus_all(self, portions: [Portion]) -> Mix {
+  Mix {
+    kg: @kg + portions.sum(it => Int(it.kg)),
+    water: @water + portions.sum(it => it.kg * it.water),
+  }
 }
 
 pub fn Mix.minus(self, portion: Portion) -> Mix {

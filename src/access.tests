@@ -14,7 +14,7 @@ import ./materials { Details }
 import ./people { invited }
 import ./piles { Settings }
 import ./reset
-import ./yard { march, new_pile, offered, seen, Yard }
+import ./yard { accepting_group, march, new_pile, offered, seen, Yard }
 
 // This fails if a user can see or change what's another's, or use what's only for staff. It finds
 // each export by itself. If the app is meant to share something, list that here.
@@ -136,9 +136,10 @@ fn set_up_users(name: Str) -> Customer {
   // Materials and piles are everyone's, so a user's name in one would be taken for a leak.
   material_id = admin.send(Server.materials.add(Details { name: "Grounds {name.size}", water: 55 }))
   pile_id = new_pile(admin, "Bay {name.size}", 1_000)
-  loads = List.filled_by(6, _ => seen(user, offered(user, 100, material_id, note: "From {name}")))
+  loads = List.filled_by(9, _ => seen(user, offered(user, 100, material_id, note: "From {name}")))
   admin.send(Server.decisions.accept(loads[0], pile_id))
   admin.send(Server.decisions.accept_pair(loads[1], loads[2], pile_id))
+  admin.send(accepting_group(loads[3..6].map(it => it.value), pile_id))
   admin.send(Server.gate.weigh_in(seen(user, loads[0].value.id), loads[0].value.portion))
   spare = admin.send(Server.piles.one(new_pile(admin, "Spare {name.size}", 1_000)))
   settings = Settings { name: spare.name, limits: spare.limits }

@@ -1,7 +1,7 @@
 // What a manager decides about a load.
 import calls { CallError, Seen }
 import server/backend { Staff, Tx, User }
-import ../share/mix { Mix, Portion, Problem }
+import ../share/mix { largest_group, Mix, Portion, Problem, smallest_group }
 import ../share/words
 import ./access
 import ./history
@@ -67,6 +67,35 @@ export mutation accept_pair(
     Moved { load_id: first.id, portion: first_portion },
     Moved { load_id: second.id, portion: second_portion },
   ])
+}
+
+// As with a pair, only the mix with all of the loads in it is judged.
+export mutation accept_group(
+  staff: Staff,
+  edit db: State,
+  edit tx: Tx,
+  seen: Seen<List<Load>>,
+  pile_id: Text,
+) {
+  group = seen.value
+  if not is_group(group) {
+    fail calls.invalid("A group needs {smallest_group} to {largest_group} different loads.")
+  }
+
+  waiting = group.map(load => loads.to_decide(db, User.of_staff(staff), Seen.of(load), [:waiting]))
+  pile = access.open_pile(db, pile_id)
+  check_takes(pile, pile.held.plus_all(group.map(load => load.portion)))
+  for at, found in waiting {
+    ledger.move(edit db, found, :accepted, Placement { pile_id, portion: group[at].portion })
+  }
+
+  moved = group.map(load => Moved { load_id: load.id, portion: load.portion })
+  history.record(edit db, edit tx, pile_id, :accepted, moved)
+}
+
+fn is_group(group: [Load]) -> Bool {
+  smallest_group <= group.size <= largest_group
+    and group.all(load => group.count(other => other.id == load.id) == 1)
 }
 
 spec fn would_take(db: State, pile_id: Str, portions: [Portion]) -> Bool {

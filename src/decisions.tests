@@ -1,12 +1,15 @@
 import calls { Edit }
 import tasks
+import extra/data_table { Query }
 import server/scenarios { kill, start }
 import ../share/mix { Limits }
+import ./book
+import ./history
 import ./main { play }
 import ./materials { Details }
 import ./people { invited }
 import ./piles { Settings }
-import ./yard { offered, seen, Yard }
+import ./yard { accepting_group, offered, seen, Yard }
 
 test "a load that would leave the range or overfill the pile is refused, with the figures"
     with scenarios {
@@ -162,5 +165,134 @@ test "a pair is saved once and whole, through a crash or a failing disk" with sc
     kill()
     start([])
     expect site.held() == Mix { kg: 700, water: 38_000 }
+  })
+}
+
+// ## Groups
+
+// Every load and pile, and one pile's history.
+fn everything(site: Yard, pile_id: Str) -> (List<Load>, List<piles.Pile>, List<history.Entry>) {
+  (
+    site.manager.send(Server.book.page(Query { page_size: 50 })).page.rows,
+    site.manager.send(Server.piles.list()),
+    site.manager.send(Server.history.of_pile(pile_id)),
+  )
+}
+
+test "a group with a load that has gone or is named twice is refused, and nothing changes"
+    with scenarios {
+  play(() => {
+    site = Yard()
+    (south, ids) = (site.only_south(), site.offer_five())
+    five = site.waiting()
+    site.ann.send(Server.loads.cancel(seen(site.ann, ids[3])))
+    (four, before) = (site.waiting(), everything(site, south))
+
+    not_a_group = "A group needs 3 to 30 different loads."
+    refused: [(List<Load>, Str)] = [
+      (five, "That load has been canceled by its hauler."),
+      (four + [four[1]], not_a_group),
+      ([four[2], four[3]], not_a_group),
+      ([], not_a_group),
+      ([four[0], four[1], four[3]], "South would be too dry, at 44.0%. It has to stay at 50–60%."),
+      ([four[0], four[1], four[2]], "South would be too wet, at 80.0%. It has to stay at 50–60%."),
+    ]
+    for (group, reason) in refused {
+      expect site.manager.send(accepting_group(group, south)) fails e and e.message == reason
+    }
+
+    expect site.ann.send(accepting_group(four, south)) fails e and e.kind is :forbidden
+    expect site.manager.send(accepting_group(four, site.north)) fails e
+      and e.message == "North has been closed."
+    expect everything(site, south) == before
+
+    site.manager.send(accepting_group(four, south))
+    expect site.manager.send(Server.piles.one(south)).held == Mix { kg: 9_400, water: 482_000 }
+  })
+}
+
+test "a group is refused if any of its loads isn't as it was shown" with scenarios {
+  changed = each(0..3)
+  play(() => {
+    site = Yard()
+    for kg in [100, 200, 300] { _ = offered(site.ann, kg, site.grounds) }
+    var group = site.waiting()
+    group[changed].portion.water = 56
+    expect site.manager.send(accepting_group(group, site.north)) fails e
+      and e.code == "changed_elsewhere"
+    expect site.held() == Mix {}
+  })
+}
+
+test "a group may fill a pile, but not overfill it" with scenarios {
+  play(() => {
+    site = Yard()
+    _ = site.accepted(500, site.grounds)
+    for kg in [501, 500, 500, 500] { _ = offered(site.ann, kg, site.grounds) }
+    queue = site.waiting()
+    expect site.manager.send(accepting_group(queue[..3], site.north)) fails e
+      and e.message == "North has room for 1,500 kg more, and this needs 1,501 kg."
+    site.manager.send(accepting_group(queue[1..], site.north))
+    expect site.held().kg == 2_000
+  })
+}
+
+test "thirty loads are accepted under one line, which outlasts a restart, and 31 aren't"
+    with scenarios {
+  play(() => {
+    site = Yard()
+    south = site.only_south()
+    site.offer_forty_one()
+    queue = site.waiting()
+    expect site.manager.send(accepting_group(queue[..30] + [queue[40]], south)) fails e
+      and e.message == "A group needs 3 to 30 different loads."
+    site.manager.send(accepting_group(queue[..29] + [queue[40]], south))
+
+    kill()
+    start([])
+    expect site.manager.send(Server.piles.one(south)).held == Mix { kg: 5_400, water: 282_000 }
+    expect site.waiting() == queue[29..40]
+    [line, _opened] = site.manager.send(Server.history.of_pile(south)) else never
+    named = List.filled(20, "100 kg Scraps at 80% from ann")
+      + List.filled(9, "100 kg Scraps at 80% from bo")
+      + ["2,500 kg Chips at 20% from bo"]
+    expect line.loads == named.join(", with ")
+  })
+}
+
+test "if two groups share a load that's also being canceled, just one of the three happens"
+    with scenarios {
+  play(() => {
+    (site, (meg, _)) = (Yard(), invited("meg", :manager))
+    for kg in [10, 20, 40, 80, 160] { _ = offered(site.ann, kg, site.grounds) }
+    queue = site.waiting()
+    simulate(only: [], () => {
+      replies = tasks.map_index(3, i => match i {
+        0 => site.manager.post_call(accepting_group(queue[..3], site.north))
+        1 => meg.post_call(accepting_group(queue[2..], site.north))
+        else => site.ann.post_call(Server.loads.cancel(Seen.of(queue[2])))
+      })
+
+      expect replies.count(reply => reply.status() == 200) == 1
+      winner = replies.find_where(reply => reply.status() == 200) else never
+      expect (site.held().kg, site.waiting().size) == [(70, 2), (280, 2), (0, 4)][winner]
+    })
+  })
+}
+
+test "a group is saved once and whole, through a crash or a failing disk" with scenarios {
+  set_time_limit(3m)
+  play(() => {
+    site = Yard()
+    (south, _) = (site.only_south(), site.offer_five())
+    five = site.waiting()
+    same_call = site.manager.with_header("idempotency-key", "the-group")
+    _ = simulate(() => same_call.post_call(accepting_group(five, south)))
+    expect site.waiting().size is 0 | 5
+    same_call.send(accepting_group(five, south))
+    kill()
+    start([])
+    expect site.manager.send(Server.piles.one(south)).held == Mix { kg: 10_300, water: 554_000 }
+    expect site.manager.send(Server.history.of_pile(south)).size == 2
   })
 }

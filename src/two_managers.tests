@@ -10,7 +10,7 @@ import ./main { play }
 import ./materials { Details }
 import ./people { invited }
 import ./piles { Settings }
-import ./yard { new_pile, offered, Yard }
+import ./yard { accepting_group, new_pile, offered, Yard }
 
 // Every form that changes something that's saved.
 table Form   | submit: Str {
@@ -211,6 +211,7 @@ test "whatever happens during a trial, it reads as a fresh one would, and can be
 type Decision =
   | accept
   | accept_pair
+  | accept_group
   | decline
   | cancel
   | weigh_in
@@ -237,6 +238,10 @@ test "a decision that arrives late is refused, even if things are back as they w
     late = match decision {
       :accept => Server.decisions.accept(load, site.north)
       :accept_pair => Server.decisions.accept_pair(site.booked(other), load, site.north)
+      :accept_group => {
+        _ = offered(site.bo, 60, site.grounds)
+        accepting_group(site.waiting(), site.north)
+      }
       :decline => Server.decisions.decline(load, "")
       :cancel => Server.loads.cancel(load)
       :weigh_in | :correct => Server.gate.weigh_in(load, Portion { kg: 410, water: 55 })
@@ -246,7 +251,7 @@ test "a decision that arrives late is refused, even if things are back as they w
 
     // Someone else makes a change, and takes it back.
     match decision {
-      :accept | :accept_pair | :decline | :cancel => Upset.put_back.befall(site, id)
+      :accept | :accept_pair | :accept_group | :decline | :cancel => Upset.put_back.befall(site, id)
       :weigh_in | :put_back => {
         site.manager.send(Server.gate.put_back(load))
         Upset.accepted.befall(site, id)

@@ -1,5 +1,5 @@
 // The site that most scenes start from, and short ways to act in it.
-import calls { Edit, Seen }
+import calls { Edit, ExportCall, Seen }
 import time
 import extra/data_table { Query }
 import server/scenarios { TestClient }
@@ -10,6 +10,7 @@ import ./decisions
 import ./loads { Load, Offer }
 import ./materials { Details }
 import ./piles { Settings }
+import ./queue
 
 // Scraps are 80% water, chips 20% and grounds 55%. North holds 2,000 kg, at 50–60%.
 pub data Yard {
@@ -81,6 +82,31 @@ pub fn Yard.accepted_pair(self) -> (Text, Text) {
   (wet, dry) = (offered(@ann, 400, @scraps), offered(@bo, 300, @chips))
   @manager.send(Server.decisions.accept_pair(seen(@ann, wet), seen(@bo, dry), @north))
   (wet, dry)
+}
+
+// Ann offers four vans of scraps for March 2.
+pub fn Yard.offer_four(self) -> List<Text> {
+  [1_600, 1_400, 1_900, 900].map(kg => offered(@ann, kg, @scraps))
+}
+
+// Bo adds a truck of chips for March 4, which brings them to 10,300 kg at 53.8%.
+pub fn Yard.offer_five(self) -> List<Text> {
+  @offer_four() + [offered(@bo, 4_500, @chips, day: 4)]
+}
+
+// Ann and Bo each offer 20 small loads of scraps, and then Bo offers 2,500 kg of chips.
+pub fn Yard.offer_forty_one(self) {
+  for hauler in [@ann, @bo] {
+    for _ in 0..20 { _ = offered(hauler, 100, @scraps) }
+  }
+
+  _ = offered(@bo, 2_500, @chips)
+}
+
+pub fn Yard.waiting(self) -> List<Load> { @manager.send(Server.queue.waiting()) }
+
+pub fn accepting_group(group: List<Load>, pile_id: Str) -> ExportCall<()> {
+  Server.decisions.accept_group(Seen.of(group), pile_id)
 }
 
 pub fn Yard.held(self) -> Mix { @manager.send(Server.piles.one(@north)).held }
