@@ -106,10 +106,44 @@ test "a manager tries loads on a pile, and accepts two of their own choosing"
     expect tab.texts(css(".bench li .badge")) == ["59.3%, in range", "No room"]
     expect tab.is_disabled("Accept it")
     tab.click("Try 100 kg Chips")
-    expect tab.is_disabled("Try 700 kg Grounds")
+    expect not tab.is_disabled("Try 700 kg Grounds")
+    expect tab.texts(css(".bench li .badge")) == ["No room"]
     tab.click("Accept both")
     expect tab.is_visible("1,500 of 2,000 kg") and tab.texts(css(".bench .badge")) == ["No room"]
     expect tab.count(css(".bench .alert")) == 0
+  })
+}
+
+test "a manager can tick thirty loads, and not a 31st" with scenarios, test_tabs {
+  play(() => {
+    site = Yard()
+    south = site.only_south()
+    site.offer_forty_one()
+    tab = site.manager.open_tab("/piles/{south}")
+    for row in 1..=29 { tab.click(css(".bench li:nth-child({row}) input")) }
+    expect tab.is_disabled("Accept all 29") and tab.count(css(".bench input:disabled")) == 0
+    tab.click("Try 2,500 kg Chips")
+    expect tab.count(css(".bench input:disabled")) == 11
+    expect tab.texts(css(".bench .badge")) == ["52.2%, in range"]
+    tab.click("Accept all 30")
+    expect tab.is_visible("5,400 of 40,000 kg") and tab.count(css(".bench li")) == 11
+  })
+}
+
+test "a change to one ticked load unticks them all, and a change to another load doesn't"
+    with scenarios, test_tabs {
+  play(() => {
+    site = Yard()
+    (south, ids) = (site.only_south(), site.offer_five())
+    tab = site.manager.open_tab("/piles/{south}")
+    for row in [1, 2, 3, 5] { tab.click(css(".bench li:nth-child({row}) input")) }
+    site.ann.send(Server.loads.cancel(seen(site.ann, ids[3])))
+    wait(5s)
+    expect tab.count(css(".bench input:checked")) == 4
+    site.ann.send(Server.loads.cancel(seen(site.ann, ids[1])))
+    wait(5s)
+    expect tab.count(css(".bench input:checked")) == 0 and tab.count(css(".trial")) == 0
+    expect tab.has_text(css(".bench .alert"), "A load that you ticked has changed")
   })
 }
 

@@ -1,7 +1,7 @@
-// Where a manager tries any waiting load on a pile, or any two, before accepting them.
+// Where a manager tries any waiting loads on a pile, before accepting them.
 import calls { Seen }
 import widgets/toasts
-import ../../share/mix { Mix }
+import ../../share/mix { largest_group, Mix }
 import ../../share/words
 import ../../src/decisions
 import ../../src/loads { Load }
@@ -13,22 +13,25 @@ import ./load_text { LoadText, title }
 pub view Bench(pile: Pile) {
   live waiting = Server.queue.waiting()
 
-  // These are the loads as they were when ticked. If one has changed since, both are unticked, so
-  // that the other isn't accepted alone by surprise.
+  // These are the loads as they were when ticked. If one has changed since, all are unticked, so
+  // that the rest aren't accepted without it by surprise.
   var chosen: List<Load> = []
   live is_outdated = @waiting is some(queue) and not @chosen.all(load => queue.has(load))
   live ticked = @chosen.filter(_ => not @is_outdated)
-  live after = mixed(pile.held, @ticked)
+  live after = pile.held.plus_all(@ticked.map(load => load.portion))
+  live is_full = @ticked.size == largest_group
 
   action accept() {
     skip if running
 
     match @ticked {
+      [] => return
       // allow(unchecked-edit): A refresh that changes a load unticks it.
       [one] => await Server.decisions.accept(Seen.of(one), pile.id)
       // allow(unchecked-edit): The same goes for two.
       [one, other] => await Server.decisions.accept_pair(Seen.of(one), Seen.of(other), pile.id)
-      else => return
+      // allow(unchecked-edit): And for a group.
+      else => await Server.decisions.accept_group(Seen.of(@ticked), pile.id)
     }
 
     @chosen = []
@@ -38,7 +41,7 @@ pub view Bench(pile: Pile) {
   <div class="card stack wide bench">
     <hgroup>
       <h2>"Try a mix"</h2>
-      <p>"Tick one waiting load or two, and see where the pile would end up."</p>
+      <p>"Tick up to {largest_group} waiting loads, and see where the pile would end up."</p>
     </hgroup>
     if @waiting?.size == 0 { <p class="empty">"Nothing is waiting."</p> }
     <ul class="list loads">
@@ -49,14 +52,14 @@ pub view Bench(pile: Pile) {
             type="checkbox"
             aria-label="Try {title(load)}"
             checked={is_ticked}
-            disabled={not is_ticked and @ticked.size == 2}
+            disabled={not is_ticked and @is_full}
             on.change={
               @chosen = @ticked.filter(it => it.id != load.id)
               if checked { @chosen.push(load) }
             }
           />
           <LoadText load={load}/>
-          if not is_ticked and @ticked.size < 2 {
+          if not is_ticked and not @is_full {
             <Outcome pile={pile} after={@after.plus(load.portion)}/>
           }
         </li>
@@ -79,19 +82,17 @@ pub view Bench(pile: Pile) {
             disabled={@after.problem(pile.limits) is not none}
             on.click={accept()}
           >
-            if @ticked.size == 1 { "Accept it" } else { "Accept both" }
+            match @ticked.size {
+              1 => "Accept it"
+              2 => "Accept both"
+              else => "Accept all {@ticked.size}"
+            }
           </button>
           <button class="ghost" on.click={@chosen = []}>"Start over"</button>
         </div>
       </div>
     }
   </div>
-}
-
-fn mixed(held: Mix, added: [Load]) -> Mix {
-  var after = held
-  for load in added { after = after.plus(load.portion) }
-  after
 }
 
 view Outcome(pile: Pile, after: Mix) {
