@@ -1,6 +1,7 @@
 // The loads that are waiting for a manager's answer.
 import server/backend { Staff, User }
 import ./access
+import ./grouping
 import ./loads { Load }
 import ./pairing
 import ./piles { Pile }
@@ -22,6 +23,19 @@ export query pairs(staff: Staff, db: State) -> List<Pair> {
     first: queue[i],
     second: queue[j],
     piles: open.filter(pile => pairing.only_together(pile, queue[i].portion, queue[j].portion)),
+  })
+}
+
+// `pile` would take all of `loads`, which are in queue order.
+pub data Group { pile: Pile, loads: List<Load> }
+
+// Gives at most one for each open pile, oldest pile first.
+export query groups(staff: Staff, db: State) -> List<Group> {
+  queue = in_queue(db, staff)
+  portions = queue.map(load => load.portion)
+  piles.open_piles(db).filter_map(pile => {
+    places = try grouping.suggest(pile, portions)
+    some(Group { pile, loads: places.map(place => queue[place]) })
   })
 }
 

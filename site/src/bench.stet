@@ -1,5 +1,6 @@
 // Where a manager tries any waiting loads on a pile, before accepting them.
 import calls { Seen }
+import router
 import widgets/toasts
 import ../../share/mix { largest_group, Mix }
 import ../../share/words
@@ -10,16 +11,26 @@ import ../../src/queue
 import ./gauges { MoistureGauge }
 import ./load_text { LoadText, title }
 
+// The loads that the next bench starts with, as they were shown on the screen before it.
+var handed_over: List<Load> = []
+
+pub fn open_with(pile_id: Str, group: [Load]) {
+  @handed_over = group
+  router.push("/piles/{pile_id}")
+}
+
 pub view Bench(pile: Pile) {
   live waiting = Server.queue.waiting()
 
   // These are the loads as they were when ticked. If one has changed since, all are unticked, so
   // that the rest aren't accepted without it by surprise.
-  var chosen: List<Load> = []
+  var chosen = @handed_over
   live is_outdated = @waiting is some(queue) and not @chosen.all(load => queue.has(load))
   live ticked = @chosen.filter(_ => not @is_outdated)
   live after = pile.held.plus_all(@ticked.map(load => load.portion))
   live is_full = @ticked.size == largest_group
+
+  task hand_over_once { @handed_over = [] }
 
   action accept() {
     skip if running

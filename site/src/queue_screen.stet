@@ -5,6 +5,7 @@ import ../../src/outlook
 import ../../src/piles
 import ../../src/queue
 import ./gauges { PileTile }
+import ./group_card { GroupCard }
 import ./layout { Shell }
 import ./pair_card { PairCard }
 import ./waiting_row { WaitingRow }
@@ -13,6 +14,7 @@ import ./wanted_views { Flags }
 view QueueScreen() at "/queue" in Shell {
   live waiting = await Server.queue.waiting()
   live pairs = await Server.queue.pairs()
+  live groups = await Server.queue.groups()
   live outlooks = await Server.outlook.of_waiting()
   live all_piles = await Server.piles.list()
   live listed = await Server.materials.list()
@@ -34,6 +36,17 @@ view QueueScreen() at "/queue" in Shell {
   <div class="tiles">
     for pile in @open { <PileTile pile={pile}/> }
   </div>
+  if not @groups.is_empty() {
+    <section>
+      <hgroup>
+        <h2>"Suggested groups"</h2>
+        <p>"Loads that a pile would take all together. To choose your own, try a mix on its page."</p>
+      </hgroup>
+      <div class="stack">
+        for group in @groups key group.pile.id { <GroupCard group={group}/> }
+      </div>
+    </section>
+  }
   if not @pairs.is_empty() {
     <section>
       <hgroup>
