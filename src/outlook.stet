@@ -4,6 +4,7 @@ import server/backend { User }
 import ../share/mix { heaviest_load, is_workable, Percent, Portion }
 import ../share/wanted { Amount }
 import ./access { Anonymous }
+import ./grouping
 import ./loads
 import ./piles { Pile }
 import ./state { State }
@@ -14,23 +15,50 @@ pub data Wish { key material_id: Text, material: Text, amount: Amount }
 pub type Outlook =
   | fits(piles: List<Text>)
   | fits_with(material: Text, kg: Int, pile: Text)  // another waiting load
+  | fits_in_group(others: Int, pile: Text)          // a suggested one
   | needs(one_of: List<Wish>)
   | no_room
   | no_match
 
-// What an outlook depends on.
-data Situation { open: List<Pile>, waiting: List<Anonymous>, taken: List<(Text, state.Material)> }
+// The group that the queue suggests for a pile.
+data Suggestion { pile: Text, load_ids: List<Text> }
 
-fn Situation.new(db: State) -> Situation {
+// What an outlook depends on.
+data Situation {
+  open: List<Pile>,
+  waiting: List<Anonymous>,
+  suggested: List<Suggestion>,  // oldest pile first
+  taken: List<(Text, state.Material)>,
+}
+
+const typed_id = ""
+
+// A load that's still being `typed` counts as the last in the queue.
+fn Situation.new(db: State, typed: Portion? = none) -> Situation {
+  open = piles.open_piles(db)
+  var waiting = access.anonymous_queue(db)
+  if typed is some(portion) {
+    waiting.push(Anonymous { id: typed_id, material: "", portion })
+  }
+
   Situation {
-    open: piles.open_piles(db),
-    waiting: access.anonymous_queue(db),
+    suggested: suggestions(open, waiting),
+    open,
+    waiting,
     taken: db.materials.all().to_list().filter(((_, material)) => material.is_taken),
   }
 }
 
-// `id` keeps a waiting load from being its own partner.
-fn Situation.outlook(self, portion: Portion, id: Str = "") -> Outlook {
+fn suggestions(open: [Pile], waiting: [Anonymous]) -> List<Suggestion> {
+  portions = waiting.map(load => load.portion)
+  open.filter_map(pile => {
+    places = try grouping.suggest(pile, portions)
+    some(Suggestion { pile: pile.name, load_ids: places.map(place => waiting[place].id) })
+  })
+}
+
+// `id` keeps a load from being its own partner, and finds it in a suggestion.
+fn Situation.outlook(self, portion: Portion, id: Str) -> Outlook {
   spec fits_alone = any pile in @open { takes(pile, portion) }
   spec has_partner = any other in @waiting {
     other.id != id and @go_together(portion, other.portion)
@@ -87,6 +115,10 @@ fn Situation.outlook(self, portion: Portion, id: Str = "") -> Outlook {
         return :fits_with(other.material, other.portion.kg, pile.name)
       }
     }
+  }
+
+  if @suggested.first_where(it => it.load_ids.has(id)) is some(group) {
+    return :fits_in_group(group.load_ids.size - 1, group.pile)
   }
 
   wishes = @wishes(portion)
@@ -179,7 +211,7 @@ spec fn Situation.could_help(self, load: Portion, water: Int, most: Int) -> Bool
 
 // For a load that's still being typed.
 export query of_offer(_: User, db: State, portion: Portion) -> Outlook {
-  Situation(db).outlook(portion)
+  Situation(db, typed: portion).outlook(portion, typed_id)
 }
 
 // For each waiting load that the user may see, by its id.

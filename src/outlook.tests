@@ -3,6 +3,7 @@ import random
 import test_tabs { css }
 import server/scenarios { wait }
 import ./decisions
+import ./grouping { plainly_suggested }
 import ./loads
 import ./main { play }
 import ./materials { Details, Material }
@@ -103,6 +104,63 @@ test "a partner at either end of the advised weights is accepted, and one just o
   })
 }
 
+test "four vans stop waiting for a partner when a truck makes a group of them"
+    with scenarios, test_tabs {
+  play(() => {
+    site = Yard()
+    _ = (site.only_south(), site.offer_four())
+    (anns, bos) = (site.ann.open_tab("/loads"), site.bo.open_tab("/"))
+    expect bos.texts(css(".unmatched strong"))
+      == ["1,600 kg Scraps", "1,400 kg Scraps", "1,900 kg Scraps", "900 kg Scraps"]
+
+    in_group: Text = "South could take it along with 4 other loads in the queue."
+    bos.click("Chips")
+    bos.type("Weight (kg)", "4500")
+    bos.type("Day", "2027-03-04")
+    expect bos.texts(css("form .outlook")) == [in_group]
+    bos.click("Offer it")
+    bos.click("Yard")
+    wait(5s)
+    expect not bos.is_visible("Waiting for a partner")
+    expect anns.texts(css(".hint")) == List.filled(4, in_group)
+    expect not anns.screen().contains("bo ·") and not anns.screen().contains("Mar 4")
+    expect site.manager.open_tab("/queue").texts(css(".hint")) == List.filled(5, in_group)
+  })
+}
+
+test "a partner is named before a group, and a load that was passed over still needs one"
+    with scenarios, test_tabs {
+  play(() => {
+    site = Yard()
+    _ = site.only_south()
+    for kg in [1_000, 3_000, 600, 400] { _ = offered(site.ann, kg, site.scraps) }
+    _ = offered(site.bo, 1_000, site.chips)
+    expect site.manager.open_tab("/queue").texts(css(".hint")) == [
+      "South could take it along with the 1,000 kg Chips in the queue.",
+      "It needs a partner: 1,500–3,000 kg Chips or 12,000–37,000 kg Grounds.",
+      "South could take it along with 3 other loads in the queue.",
+      "South could take it along with 3 other loads in the queue.",
+      "South could take it along with the 1,000 kg Scraps in the queue.",
+    ]
+    expect site.bo.send(Server.outlook.unmatched()).map(load => load.kg) == [3_000]
+  })
+}
+
+test "a load is told of the oldest pile whose group it's in, and a typed one comes last"
+    with scenarios {
+  play(() => {
+    site = Yard()
+    _ = (site.only_south(9_400), new_pile(site.manager, "East", 10_300))
+    ids = site.offer_five()
+    outlooks = site.ann.send(Server.outlook.of_waiting())
+    expect outlooks.get(ids[0]) == :fits_in_group(3, "South")
+    expect outlooks.get(ids[3]) == :fits_in_group(4, "East")
+
+    // Ann's own 900 kg has waited longer, and takes the last of East's room.
+    expect site.bo.send(Server.outlook.of_offer(Portion { kg: 900, water: 80 })) is :needs(_)
+  })
+}
+
 // ## Against a plain model, which tries every weight
 // The claims don't cover which piles, loads and materials the advice is given, or its order.
 
@@ -134,6 +192,14 @@ fn Plain.outlook(self, portion: Portion, id: Str) -> Outlook {
     return :fits_with(other.material, other.portion.kg, pile.name)
   }
 
+  var portions = @queue.map(load => load.portion)
+  place = @queue.find_where(load => load.id == id) else portions.size
+  if place == portions.size { portions.push(portion) }
+  for pile in @piles.filter(it => it.is_open) {
+    group = plainly_suggested(pile, portions) else continue
+    if group.has(place) { return :fits_in_group(group.size - 1, pile.name) }
+  }
+
   var wishes = @materials.filter_map(material => @wish(portion, material))
   wishes.sort_by(wish => (wish.amount.least, wish.material_id[..]))
   wishes.truncate(3)
@@ -141,6 +207,13 @@ fn Plain.outlook(self, portion: Portion, id: Str) -> Outlook {
 
   has_room = @piles.any(pile => pile.is_open and pile.held.kg + portion.kg <= pile.limits.capacity)
   if has_room { :no_match } else { :no_room }
+}
+
+fn Plain.groups(self) -> List<queue.Group> {
+  @piles.filter(it => it.is_open).filter_map(pile => {
+    group = try plainly_suggested(pile, @queue.map(load => load.portion))
+    some(queue.Group { pile, loads: group.map(i => @queue[i]) })
+  })
 }
 
 fn Plain.wish(self, portion: Portion, material: Material) -> Wish? {
@@ -220,6 +293,7 @@ test "haulers get the advice that a plain model gives, as the site changes" with
 
       stuck.truncate(8)
       expect site.bo.send(Server.outlook.unmatched()) == stuck
+      expect site.manager.send(Server.queue.groups()) == plain.groups()
       take_a_step(site, plain, edit dice)
     }
   })

@@ -11,6 +11,8 @@ pub fn sentence(chances: Outlook) -> Text {
     :fits(piles) => "{locale.list(piles, :disjunction)} could take it now."
     :fits_with(material, kg, pile) =>
       "{pile} could take it along with the {words.weight(kg)} {material} in the queue."
+    :fits_in_group(others, pile) =>
+      "{pile} could take it along with {others} other loads in the queue."
     :needs(one_of) => "It needs a partner: {locale.list(one_of.map(wish_text), :disjunction)}."
     :no_room => "No open pile has room for it."
     :no_match => "No pile could take it, even with a second load. A lighter one may fit."
