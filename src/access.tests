@@ -11,6 +11,7 @@ import ./gate
 import ./loads
 import ./main { play }
 import ./materials { Details }
+import ./outlook
 import ./people { invited }
 import ./piles { Settings }
 import ./reset
@@ -48,8 +49,19 @@ test "only staff can tell what a member's email address is" with scenarios {
 
 // What becomes of the hidden load. The yard asks for a partner for one that's stuck. One that's
 // waiting is named as a partner for Bo's load, and one that's paired is accepted with his. One
-// that's chased is what North is waiting for, after his has come and left it marked.
-type Fate = stuck | waiting | accepted | paired | chased | delivered | declined | canceled
+// that's chased is what North is waiting for, after his has come and left it marked. One that's
+// suggested is in a group with two of his, and one that's grouped is accepted with them.
+type Fate =
+  | stuck
+  | waiting
+  | suggested
+  | accepted
+  | paired
+  | grouped
+  | chased
+  | delivered
+  | declined
+  | canceled
 
 test "a hauler can't tell whose another load is, its day, its note or why it was declined"
     with scenarios {
@@ -60,7 +72,14 @@ test "a hauler can't tell whose another load is, its day, its note or why it was
     _ = site.accepted(1_000, site.grounds)
     bos = seen(site.bo, offered(site.bo, 300, site.chips))
 
-    kg = if fate is :stuck { 701 } else { 250 }
+    if fate is :suggested | :grouped { _ = offered(site.bo, 30, site.grounds) }
+
+    kg = match fate {
+      :stuck => 701
+      :suggested | :grouped => 130
+      else => 250
+    }
+
     anns = Offer { material_id: site.scraps, kg, day: march(2), note: "From the school" }
     cys = Offer { ..anns, day: march(9), note: "From the hotel" }
     secret = worlds.secretly_either(
@@ -77,6 +96,7 @@ test "a hauler can't tell whose another load is, its day, its note or why it was
     for outsider in [site.bo, anonymous()] {
       _ = outsider.post_call(Server.loads.cancel(Seen.of(guess)))
       _ = outsider.post_call(Server.gate.one(guess.id))
+      _ = outsider.post_call(accepting_group([guess, bos.value, guess], site.north))
       _ = outsider.post_call(Server.piles.update(site.north, Edit.of(north, north)))
     }
 
@@ -106,6 +126,11 @@ fn play_out(
   hidden = seen(hauler, id)
   match fate {
     :stuck | :waiting | :accepted => {}
+    :suggested => {
+      expect site.bo.send(Server.outlook.of_waiting()).get(partner.value.id)
+        is some(:fits_in_group(2, _))
+    }
+    :grouped => site.manager.send(accepting_group(site.waiting(), site.north))
     :paired => site.manager.send(Server.decisions.accept_pair(hidden, partner, site.north))
     :chased => {
       site.manager.send(Server.decisions.accept_pair(hidden, partner, site.north))

@@ -10,11 +10,11 @@ import ./decisions
 import ./gate
 import ./loads
 import ./main { play }
-import ./yard { offered, Yard }
+import ./yard { accepting_group, offered, Yard }
 
 data Plain { id: Text, kg: Int, water: Int, stage: Stage = :waiting }
 
-type Step = accept | accept_pair | cancel | put_back | weigh_in
+type Step = accept | accept_pair | accept_group | cancel | put_back | weigh_in
 
 fn total(model: [Plain]) -> Mix {
   placed = model.filter(it => it.stage is :accepted | :delivered)
@@ -24,13 +24,20 @@ fn total(model: [Plain]) -> Mix {
 fn delivered(model: [Plain]) -> Mix { total(model.filter(it => it.stage is :delivered)) }
 
 // Returns the loads as the step would leave them, or none if it should be refused.
-fn predict(before: [Plain], step: Step, one: Int, other: Int, weighed: Portion) -> List<Plain>? {
+fn predict(before: [Plain], step: Step, picked: [Int], weighed: Portion) -> List<Plain>? {
+  (one, other) = (picked[0], picked[1])
   var after: List<Plain> = copy before
   match (step, before[one].stage) {
     (:accept, :waiting) => after[one].stage = :accepted
     (:accept_pair, :waiting) if one != other and before[other].stage is :waiting => {
       after[one].stage = :accepted
       after[other].stage = :accepted
+    }
+    (:accept_group, _) => {
+      for load in picked {
+        if after[load].stage is not :waiting { return none }
+        after[load].stage = :accepted
+      }
     }
     (:cancel, :waiting | :accepted) => after[one].stage = :canceled
     (:put_back, :accepted) => after[one].stage = :waiting
@@ -47,18 +54,18 @@ fn predict(before: [Plain], step: Step, one: Int, other: Int, weighed: Portion) 
 
   Mix { kg, water } = total(after)
   if kg > 2_000 { return none }
-  if step is :accept | :accept_pair and not (50.0 <= F64(water) / F64(kg) <= 60.0) { return none }
+  is_judged = step is :accept | :accept_pair | :accept_group
+  if is_judged and not (50.0 <= F64(water) / F64(kg) <= 60.0) { return none }
   after
 }
 
-fn call(site: Yard, step: Step, one: Str, other: Str, weighed: Portion) -> ExportCall<()> {
+fn call(site: Yard, step: Step, ids: [Text], weighed: Portion) -> ExportCall<()> {
   rows = site.manager.send(Server.book.page(Query {})).page.rows
-  seen = [one, other].map(
-    id => Seen.of(rows.first_where(it => it.id == id) else panic("it's in the book"))
-  )
+  seen = ids.map(id => Seen.of(rows.first_where(it => it.id == id) else panic("it's in the book")))
   match step {
     :accept => Server.decisions.accept(seen[0], site.north)
     :accept_pair => Server.decisions.accept_pair(seen[0], seen[1], site.north)
+    :accept_group => accepting_group(seen.map(it => it.value), site.north)
     :cancel => Server.loads.cancel(seen[0])
     :put_back => Server.gate.put_back(seen[0])
     :weigh_in => Server.gate.weigh_in(seen[0], weighed)
@@ -77,11 +84,12 @@ fn play_days(site: Yard, seed: Int, steps: [Step], check: fn([Plain])) {
   }
 
   for _ in 0..120 {
-    (step, one, other) = (steps[dice.below(steps.size)], dice.below(21), dice.below(21))
+    step = steps[dice.below(steps.size)]
+    picked = List.filled_by(3 + dice.below(2), _ => dice.below(21))
     weighed = Portion { kg: 100 * (1 + dice.below(9)), water: 40 + dice.below(30) }
     caller = if step is :cancel { site.ann } else { site.manager }
-    status = caller.post_call(call(site, step, model[one].id, model[other].id, weighed)).status()
-    if predict(model, step, one, other, weighed) is some(after) {
+    status = caller.post_call(call(site, step, picked.map(i => model[i].id), weighed)).status()
+    if predict(model, step, picked, weighed) is some(after) {
       expect status == 200
       model = after
     } else {

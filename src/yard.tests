@@ -90,9 +90,7 @@ pub fn Yard.offer_four(self) -> List<Text> {
 }
 
 // Bo adds a truck of chips for March 4, which brings them to 10,300 kg at 53.8%.
-pub fn Yard.offer_five(self) -> List<Text> {
-  @offer_four() + [offered(@bo, 4_500, @chips, day: 4)]
-}
+pub fn Yard.offer_five(self) -> List<Text> { @offer_four() + [offered(@bo, 4_500, @chips, day: 4)] }
 
 // Ann and Bo each offer 20 small loads of scraps, and then Bo offers 2,500 kg of chips.
 pub fn Yard.offer_forty_one(self) {

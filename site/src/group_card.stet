@@ -15,6 +15,7 @@ pub view GroupCard(group: Group) {
 
   Group { pile, loads } = group
   portions = loads.map(load => load.portion)
+
   <article class="card stack group">
     <hgroup>
       <h3>"{loads.size} loads for {pile.name}"</h3>
@@ -47,5 +48,9 @@ pub view GroupCard(group: Group) {
 fn days(group: [Load]) -> Text {
   dates = group.map(load => load.day)
   (some(first), some(last)) = (dates.min(), dates.max()) else panic("a group has loads")
-  if first == last { calendar.name(first) } else { "{calendar.name(first)} to {calendar.name(last)}" }
+  if first == last {
+    calendar.name(first)
+  } else {
+    "{calendar.name(first)} to {calendar.name(last)}"
+  }
 }

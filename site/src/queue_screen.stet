@@ -40,7 +40,9 @@ view QueueScreen() at "/queue" in Shell {
     <section>
       <hgroup>
         <h2>"Suggested groups"</h2>
-        <p>"Loads that a pile would take all together. To choose your own, try a mix on its page."</p>
+        <p>
+          "Loads that a pile would take all together. To choose your own, try a mix on its page."
+        </p>
       </hgroup>
       <div class="stack">
         for group in @groups key group.pile.id { <GroupCard group={group}/> }

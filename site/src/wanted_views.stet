@@ -53,6 +53,7 @@ pub view WantedList(pile: Pile, materials: [Material]) {
 view WantedTogether(pile: Pile, taken: [Material]) {
   wet = taken.filter(it => it.details.water > pile.limits.wettest)
   dry = taken.filter(it => it.details.water < pile.limits.driest)
+
   if pile.held.kg > 0 or wet.is_empty() or dry.is_empty() { return }
 
   <h3>"Wanted together"</h3>
