@@ -77,25 +77,109 @@ export mutation accept_group(
   seen: Seen<List<Load>>,
   pile_id: Text,
 ) {
+  spec shown = seen.value
+  claim succeeds
+    == (3 <= shown.size <= 30
+      and are_different(shown)
+      and every load in shown {
+        loads.is_current(old db, User.of_staff(staff), load, [:waiting])
+      }
+      and would_take(old db, pile_id, shown.map(load => load.portion)))
+  claim if succeeds {
+    every load in shown { is_accepted(db, load, pile_id) }
+  }
+
+  claim if succeeds {
+    every id: Text {
+      shown.any(load => load.id == id) or db.loads.row(id) == (old db).loads.row(id)
+    }
+  }
+
   group = seen.value
   if not is_group(group) {
     fail calls.invalid("A group needs {smallest_group} to {largest_group} different loads.")
   }
 
-  waiting = group.map(load => loads.to_decide(db, User.of_staff(staff), Seen.of(load), [:waiting]))
-  pile = access.open_pile(db, pile_id)
-  check_takes(pile, pile.held.plus_all(group.map(load => load.portion)))
-  for at, found in waiting {
-    ledger.move(edit db, found, :accepted, Placement { pile_id, portion: group[at].portion })
+  user = User.of_staff(staff)
+  for at, load in group {
+    invariant every earlier in group[..at] { loads.is_current(db, user, earlier, [:waiting]) }
+
+    _ = loads.to_decide(db, user, Seen.of(load), [:waiting])
   }
 
+  pile = access.open_pile(db, pile_id)
+  after = pile.held.plus_all(group.map(load => load.portion))
+  check_takes(pile, after)
+  place_all(edit db, user, group, pile_id)
+  prove db.piles.row(pile_id) == Pile { ..pile, held: after }
   moved = group.map(load => Moved { load_id: load.id, portion: load.portion })
+  prove every one in moved { moved.count(other => other.load_id == one.load_id) == 1 }
   history.record(edit db, edit tx, pile_id, :accepted, moved)
+}
+
+// The caller has checked the loads, and that the pile takes them.
+fn place_all(edit db: State, user: User, group: [Load], pile_id: Str) {
+  proved require are_different(group)
+  proved require every load in group { is_waiting(db, load) }
+  claim if succeeds { has_gained(old db, db, pile_id, group) }
+  claim if succeeds {
+    every load in group { is_accepted(db, load, pile_id) }
+  }
+
+  claim if succeeds {
+    every id: Text {
+      db.loads.row(id) == (old db).loads.row(id) or is_placed_as_offered(db, id, pile_id)
+    }
+  }
+
+  for at, load in group {
+    invariant db.piles.differs_only_at((old db).piles, pile_id)
+    invariant has_gained(old db, db, pile_id, group[..at])
+    invariant every i in 0..at { is_accepted(db, group[i], pile_id) }
+    invariant every i in at..group.size {
+      db.loads.row(group[i].id) == (old db).loads.row(group[i].id)
+    }
+
+    invariant every id: Text {
+      db.loads.row(id) == (old db).loads.row(id) or is_placed_as_offered(db, id, pile_id)
+    }
+
+    found = access.load(db, user, load.id)
+    ledger.move(edit db, found, :accepted, Placement { pile_id, portion: load.portion })
+  }
+}
+
+spec fn is_waiting(db: State, load: Load) -> Bool {
+  db.loads.row(load.id) is some(saved)
+    and saved.stage is :waiting
+    and db.is_as_offered(saved, load.portion)
+}
+
+// The pile holds these loads as well as what it did, and is otherwise as it was.
+spec fn has_gained(before: State, after: State, pile_id: Str, added: [Load]) -> Bool {
+  was = before.piles.row(pile_id) else return after.piles.row(pile_id) is none and added.is_empty()
+  now = after.piles.row(pile_id) else return false
+  now == Pile { ..was, held: now.held }
+    and now.held.kg == was.held.kg + added.sum(it => Int(it.portion.kg))
+    and now.held.water == was.held.water + added.sum(it => it.portion.kg * it.portion.water)
 }
 
 fn is_group(group: [Load]) -> Bool {
   smallest_group <= group.size <= largest_group
     and group.all(load => group.count(other => other.id == load.id) == 1)
+}
+
+spec fn are_different(group: [Load]) -> Bool {
+  every j in 0..group.size {
+    every i in 0..j { group[i].id != group[j].id }
+  }
+}
+
+spec fn is_placed_as_offered(db: State, id: Str, pile_id: Str) -> Bool {
+  db.loads.row(id) is some(load)
+    and load.placement is some(place)
+    and place.pile_id == pile_id
+    and db.is_as_offered(load, place.portion)
 }
 
 spec fn would_take(db: State, pile_id: Str, portions: [Portion]) -> Bool {

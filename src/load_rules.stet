@@ -65,3 +65,8 @@ fn placed_water(load: Load) -> Int {
   placement = load.placement else return 0
   placement.portion.kg * placement.portion.water
 }
+
+pub spec fn State.is_as_offered(self, load: Load, portion: Portion) -> Bool {
+  offer = load.offer.read(private_rows.read_as(load.offer.owner)) else return false
+  portion.kg == offer.kg and @materials.row(offer.material_id)?.water == portion.water
+}

@@ -64,9 +64,14 @@ fn Situation.outlook(self, portion: Portion, id: Str) -> Outlook {
     other.id != id and @go_together(portion, other.portion)
   }
 
+  spec is_suggested = any group in @suggested { group.load_ids.has(id) }
+  spec has_room = any pile in @open { pile.held.kg + portion.kg <= pile.limits.capacity }
+
   // A hauler is given the best news that's true.
   claim (result is :fits(_)) == fits_alone
   claim (result is :fits_with(_, _, _)) == (has_partner and not fits_alone)
+  claim (result is :fits_in_group(_, _))
+    == (is_suggested and has_room and not has_partner and not fits_alone)
   claim (result is :no_room)
     == every pile in @open { pile.held.kg + portion.kg > pile.limits.capacity }
   claim if result is :no_match {
@@ -91,6 +96,15 @@ fn Situation.outlook(self, portion: Portion, id: Str) -> Outlook {
         and any pile in @open {
           pile.name == name and takes_with(pile, portion, kg, other.portion.water)
         }
+    }
+  }
+
+  claim if result is :fits_in_group(others, name) {
+    any at in 0..@suggested.size {
+      @suggested[at].pile == name
+        and @suggested[at].load_ids.has(id)
+        and @suggested[at].load_ids.size == others + 1
+        and every older in @suggested[..at] { not older.load_ids.has(id) }
     }
   }
 
