@@ -1,5 +1,6 @@
 // The loads that are waiting for a manager's answer.
 import server/backend { Staff, User }
+import ../share/mix { is_workable }
 import ./access
 import ./grouping
 import ./loads { Load }
@@ -32,11 +33,29 @@ pub data Group { pile: Pile, loads: List<Load> }
 // Gives at most one for each open pile, oldest pile first.
 export query groups(staff: Staff, db: State) -> List<Group> {
   queue = in_queue(db, staff)
+  piles.open_piles(db).filter_map(pile => group_for(pile, queue))
+}
+
+fn group_for(pile: Pile, queue: [Load]) -> Group? {
+  // A manager is never shown a group that doesn't fit its pile, or that has a load twice.
+  claim if pile.is_open and queue.all_distinct(it => it.id) and result is some(group) {
+    is_sound(group)
+  }
+
   portions = queue.map(load => load.portion)
-  piles.open_piles(db).filter_map(pile => {
-    places = try grouping.suggest(pile, portions)
-    some(Group { pile, loads: places.map(place => queue[place]) })
-  })
+  places = try grouping.suggest(pile, portions)
+  prove every place in places { portions[place] == queue[place].portion }
+  Group { pile, loads: places.map(place => queue[place]) }
+}
+
+spec fn is_sound(group: Group) -> Bool {
+  Pile { limits, held, is_open, .. } = group.pile
+  kg = group.loads.sum(it => Int(it.portion.kg))
+  water = group.loads.sum(it => it.portion.kg * it.portion.water)
+  is_open
+    and 3 <= group.loads.size <= 30
+    and group.loads.all_distinct(it => it.id)
+    and is_workable(limits, held.kg + kg, held.water + water)
 }
 
 // For the badge in the top bar.
