@@ -101,26 +101,41 @@ export mutation accept_group(
   }
 
   user = User.of_staff(staff)
-  for at, load in group {
-    invariant every earlier in group[..at] { loads.is_current(db, user, earlier, [:waiting]) }
-
-    _ = loads.to_decide(db, user, Seen.of(load), [:waiting])
-  }
-
+  check_as_shown(db, user, group)
   pile = access.open_pile(db, pile_id)
   after = pile.held.plus_all(group.map(load => load.portion))
   check_takes(pile, after)
   place_all(edit db, user, group, pile_id)
+
+  // `State.rules` needs to know that the pile ends at the mix that was judged.
   prove db.piles.row(pile_id) == Pile { ..pile, held: after }
   moved = group.map(load => Moved { load_id: load.id, portion: load.portion })
   prove every one in moved { moved.count(other => other.load_id == one.load_id) == 1 }
   history.record(edit db, edit tx, pile_id, :accepted, moved)
 }
 
+fn is_group(group: [Load]) -> Bool {
+  claim result == (3 <= group.size <= 30 and are_different(group))
+
+  smallest_group <= group.size <= largest_group
+    and group.all(load => group.count(other => other.id == load.id) == 1)
+}
+
+fn check_as_shown(db: State, user: User, group: [Load]) {
+  claim succeeds == every load in group { loads.is_current(db, user, load, [:waiting]) }
+
+  for at, load in group {
+    invariant every earlier in group[..at] { loads.is_current(db, user, earlier, [:waiting]) }
+
+    _ = loads.to_decide(db, user, Seen.of(load), [:waiting])
+  }
+}
+
 // The caller has checked the loads, and that the pile takes them.
 fn place_all(edit db: State, user: User, group: [Load], pile_id: Str) {
   proved require are_different(group)
   proved require every load in group { is_waiting(db, load) }
+  claim if (old db).piles.row(pile_id)?.is_open == true and access.is_manager(user) { succeeds }
   claim if succeeds { has_gained(old db, db, pile_id, group) }
   claim if succeeds {
     every load in group { is_accepted(db, load, pile_id) }
@@ -162,11 +177,6 @@ spec fn has_gained(before: State, after: State, pile_id: Str, added: [Load]) -> 
   now == Pile { ..was, held: now.held }
     and now.held.kg == was.held.kg + added.sum(it => Int(it.portion.kg))
     and now.held.water == was.held.water + added.sum(it => it.portion.kg * it.portion.water)
-}
-
-fn is_group(group: [Load]) -> Bool {
-  smallest_group <= group.size <= largest_group
-    and group.all(load => group.count(other => other.id == load.id) == 1)
 }
 
 spec fn are_different(group: [Load]) -> Bool {

@@ -15,8 +15,6 @@ pub fn suggest(pile: Pile, queue: [Portion]) -> List<Size>? {
   (wet, dry) = wet_and_dry(pile, queue)
   var best: Candidate? = none
   for choice in 0..(1 << dry.size) {
-    invariant if best is some(earlier) { would_accept(pile, queue, earlier.places) }
-
     candidate = topped_up(pile, queue, chosen(dry, choice), wet)
     if candidate.places.size < smallest_group { continue }
     if candidate.after.problem(pile.limits) is not none { continue }
@@ -28,7 +26,7 @@ pub fn suggest(pile: Pile, queue: [Portion]) -> List<Size>? {
 }
 
 // These are 3 to 30 different loads, in queue order, and the pile is workable with all of them.
-pub spec fn would_accept(pile: Pile, queue: [Portion], group: [Size]) -> Bool {
+spec fn would_accept(pile: Pile, queue: [Portion], group: [Size]) -> Bool {
   3 <= group.size <= 30
     and in_order(queue, group)
     and is_workable(

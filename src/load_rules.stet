@@ -34,6 +34,12 @@ fn fits_if_accepted(before: State, after: State, now: Load?) -> Bool {
     and limits.driest * held.kg <= held.water <= limits.wettest * held.kg
 }
 
+// The figures that the rule above asks for, for a proof about a loop that accepts loads.
+pub spec fn State.is_as_offered(self, load: Load, portion: Portion) -> Bool {
+  offer = load.offer.read(private_rows.read_as(load.offer.owner)) else return false
+  portion.kg == offer.kg and @materials.row(offer.material_id)?.water == portion.water
+}
+
 // Weighing in isn't held to a pile's range, so it mustn't be a way onto some other pile.
 fn stays_on_its_pile(was: Load?, now: Load?) -> Bool {
   now?.stage != :delivered or now?.placement?.pile_id == was?.placement?.pile_id
@@ -64,9 +70,4 @@ fn placed_kg(load: Load) -> Int {
 fn placed_water(load: Load) -> Int {
   placement = load.placement else return 0
   placement.portion.kg * placement.portion.water
-}
-
-pub spec fn State.is_as_offered(self, load: Load, portion: Portion) -> Bool {
-  offer = load.offer.read(private_rows.read_as(load.offer.owner)) else return false
-  portion.kg == offer.kg and @materials.row(offer.material_id)?.water == portion.water
 }

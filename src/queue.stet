@@ -44,7 +44,6 @@ fn group_for(pile: Pile, queue: [Load]) -> Group? {
 
   portions = queue.map(load => load.portion)
   places = try grouping.suggest(pile, portions)
-  prove every place in places { portions[place] == queue[place].portion }
   Group { pile, loads: places.map(place => queue[place]) }
 }
 
