@@ -178,6 +178,25 @@ test "Adjust ticks the suggested loads once, and none if one has just changed"
   })
 }
 
+test "loads that were to be adjusted for a pile that has just closed aren't ticked for another"
+    with scenarios, test_tabs {
+  play(() => {
+    site = Yard()
+    _ = new_pile(site.manager, "South", 1_000)
+    for _ in 0..3 { _ = offered(site.ann, 100, site.grounds) }
+    tab = site.manager.open_tab("/queue")
+    tab.set_network(:offline)
+    site.set_open(false)
+    tab.click("Adjust the group for North")
+    tab.set_network(:ok)
+    wait(15s)
+    expect tab.is_visible("Reopen")
+    tab.click("Yard")
+    tab.click("South")
+    expect tab.count(css(".bench input")) == 3 and tab.count(css(".bench input:checked")) == 0
+  })
+}
+
 test "if a suggestion changes under a manager's finger, the new one isn't accepted unseen"
     with scenarios, test_tabs {
   has_heard = each(true, false)

@@ -11,11 +11,11 @@ import ../../src/queue
 import ./gauges { MoistureGauge }
 import ./load_text { LoadText, title }
 
-// The loads that the next bench starts with, as they were shown on the screen before it.
-var handed_over: List<Load> = []
+// By a pile's id, the loads that its next bench starts with, as the screen before showed them.
+var handed_over = Map<Text, List<Load>>()
 
 pub fn open_with(pile_id: Str, group: [Load]) {
-  @handed_over = group
+  @handed_over[pile_id] = group
   router.push("/piles/{pile_id}")
 }
 
@@ -24,13 +24,13 @@ pub view Bench(pile: Pile) {
 
   // These are the loads as they were when ticked. If one has changed since, all are unticked, so
   // that the rest aren't accepted without it by surprise.
-  var chosen = @handed_over
+  var chosen: List<Load> = @handed_over.get(pile.id) else []
   live is_outdated = @waiting is some(queue) and not @chosen.all(load => queue.has(load))
   live ticked = @chosen.filter(_ => not @is_outdated)
   live after = pile.held.plus_all(@ticked.map(load => load.portion))
   live is_full = @ticked.size == largest_group
 
-  task hand_over_once { @handed_over = [] }
+  task hand_over_once { @handed_over.clear() }
 
   action accept() {
     skip if running

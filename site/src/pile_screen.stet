@@ -30,7 +30,7 @@ view PileScreen(id: Text) at "/piles/{id}" in Shell {
       <PileReading pile={@pile}/>
       if @pile.is_open { <WantedList pile={@pile} materials={@listed}/> }
     </div>
-    if @is_manager and @pile.is_open { <Bench pile={@pile}/> }
+    if @is_manager and @pile.is_open { <Bench key={@pile.id} pile={@pile}/> }
   </div>
   if @is_manager { <History pile_id={id}/> }
 }
