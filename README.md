@@ -1,6 +1,8 @@
 # Balanced Compost Deliveries
 
-A delivery book for a composting site. Haulers offer loads by material and weight. The app shows which pile can take each one, finds pairs that work only together, and says what's still wanted. A manager accepts loads and weighs them in, and any pile that's thrown out of balance is flagged. A pile is also marked if what has been delivered so far is too wet or too dry. NOTES.md has the rules and the open questions.
+A delivery book for a composting site. Haulers offer loads by material and weight. The app shows which pile can take each one, finds pairs that work only together, suggests larger groups, and says what's still wanted. A manager accepts loads and weighs them in, and any pile that's thrown out of balance is flagged. A pile is also marked if what has been delivered so far is too wet or too dry. NOTES.md has the rules and the open questions.
+
+A group is 3 to 30 loads that are accepted together, such as several vans of scraps with a truck of chips. The queue suggests at most one for each open pile. It tries only the eight dry loads that have waited longest, and adds wet ones in the queue's order, so it can miss a group that would fit, and those loads may still be shown as waiting for a partner. A manager can tick any group by hand, in "Try a mix" on the pile's page.
 
 ## Starting it
 
@@ -15,7 +17,7 @@ To check it, run `stet prove --thorough`, and then `stet test --thorough --scrip
 ## What's proved
 
 For every change to the saved data, whichever mutation makes it (src/state.stet):
-- A load or a pair is accepted only if its pile is open, has room and ends up in range, counting the offered weight and the material's listed water content. The same change can't move the pile's limits or that water content to suit.
+- A load, a pair or a group is accepted only if its pile is open, has room and ends up in range, counting the offered weight and the material's listed water content. The same change can't move the pile's limits or that water content to suit.
 - A load is delivered to the pile that it was accepted for, and stays there when it's corrected.
 - A pile's weight and water are the sums of its loads', and don't change while it's closed.
 - No load is ever on its way to a closed pile.
@@ -25,16 +27,19 @@ For every change to the saved data, whichever mutation makes it (src/state.stet)
 
 For the mutations that handle a load (src/loads.stet, src/decisions.stet and src/gate.stet), when the caller's screen is up to date:
 - A hauler's cancellation is never refused while their load is waiting or accepted.
-- A manager is never refused when accepting a workable load or pair, declining a waiting load, putting back an accepted one, or recording a weight that its open pile has room for.
-- Each saves what was asked for: the offer, the chosen pile, both halves of a pair, the reason or the scale's figures. It leaves every other load alone.
+- A manager is never refused when accepting a workable load, pair or group, declining a waiting load, putting back an accepted one, or recording a weight that its open pile has room for.
+- Each saves what was asked for: the offer, the chosen pile, both halves of a pair, every load of a group, the reason or the scale's figures. It leaves every other load alone.
+- A group is refused unless it has 3 to 30 different loads, and each is still waiting and is as it was shown. It's the store that saves nothing of a refused call.
 
-For the functions that do the arithmetic and give the advice (share/, src/pairing.stet and src/outlook.stet):
+For the functions that do the arithmetic and give the advice (share/, src/pairing.stet, src/grouping.stet, src/queue.stet and src/outlook.stet):
 - A mix is flagged exactly when it's out of range.
 - A pile is marked too wet or too dry on the ground exactly when its ground is so, and its two readings differ. A heap that's out of range is never left with neither a mark nor a flag.
 - The rounded moisture is within a tenth of a point, and is in range exactly when the true one is.
 - The weights that a pile is said to want of a material are exactly those that it could take as one load.
 - Each suggested pair works only together, on some pile, and every load that has such a partner is in a pair.
+- A suggested group has 3 to 30 loads, none of them twice, and its pile has room for them and ends up in range. Which group is picked, and that one is found at all, is only tested.
 - A load is said to fit exactly the piles that would take it. If none would, a waiting partner is named whenever there is one, along with a pile that takes both.
+- A load that some pile has room for is told of a group exactly when it's in a suggestion, and fits neither alone nor with a partner. It's told the pile and the number of other loads of the first suggestion that it's in.
 - The weights that are advised for a new partner are exactly those that work on one of the piles.
 - A hauler is told that no pile has room, or that no second load would help, only if that's so.
 
@@ -54,7 +59,7 @@ Of privacy:
 - The rules are about this build's changes. Of rows that were saved earlier, a new release checks only the piles' sums, and that no load is on its way to a closed pile.
 - "Up to date" is judged by `loads.shown`, which the mutations use too, and which is only tested.
 - The store adds up what's on the ground. That each load counts there at its recorded figures, and that the page is sent the right pile's totals, is only tested.
-- The arithmetic and the advice are proved for the piles, loads and materials that they're given. Finding those is only tested, as is leaving out closed piles and paused materials.
+- The arithmetic and the advice are proved for the piles, loads, materials and suggestions that they're given. Finding those is only tested, as is listing each once and oldest first, and leaving out closed piles and paused materials.
 
 ## What's checked on every call
 - A pile stays within its capacity when it's edited or a load is weighed in.
@@ -65,15 +70,16 @@ Of privacy:
 - That no other reply tells a hauler who else has offered a load, for which day, with what note, or why it was declined. src/access.tests compares two worlds at each stage of a load, on every route. A load's hauler and the reason for a decline are saved outside the private part, so no proof stops a new query from leaking them.
 - That a valid offer, or a valid change to a material or a pile, goes through, and the limits on an offer's day, on how many may wait and on how many are made in a day.
 - Which partner is named first, and which three materials and eight stuck loads are listed. The advice is compared with a plain model that tries every weight.
+- That a suggestion is the heaviest candidate, how a tie is settled, and that a typed load counts as the last in the queue. These are compared with a plain model too.
 - The book, and how a pile's history is worded and ordered.
-- The page, including that it shows each flag, mark and warning, whom a warning lists, and that a form stays open as its list changes. Its tests read back figures that were worked out by hand.
+- The page, including that it shows each flag, mark and warning, whom a warning lists, what each preview says, "Wanted together", what "Try a mix" ticks and unticks, and that a form stays open as its list changes. Its tests read back figures that were worked out by hand.
 - Accounts and roles, including that only a manager can invite.
-- Starting on an older release's data, stale screens, late decisions, people acting at once, lost replies, crashes and restarts, random days against a plain model, a site with 3,000 loads, and requests with huge texts.
+- Starting on an older release's data, stale screens, late decisions, people acting at once, lost replies, crashes and restarts, random days against a plain model, a site with 3,000 loads, each screen's answers within a second while 1,000 wait for 20 piles, and requests with huge texts.
 
 ## Reading it
 Start with share/mix.stet for the arithmetic, src/state.stet for the data and its rules, and src/access.stet for who may see what. The other files in src/ export what the screens in site/src/ call.
 
-The page uses Stet's look, data_table, dialog, menus, toasts, avatar and icons. Three parts that might fit were left out. A moisture range is two typed fields and not a range_slider, since it has to be exact. The material is a plain select and not a combobox, since a site has only a handful. The gate has sections and not tabs, so that an overdue load is never out of sight.
+The page uses Stet's look, data_table, dialog, menus, toasts, avatar and icons. Four parts that might fit were left out. A moisture range is two typed fields and not a range_slider, since it has to be exact. The material is a plain select and not a combobox, since a site has only a handful. "Try a mix" has checkboxes and not a MultiSelect, so that what each load would do stays in sight. The gate has sections and not tabs, so that an overdue load is never out of sight.
 
 ## Putting it online
 Stet's pages are experimental, and `stet doc KNOWN.pages` lists their known bugs.
