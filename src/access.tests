@@ -44,6 +44,9 @@ test "only staff can tell what a member's email address is" with scenarios {
       () => admin.post_call(Server.people.invite("Ann", "ann@example.com", :hauler)),
       () => admin.post_call(Server.people.invite("Ann", "amy@example.com", :hauler)),
     )
+
+    // The test can't make this call up.
+    for outsider in [bo, anonymous()] { _ = outsider.post_call(accepting_group([], "")) }
   })
 }
 
