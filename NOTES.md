@@ -1,13 +1,14 @@
 # Notes
 
 ## Open questions
-None.
+- May a hauler be told the day that a pile should be back in range, when that gives away another hauler's day? The ticket on that sentence doesn't limit who reads it, but a hauler never sees which day someone else's load is for. In its first case, "Thu, Mar 4" would tell Ann the day of Bo's chips. So that rule is kept: Bo and the managers read the sentence, and Ann gets the warning without it.
 
 ## Rules that always hold
 Who may see and do what:
 - A visitor sees nothing but the sign-in form.
 - Only an admin named at start-up gets a new account without an invitation. Any other attempt to join is refused, and nothing is mailed for it.
 - A hauler sees the materials, the piles, what's wanted and their own loads. They never see who else has offered a load, for which day, with what note, or why it was declined, whatever becomes of it.
+- So whether a hauler is told when a pile should be back in range, and what they're told, never depends on the day of someone else's load.
 - A hauler offers loads only in their own name. Nobody else can cancel one, not even a manager.
 - Only a manager lists materials, opens, changes and closes piles, and accepts, declines, puts back and weighs in loads. Managers see every load, and may offer loads too.
 - An admin is a manager who also gives out roles.
@@ -21,6 +22,7 @@ The piles:
 - A pile never holds more than its capacity.
 - A pile is flagged exactly when it holds something and its moisture is out of range, whatever put it there.
 - What's on the ground is exactly a pile's delivered loads, at their recorded figures. A pile whose heap is out of range is always marked or flagged.
+- The day named for a marked pile is the earliest from which its heap ends every day in range, if each load comes on its day as it was accepted. Naming it changes nothing about which loads are accepted, or which piles are flagged or marked.
 - A load is delivered to the pile that it was accepted for. To send it to another, a manager puts it back and accepts it again.
 - A pile can't be closed while a load is on its way to it, and what's on a closed pile doesn't change.
 
@@ -35,6 +37,10 @@ The book:
 - While a load is on its way to a pile, the yard and the pile's page also show everyone its reading "On the ground", or "Nothing on the ground yet". With nothing on its way, there's one reading, and no mark.
 - If that second reading is out of range, the pile is marked "Too wet on the ground" or "Too dry on the ground", in place of "In balance" or "Full" and beside any flag. The mark refuses nothing.
 - The top of the yard warns of each marked pile. For managers only, the warning lists the loads on their way to it, soonest first.
+- A marked pile gets one more sentence, after the first in its warning, and under "On the ground" on its page: "It should be back in range on Thu, Mar 4.", or "today", or "It should have been back in range on Thu, Mar 4." once that day has passed.
+  - The loads on their way are added to the ground a whole day at a time, and an overdue one keeps its own day.
+  - If they leave it out of range, everyone reads "The loads on their way won't bring it back in range."
+  - A hauler is told the day only if it's that of a load of their own, and other people's loads can't move it. From that day on, the heap has to be in range whichever of those have come. The day before, it has to be too wet whichever have come, or too dry whichever have come. Otherwise the hauler gets no sentence.
 - If weighing in, correcting, putting back, canceling or new settings would leave a pile marked, the preview says so, with the ground's moisture and beside any flag, and doesn't say "in balance".
 - Moisture is shown to the nearest tenth, except that a reading that's out of range never shows a figure inside the range.
 - A flagged pile refuses a load that helps, but not enough.
