@@ -65,6 +65,22 @@ pub fn loads_at(db: State, user: User, stage: Stage) -> List<Found> {
   visible(user, db.loads.all_with_key(it => it.stage, stage.name).to_list())
 }
 
+// The loads on their way to a pile. Of those that the user may not see, there are only the figures.
+pub data Expected { visible: List<Found> = [], hidden: List<Portion> = [] }
+
+pub fn expected_at(db: State, user: User, pile_id: Str) -> Expected {
+  var expected = Expected {}
+  for (id, stored) in db.loads.all_with_key(it => it.expected_at, pile_id).to_list() {
+    place = stored.placement else panic("an accepted load has a pile")
+    match read_load(user, id, stored) {
+      some(found) => expected.visible.push(found)
+      none => expected.hidden.push(place.portion)
+    }
+  }
+
+  expected
+}
+
 fn visible(user: User, rows: [(Text, Load)]) -> List<Found> {
   rows.filter_map(((id, stored)) => read_load(user, id, stored))
 }

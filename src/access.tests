@@ -28,6 +28,7 @@ test "each route keeps users apart" with scenarios {
     :shared("/_calls/piles/list /_calls/piles/one"),
     :shared("/_calls/outlook/of_offer /_calls/outlook/unmatched"),
     :shared_reply("/_calls/outlook/of_waiting"),  // It names piles, which are everyone's.
+    :shared_reply("/_calls/recovery/forecasts"),  // The two worlds below check its days.
     :shared_input("/_calls/loads/offer", "material_id"),
   ])
 }

@@ -170,8 +170,11 @@ test "the yard warns everyone of a marked pile, and tells only a manager whom to
     weigh_in(site, scraps)
     wait(5s)
     warning = "North is too wet on the ground, at 80.0%."
-    expect office.texts(css(".alert p, .alert .load > *"))
-      == ["{warning} On the way to it:", "300 kg Chips", "bo · 20% water · Thu, Mar 25"]
+    expect office.texts(css(".alert p, .alert .load > *")) == [
+      "{warning} It should be back in range on Thu, Mar 25. On the way to it:",
+      "300 kg Chips",
+      "bo · 20% water · Thu, Mar 25",
+    ]
     expect cab.texts(css(".alert")) == [warning]
     expect not cab.screen().contains("bo ·") and not cab.screen().contains("Mar 25")
 

@@ -1,17 +1,45 @@
 // When a heap that's out of range should be back in it.
 import time
+import server/backend { User }
+import ../share/ground { mark }
 import ../share/mix { Limits, Mix, Portion }
+import ./access
+import ./loads
+import ./piles
+import ./state { State }
 
 // A load on its way, at the figures that it was accepted at.
 pub data Coming { day: time.Date, portion: Portion }
 
 pub type Forecast = back_on(time.Date) | stays_out
 
-// Gives none if the heap is in range now, and no day leaves it out of range.
-pub fn forecast(ground: Mix, limits: Limits, coming: [Coming]) -> Forecast? {
-  if ground.plus_all(coming.map(it => it.portion)).imbalance(limits) is not none {
-    return :stays_out
+// What the user may be told of each marked pile, by its id.
+export query forecasts(user: User, db: State) -> Map<Text, Forecast> {
+  var told = Map<Text, Forecast>()
+  for pile in piles.open_piles(db) {
+    if mark(pile.held, pile.ground, pile.limits) is none { continue }
+    expected = access.expected_at(db, user, pile.id)
+    coming =
+      expected.visible.map(it => Coming { day: it.offer.day, portion: loads.portion_of(db, it) })
+    if forecast(pile.ground, pile.limits, coming, expected.hidden) is some(found) {
+      told[pile.id] = found
+    }
   }
+
+  told
+}
+
+// `hidden` are on their way too, but the reader may not learn their days, so this isn't given them.
+// Gives none if there's no telling without those, or if the heap is never out of range.
+pub fn forecast(
+  ground: Mix,
+  limits: Limits,
+  coming: [Coming],
+  hidden: [Portion] = [],
+) -> Forecast? {
+  in_the_end = ground.plus_all(coming.map(it => it.portion)).plus_all(hidden)
+  if in_the_end.imbalance(limits) is not none { return :stays_out }
+  if not hidden.is_empty() { return none }
 
   // The heap ends up in range, so it's back for good on the last day that it begins out of range.
   var last: time.Date? = none

@@ -1,10 +1,16 @@
+import calls { Edit }
 import random
+import test_tabs { BrowserTab, css }
+import server/scenarios { TestClient, wait }
 import ../share/mix { Kilograms, Percent }
+import ./decisions
+import ./gate
+import ./main { play }
+import ./materials { Details }
+import ./yard { accepting_group, march, new_pile, offered, Yard }
 
 const limits = Limits { capacity: 2_000, driest: 50, wettest: 60 }
 const scraps = Mix { kg: 400, water: 32_000 }
-
-fn march(day: Int) -> time.Date { time.Date.of(2027, 3, day) else panic("no such day") }
 
 fn due(day: Int, kg: Kilograms, water: Percent) -> Coming {
   Coming { day: march(day), portion: Portion { kg, water } }
@@ -61,4 +67,202 @@ test "the day is the one that's found by going through the calendar" {
     coming = List.filled_by(dice.below(7), _ => drawn(edit dice))
     expect forecast(ground, limits, coming) == day_by_day(ground, coming)
   }
+}
+
+// ## The sentence
+
+const wont = "The loads on their way won't bring it back in range."
+
+// Ann's 400 kg of scraps for March 1 and Bo's 300 kg of chips for March 4 are accepted for North.
+fn accept_pair(site: Yard) -> (Text, Text) {
+  wet = offered(site.ann, 400, site.scraps, day: 1)
+  dry = offered(site.bo, 300, site.chips, day: 4)
+  site.manager.send(Server.decisions.accept_pair(site.booked(wet), site.booked(dry), site.north))
+  (wet, dry)
+}
+
+fn weigh_in(site: Yard, id: Str, kg: Int? = none) {
+  load = site.booked(id)
+  offered = load.value.portion
+  site.manager.send(Server.gate.weigh_in(load, Portion { ..offered, kg: kg else offered.kg }))
+}
+
+// The yard and North's page, which someone keeps open.
+data Screens { yard: BrowserTab, north: BrowserTab }
+
+fn Screens.new(site: Yard, user: TestClient) -> Screens {
+  Screens { yard: user.open_tab("/"), north: user.open_tab("/piles/{site.north}") }
+}
+
+// The sentence under "On the ground", which has to follow the first one of the warning too.
+fn Screens.sentence(self) -> Text? {
+  wait(2s)
+  shown = @north.texts(css(".ground + .forecast")).first()
+  if shown is some(sentence) {
+    expect @yard.texts(css(".ground-warning p"))[0].contains("%. {sentence}")
+    expect @yard.count(css(".forecast")) == 0
+  } else {
+    for tab in [@yard, @north] { expect not tab.screen().contains("back in range") }
+  }
+
+  shown
+}
+
+test "a manager and the hauler of the chips read their day, until they have come"
+    with scenarios, test_tabs {
+  play(() => {
+    site = Yard()
+    (wet, dry) = accept_pair(site)
+    (office, cab) = (Screens(site, site.manager), Screens(site, site.bo))
+    for screens in [office, cab] { expect screens.sentence() is none }
+
+    weigh_in(site, wet)
+    sentence = "It should be back in range on Thu, Mar 4."
+    for screens in [office, cab] { expect screens.sentence() == sentence }
+    warning = "North is too wet on the ground, at 80.0%. {sentence}"
+    expect office.yard.texts(css(".alert p, .alert .load strong"))
+      == ["{warning} On the way to it:", "300 kg Chips"]
+    expect cab.yard.texts(css(".alert")) == [warning]
+
+    weigh_in(site, dry)
+    for screens in [office, cab] { expect screens.sentence() is none }
+  })
+}
+
+test "a hauler isn't told the day of someone else's chips, even once it has come or passed"
+    with scenarios, test_tabs {
+  days = each(0, 3, 4)
+  play(() => {
+    site = Yard()
+    weigh_in(site, accept_pair(site).0)
+    wait(24h * days)
+    cab = Screens(site, site.ann)
+    expect cab.sentence() is none
+    expect cab.yard.texts(css(".alert")) == ["North is too wet on the ground, at 80.0%."]
+  })
+}
+
+test "loads count by their days, and a heap at the very end of its range is back"
+    with scenarios, test_tabs {
+  play(() => {
+    site = Yard()
+    wet = offered(site.ann, 600, site.scraps, day: 1)
+    for (kg, day) in [(100, 5), (200, 2), (100, 3)] { _ = offered(site.bo, kg, site.chips, day) }
+    site.manager.send(accepting_group(site.waiting(), site.north))
+    office = Screens(site, site.manager)
+    weigh_in(site, wet)
+    expect office.sentence() == "It should be back in range on Wed, Mar 3."
+    weigh_in(site, wet, kg: 601)
+    expect office.sentence() == "It should be back in range on Fri, Mar 5."
+  })
+}
+
+test "the heap has to stay in range, and is judged only at the end of each day"
+    with scenarios, test_tabs {
+  (last_day, expected) = each((8, "Mon, Mar 8"), (3, "Tue, Mar 2"))
+  are_chips_first = each(false, true)
+  play(() => {
+    site = Yard()
+    first = offered(site.ann, 400, site.scraps, day: 1)
+    _ = offered(site.bo, 300, site.chips, day: 2)
+    if not are_chips_first { _ = offered(site.ann, 400, site.scraps, day: 3) }
+    _ = offered(site.bo, 300, site.chips, day: last_day)
+    if are_chips_first { _ = offered(site.ann, 400, site.scraps, day: 3) }
+    site.manager.send(accepting_group(site.waiting(), site.north))
+    weigh_in(site, first)
+    expect Screens(site, site.manager).sentence() == "It should be back in range on {expected}."
+
+    // From "Tue, Mar 2", Bo could work out that Ann's scraps come with his second load.
+    for hauler in [site.ann, site.bo] { expect Screens(site, hauler).sentence() is none }
+  })
+}
+
+test "everyone is told if the loads on their way aren't enough" with scenarios, test_tabs {
+  play(() => {
+    site = Yard()
+    (wet, dry) = accept_pair(site)
+    (office, cab) = (Screens(site, site.manager), Screens(site, site.ann))
+    weigh_in(site, wet, kg: 700)
+    for screens in [office, cab] { expect screens.sentence() == wont }
+
+    further = offered(site.bo, 100, site.chips, day: 5)
+    site.manager.send(Server.decisions.accept(site.booked(further), site.north))
+    expect office.sentence() == "It should be back in range on Fri, Mar 5."
+    expect cab.sentence() is none
+
+    site.manager.send(Server.gate.put_back(site.booked(further)))
+    for screens in [office, cab] { expect screens.sentence() == wont }
+
+    site.bo.send(Server.loads.cancel(site.booked(dry)))
+    for screens in [office, cab] { expect screens.sentence() is none }
+    expect office.north.texts(css(".pile .badge")) == ["Flagged: too wet"]
+  })
+}
+
+test "only the pile's own loads count, at the figures that they were accepted at"
+    with scenarios, test_tabs {
+  play(() => {
+    site = Yard()
+    weigh_in(site, accept_pair(site).1)
+    office = Screens(site, site.manager)
+    today = "It should be back in range today."
+    expect office.sentence() == today
+    expect office.yard.texts(css(".alert p"))
+      == ["North is too dry on the ground, at 20.0%. {today} On the way to it:"]
+
+    _ = offered(site.bo, 500, site.chips, day: 9)
+    expect office.sentence() == today
+
+    other = offered(site.bo, 500, site.grounds, day: 9)
+    south = new_pile(site.manager, "South", 2_000)
+    site.manager.send(Server.decisions.accept(site.booked(other), south))
+    expect office.sentence() == today
+
+    listed = Details { name: "Scraps", water: 80 }
+    editing = Edit.of(listed, Details { ..listed, water: 95 })
+    _ = site.manager.send(Server.materials.update(site.scraps, editing))
+    expect office.sentence() == today
+  })
+}
+
+test "an overdue load keeps its day, on screens that are open at midnight"
+    with scenarios, test_tabs {
+  set_time_limit(3m)
+  today = "It should be back in range today."
+  (day, before, after) = each(
+    (4, "It should be back in range on Thu, Mar 4.", today),
+    (5, today, "It should have been back in range on Thu, Mar 4."),
+  )
+  play(() => {
+    site = Yard()
+    weigh_in(site, accept_pair(site).0)
+    wait(24h * (day - 2) + 14h + 55m)
+    office = Screens(site, site.manager)
+    expect office.sentence() == before
+    wait(10m)
+    expect office.sentence() == after
+  })
+}
+
+test "each marked pile has its own sentence, which follows its range" with scenarios, test_tabs {
+  play(() => {
+    site = Yard()
+    weigh_in(site, accept_pair(site).0)
+    south = new_pile(site.manager, "South", 500)
+    (wet, dry) = (offered(site.ann, 80, site.scraps, day: 9), offered(site.bo, 60, site.chips))
+    site.manager.send(Server.decisions.accept_pair(site.booked(wet), site.booked(dry), south))
+    weigh_in(site, dry)
+    office = Screens(site, site.manager)
+    expect office.yard.texts(css(".alert p")) == [
+      "North is too wet on the ground, at 80.0%. It should be back in range on Thu, Mar 4. On the way to it:",
+      "South is too dry on the ground, at 20.0%. It should be back in range on Tue, Mar 9. On the way to it:",
+    ]
+
+    for (wettest, expected) in [("54", some(wont)), ("80", none)] {
+      office.north.click("Settings")
+      office.north.type("Highest moisture (%)", wettest)
+      office.north.click("Save")
+      expect office.north.texts(css(".forecast")).first() == expected
+    }
+  })
 }

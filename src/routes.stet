@@ -13,6 +13,7 @@ import ./outlook
 import ./people
 import ./piles
 import ./queue
+import ./recovery
 import ./reset
 import ./state { database }
 
@@ -36,6 +37,7 @@ pub fn add(edit router: backend.Router) {
   people.add_routes(edit router)
   piles.add_routes(edit router)
   queue.add_routes(edit router)
+  recovery.add_routes(edit router)
   reset.add_routes(edit router)
   backend.add_sign_out(edit router, database)
   router.background(() => account_mail.send_codes(database))

@@ -5,26 +5,37 @@ import ../../share/words
 import ../../src/gate
 import ../../src/loads { Load }
 import ../../src/piles { Pile }
+import ../../src/recovery { Forecast }
+import ./calendar
 import ./load_text { LoadText }
 
-pub view GroundWarnings(open: [Pile], is_manager: Bool) {
+pub fn forecast_text(forecast: Forecast) -> Text {
+  match forecast {
+    :stays_out => "The loads on their way won't bring it back in range."
+    :back_on(day) if day == calendar.today => "It should be back in range today."
+    :back_on(day) if day < calendar.today => "It should have been back in range on {calendar.name(day)}."
+    :back_on(day) => "It should be back in range on {calendar.name(day)}."
+  }
+}
+
+pub view GroundWarnings(open: [Pile], forecasts: Map<Text, Forecast>, is_manager: Bool) {
   marked = open.filter(it => ground.mark(it.held, it.ground, it.limits) is not none)
 
   if is_manager and not marked.is_empty() {
-    <WarningsWithLoads marked={marked}/>
+    <WarningsWithLoads marked={marked} forecasts={forecasts}/>
   } else {
-    <Warnings marked={marked} expected={[]}/>
+    <Warnings marked={marked} forecasts={forecasts} expected={[]}/>
   }
 }
 
 // The server refuses this query to a hauler.
-view WarningsWithLoads(marked: [Pile]) {
+view WarningsWithLoads(marked: [Pile], forecasts: Map<Text, Forecast>) {
   live expected = Server.gate.expected()
 
-  <Warnings marked={marked} expected={@expected else []}/>
+  <Warnings marked={marked} forecasts={forecasts} expected={@expected else []}/>
 }
 
-view Warnings(marked: [Pile], expected: [Load]) {
+view Warnings(marked: [Pile], forecasts: Map<Text, Forecast>, expected: [Load]) {
   for pile in marked {
     problem = pile.ground.imbalance(pile.limits) else continue
     to_chase = expected.filter(it => it.pile_id == pile.id)
@@ -35,6 +46,7 @@ view Warnings(marked: [Pile], expected: [Load]) {
           <strong>
             "{pile.name} is {problem.words} on the ground, at {words.moisture(pile.ground, pile.limits)}."
           </strong>
+          if forecasts.get(pile.id) is some(forecast) { " {forecast_text(forecast)}" }
           if not to_chase.is_empty() { " On the way to it:" }
         </p>
         if not to_chase.is_empty() {

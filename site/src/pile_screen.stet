@@ -4,8 +4,10 @@ import locale
 import ../../src/account
 import ../../src/materials
 import ../../src/piles { Pile }
+import ../../src/recovery
 import ./bench { Bench }
 import ./gauges { PileBadge, PileReading }
+import ./ground_warnings { forecast_text }
 import ./history_views { History }
 import ./layout { Shell }
 import ./pile_forms { PileEditor }
@@ -13,6 +15,7 @@ import ./wanted_views { WantedList }
 
 view PileScreen(id: Text) at "/piles/{id}" in Shell {
   live pile = await Server.piles.one(id)
+  live forecasts = await Server.recovery.forecasts()
   live listed = await Server.materials.list()
   live is_manager = await Server.account.is_manager()
 
@@ -28,6 +31,7 @@ view PileScreen(id: Text) at "/piles/{id}" in Shell {
     <div class="card stack pile" class.flagged={@pile.held.imbalance(@pile.limits) is not none}>
       <div class="row"><PileBadge pile={@pile}/></div>
       <PileReading pile={@pile}/>
+      if @forecasts.get(id) is some(forecast) { <p class="forecast">{forecast_text(forecast)}</p> }
       if @pile.is_open { <WantedList pile={@pile} materials={@listed}/> }
     </div>
     if @is_manager and @pile.is_open { <Bench key={@pile.id} pile={@pile}/> }

@@ -6,6 +6,7 @@ import ../../src/account
 import ../../src/materials { Material }
 import ../../src/outlook
 import ../../src/piles { Pile }
+import ../../src/recovery
 import ./gauges { PileBadge, PileReading }
 import ./ground_warnings { GroundWarnings }
 import ./layout { Shell }
@@ -15,6 +16,7 @@ import ./wanted_views { Flags, WantedList }
 
 view YardScreen() at "/" in Shell {
   live all_piles = await Server.piles.list()
+  live forecasts = await Server.recovery.forecasts()
   live listed = await Server.materials.list()
   live unmatched = await Server.outlook.unmatched()
   live is_manager = await Server.account.is_manager()
@@ -44,7 +46,7 @@ view YardScreen() at "/" in Shell {
     </p>
   }
   <Flags open={@open} materials={@listed}/>
-  <GroundWarnings open={@open} is_manager={@is_manager}/>
+  <GroundWarnings open={@open} forecasts={@forecasts} is_manager={@is_manager}/>
   if @open.is_empty() {
     <div class="empty"><Icon name={icons.shovel}/><p>"No piles are open."</p></div>
   }
