@@ -54,7 +54,8 @@ test "only staff can tell what a member's email address is" with scenarios {
 // What becomes of the hidden load. The yard asks for a partner for one that's stuck. One that's
 // waiting is named as a partner for Bo's load, and one that's paired is accepted with his. One
 // that's chased is what North is waiting for, after his has come and left it marked. One that's
-// suggested is in a group with two of his, and one that's grouped is accepted with them.
+// escorted is chased too, while another of his is on its way for the same day in the first world.
+// One that's suggested is in a group with two of his, and one that's grouped is accepted with them.
 type Fate =
   | stuck
   | waiting
@@ -63,6 +64,7 @@ type Fate =
   | paired
   | grouped
   | chased
+  | escorted
   | delivered
   | declined
   | canceled
@@ -77,6 +79,10 @@ test "a hauler can't tell whose another load is, its day, its note or why it was
     bos = seen(site.bo, offered(site.bo, 300, site.chips))
 
     if fate is :suggested | :grouped { _ = offered(site.bo, 30, site.grounds) }
+    if fate is :escorted {
+      escort = seen(site.bo, offered(site.bo, 30, site.grounds))
+      site.manager.send(Server.decisions.accept(escort, site.north))
+    }
 
     kg = match fate {
       :stuck => 701
@@ -136,7 +142,7 @@ fn play_out(
     }
     :grouped => site.manager.send(accepting_group(site.waiting(), site.north))
     :paired => site.manager.send(Server.decisions.accept_pair(hidden, partner, site.north))
-    :chased => {
+    :chased | :escorted => {
       site.manager.send(Server.decisions.accept_pair(hidden, partner, site.north))
       site.manager.send(Server.gate.weigh_in(site.booked(partner.value.id), partner.value.portion))
     }

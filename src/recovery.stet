@@ -37,20 +37,36 @@ pub fn forecast(
   coming: [Coming],
   hidden: [Portion] = [],
 ) -> Forecast? {
-  in_the_end = ground.plus_all(coming.map(it => it.portion)).plus_all(hidden)
-  if in_the_end.imbalance(limits) is not none { return :stays_out }
-  if not hidden.is_empty() { return none }
+  known = ground.plus_all(coming.map(it => it.portion))
+  if known.plus_all(hidden).imbalance(limits) is not none { return :stays_out }
+  if not is_surely_in(known, limits, hidden) { return none }
 
   // The heap ends up in range, so it's back for good on the last day that it begins out of range.
   var last: time.Date? = none
   for day in Set.of(coming.map(it => it.day)) {
     if last is some(later) and day < later { continue }
-    if heap_before(day, ground, coming).imbalance(limits) is not none { last = day }
+    if not is_surely_in(heap_before(day, ground, coming), limits, hidden) { last = day }
   }
 
-  :back_on(try last)
+  day = try last
+  if is_surely_out(heap_before(day, ground, coming), limits, hidden) { :back_on(day) } else { none }
 }
 
 fn heap_before(day: time.Date, ground: Mix, coming: [Coming]) -> Mix {
   ground.plus_all(coming.filter(it => it.day < day).map(it => it.portion))
+}
+
+// The heap is in range whichever of `hidden` have come, even just the wet ones or just the dry
+// ones.
+fn is_surely_in(heap: Mix, limits: Limits, hidden: [Portion]) -> Bool {
+  at_wettest = heap.plus_all(hidden.filter(it => it.water > limits.wettest))
+  at_driest = heap.plus_all(hidden.filter(it => it.water < limits.driest))
+  at_wettest.imbalance(limits) != :too_wet and at_driest.imbalance(limits) != :too_dry
+}
+
+// It's too wet even with all of `hidden` that would help, or too dry even with all that would.
+fn is_surely_out(heap: Mix, limits: Limits, hidden: [Portion]) -> Bool {
+  dried = heap.plus_all(hidden.filter(it => it.water < limits.wettest))
+  wetted = heap.plus_all(hidden.filter(it => it.water > limits.driest))
+  dried.imbalance(limits) == :too_wet or wetted.imbalance(limits) == :too_dry
 }

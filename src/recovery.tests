@@ -69,6 +69,44 @@ test "the day is the one that's found by going through the calendar" {
   }
 }
 
+// Every answer that the calendar could give, whichever days `hidden` are for.
+fn possible(ground: Mix, coming: [Coming], hidden: [Portion]) -> List<Forecast> {
+  portion = hidden.first() else return [day_by_day(ground, coming)]
+  march(1).through(march(6)).flat_map(day => {
+    possible(ground, coming + [Coming { day, portion }], hidden[1..])
+  })
+}
+
+// Some of `hidden` would leave this heap too wet, and some too dry.
+fn could_be_either(heap: Mix, hidden: [Portion]) -> Bool {
+  var heaps: List<Mix> = [heap]
+  for portion in hidden { heaps = heaps + heaps.map(it => it.plus(portion)) }
+  heaps.any(it => it.water > 60 * it.kg) and heaps.any(it => it.water < 50 * it.kg)
+}
+
+test "a hauler is told what's true whichever days the other loads are for, and nothing else" {
+  var dice = random.new(each(0..10)), days_told = 0
+  for _ in 0..500 {
+    ground = Mix {}.plus(Portion { kg: 100 * (1 + dice.below(4)), water: [20, 80][dice.below(2)] })
+    own = List.filled_by(dice.below(4), _ => drawn(edit dice))
+    hidden = List.filled_by(1 + dice.below(2), _ => drawn(edit dice).portion)
+    answers = possible(ground, own, hidden)
+    if forecast(ground, limits, own, hidden) is some(told) {
+      expect answers.all(it => it == told)
+      if told is :back_on(_) { days_told += 1 }
+    } else if answers.all(it => it == answers[0]) {
+      // NOTES.md gives the one case in which a day is held back that could have been told.
+      :back_on(day) = answers[0] else panic("everyone is told of a heap that stays out")
+      expect could_be_either(
+        ground.plus_all(own.filter(it => it.day < day).map(it => it.portion)),
+        hidden,
+      )
+    }
+  }
+
+  expect days_told > 0
+}
+
 // ## The sentence
 
 const wont = "The loads on their way won't bring it back in range."
@@ -139,6 +177,28 @@ test "a hauler isn't told the day of someone else's chips, even once it has come
     cab = Screens(site, site.ann)
     expect cab.sentence() is none
     expect cab.yard.texts(css(".alert")) == ["North is too wet on the ground, at 80.0%."]
+  })
+}
+
+test "a hauler reads their own load's day, unless someone else's load could move it"
+    with scenarios, test_tabs {
+  anns_day = each(2, 4, 9)
+  play(() => {
+    site = Yard()
+    weigh_in(site, accept_pair(site).0)
+    (bos, anns) = (Screens(site, site.bo), Screens(site, site.ann))
+    sentence = "It should be back in range on Thu, Mar 4."
+
+    // The heap needs the chips, and with them it's at most 60%, whichever of these have come.
+    for (kg, material) in [(400, site.grounds), (200, site.scraps)] {
+      _ = site.accepted(kg, material, anns_day)
+      expect bos.sentence() == sentence and anns.sentence() is none
+    }
+
+    // Now it would be too wet if the scraps came before the grounds, and Bo may not know.
+    _ = site.accepted(1, site.scraps, anns_day)
+    expect bos.sentence() is none
+    expect Screens(site, site.manager).sentence() == sentence
   })
 }
 
