@@ -10,9 +10,10 @@ import ./decisions
 import ./gate
 import ./loads
 import ./main { play }
-import ./yard { accepting_group, offered, Yard }
+import ./recovery { Coming, day_by_day, Forecast }
+import ./yard { accepting_group, march, offered, Yard }
 
-data Plain { id: Text, kg: Int, water: Int, stage: Stage = :waiting }
+data Plain { id: Text, kg: Int, water: Int, day: Int, stage: Stage = :waiting }
 
 type Step = accept | accept_pair | accept_group | cancel | put_back | weigh_in
 
@@ -42,12 +43,7 @@ fn predict(before: [Plain], step: Step, picked: [Int], weighed: Portion) -> List
     (:cancel, :waiting | :accepted) => after[one].stage = :canceled
     (:put_back, :accepted) => after[one].stage = :waiting
     (:weigh_in, :accepted | :delivered) => {
-      after[one] = Plain {
-        id: before[one].id,
-        kg: weighed.kg,
-        water: weighed.water,
-        stage: :delivered,
-      }
+      after[one] = Plain { ..before[one], kg: weighed.kg, water: weighed.water, stage: :delivered }
     }
     else => return none
   }
@@ -77,9 +73,9 @@ fn play_days(site: Yard, seed: Int, steps: [Step], check: fn([Plain])) {
   var dice = random.new(seed)
   var model = List<Plain>()
   for (material, water) in [(site.scraps, 80), (site.chips, 20), (site.grounds, 55)] {
-    for _ in 0..7 {
+    for day in [5, 2, 9, 2, 1, 7, 3] {
       kg = 100 * (1 + dice.below(6))
-      model.push(Plain { id: offered(site.ann, kg, material), kg, water })
+      model.push(Plain { id: offered(site.ann, kg, material, day), kg, water, day })
     }
   }
 
@@ -133,6 +129,18 @@ fn badges(model: [Plain]) -> List<Text> {
   }
 }
 
+fn back_in_range(model: [Plain]) -> Forecast? {
+  coming = model.filter(it => it.stage is :accepted)
+  if coming.is_empty() or off_range(delivered(model)) is none { return none }
+  day_by_day(
+    delivered(model),
+    coming.map(it => Coming {
+      day: march(it.day),
+      portion: Portion { kg: it.kg, water: it.water },
+    }),
+  )
+}
+
 test "on any day, a heap that's out of range is marked or flagged, and is warned of"
     with scenarios, test_tabs {
   set_time_limit(5m)
@@ -147,6 +155,14 @@ test "on any day, a heap that's out of range is marked or flagged, and is warned
       scenarios.wait(1s)
       expect site.ground() == delivered(model)
       expect tab.texts(css(".pile .badge")) == badges(model)
+
+      // Every load is Ann's, so Bo is never told a day.
+      forecast = back_in_range(model)
+      for user in [site.manager, site.ann] {
+        expect user.send(Server.recovery.forecasts()).get(site.north) == forecast
+      }
+
+      expect tab.screen().contains("back in range") == (forecast == :stays_out)
       if off_range(delivered(model)) is some(way) {
         expect tab.texts(css(".alert strong")).any(it => it.starts_with("North is too {way}"))
       }
