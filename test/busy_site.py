@@ -3,10 +3,11 @@
 # No two waiting loads go together, and nearly every wet one is passed over for a group, which are the
 # longest searches. Each screen's query has to answer in good time, however long its request, and the
 # figures have to be the same after a kill.
-import http.client, json, os, subprocess, time, timeit, uuid
+import datetime, http.client, json, os, subprocess, time, timeit, uuid
 
 PORT = int(os.environ["PORT"])
 ADMIN = {"email": "admin@example.com", "password": "a-long-password"}
+TODAY = datetime.date.today()
 cookie = ""
 
 
@@ -61,10 +62,10 @@ def check_screens(pile_id):
     frame = {"account/my_name": {}, "account/is_manager": {}, "queue/size": {}, "materials/list": {}}
     typed = {"portion": {"kg": 3_333, "water": 80}}
     screens = {
-        "yard": {"piles/list": {}, "outlook/unmatched": {}},
+        "yard": {"piles/list": {}, "recovery/forecasts": {}, "gate/expected": {}, "outlook/unmatched": {}},
         "queue": {"piles/list": {}, "queue/waiting": {}, "queue/pairs": {}, "queue/groups": {}, "outlook/of_waiting": {}},
         "my loads": {"piles/list": {}, "loads/mine": {}, "outlook/of_waiting": {}, "outlook/of_offer": typed},
-        "pile": {"piles/one": {"id": pile_id}, "queue/waiting": {}, "history/of_pile": {"pile_id": pile_id}},
+        "pile": {"piles/one": {"id": pile_id}, "recovery/forecasts": {}, "queue/waiting": {}, "history/of_pile": {"pile_id": pile_id}},
     }
     for screen, queries in screens.items():
         tries = timeit.repeat(
@@ -101,11 +102,16 @@ def open_pile(name, wettest):
     return call("piles/open", settings={"name": name, "limits": limits})
 
 
-# A hauler may have only 25 loads waiting, so they go onto a pile in batches.
+def days_ahead(count):
+    return str(TODAY + datetime.timedelta(count))
+
+
+# A hauler may have only 25 loads waiting, so they go onto a pile in batches. They're spread over
+# the coming year, in order.
 def accept_loads(count, offer, pile_id):
-    for _ in range(count // 25):
-        for _ in range(25):
-            call("loads/offer", offer=offer)
+    for batch in range(0, count, 25):
+        for number in range(batch, batch + 25):
+            call("loads/offer", offer=offer | {"day": days_ahead(number * 360 // count)})
         for load in call("queue/waiting"):
             call("decisions/accept", seen=load, pile_id=pile_id)
 
@@ -165,6 +171,15 @@ try:
     assert call("piles/one", id=sump)["held"] == {"kg": 10_000_000, "water": 800_000_000}
     assert call("piles/one", id=sump)["ground"] == on_ground
     assert call("piles/one", id=bays[0])["held"]["kg"] == 22 * 3_333 + 8 * 250
+
+    # With one load found bone-dry and the sump kept at 79-100%, the heap needs 1,041 of its 1,960.
+    call("gate/weigh_in", seen=call("gate/one", id=load["id"]), portion={"kg": 86_683, "water": 0})
+    settings = {"name": "Sump", "limits": {"capacity": 10_000_000, "driest": 50, "wettest": 100}}
+    narrower = settings | {"limits": settings["limits"] | {"driest": 79}}
+    call("piles/update", id=sump, change={"was": settings, "now": narrower})
+    last_needed = 1_000 + 40 + 1_040
+    assert timed("recovery/forecasts") == {sump: {"back_on": days_ahead(last_needed * 360 // 3_000)}}
+    check_screens(sump)
 finally:
     server.kill()
     server.wait()
