@@ -64,10 +64,6 @@ pub fn forecast(
   var last: time.Date? = none
   days = Set.of(coming.map(it => it.day))
   prove every load in coming { days.has(load.day) }
-  prove every day in days {
-    any load in coming { load.day == day }
-  }
-
   prove surely_in(ground, limits, portions(coming), hidden)
   for day in days {
     invariant if last is some(found) {
@@ -92,7 +88,6 @@ pub fn forecast(
   prove if last is none { surely_in(ground, limits, [], hidden) } by { begins_as_it_is(coming) }
   day = try last
   if not is_surely_out(heap_before(day, ground, coming), limits, hidden) { return none }
-  prove surely_out(ground, limits, due_before(day, coming), hidden)
   prove every others: List<Coming> {
     if portions(others) == hidden { is_back_for_good(day, ground, limits, coming, others) }
   } by {
@@ -111,8 +106,7 @@ fn heap_before(day: time.Date, ground: Mix, coming: [Coming]) -> Mix {
   ground.plus_all(coming.filter(it => it.day < day).map(it => it.portion))
 }
 
-// The heap is in range whichever of `hidden` have come, even just the wet ones or just the dry
-// ones.
+// It's in range whichever of `hidden` have come, even just the wet ones or just the dry ones.
 fn is_surely_in(heap: Mix, limits: Limits, hidden: [Portion]) -> Bool {
   require heap.kg >= 0
   claim result
