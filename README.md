@@ -1,6 +1,8 @@
 # Balanced Compost Deliveries
 
-A delivery book for a composting site. Haulers offer loads by material and weight. The app shows which pile can take each one, finds pairs that work only together, suggests larger groups, and says what's still wanted. A manager accepts loads and weighs them in, and any pile that's thrown out of balance is flagged. A pile is also marked if what has been delivered so far is too wet or too dry. NOTES.md has the rules and the open questions.
+A delivery book for a composting site. Haulers offer loads by material and weight. The app shows which pile can take each one, finds pairs that work only together, suggests larger groups, and says what's still wanted. A manager accepts loads and weighs them in, and any pile that's thrown out of balance is flagged. A pile is also marked if what has been delivered so far is too wet or too dry, and the yard says when it should be back in range. NOTES.md has the rules and the open questions.
+
+Managers always read that day. A hauler reads it only when it's the day of their own load and other people's loads can't move it, since it would otherwise give away someone else's day.
 
 A group is 3 to 30 loads that are accepted together, such as several vans of scraps with a truck of chips. The queue suggests at most one for each open pile. It tries only the eight dry loads that have waited longest, and adds wet ones in the queue's order, so it can miss a group that would fit, and those loads may still be shown as waiting for a partner. A manager can tick any group by hand, in "Try a mix" on the pile's page.
 
@@ -43,6 +45,11 @@ For the functions that do the arithmetic and give the advice (share/, src/pairin
 - The weights that are advised for a new partner are exactly those that work on one of the piles.
 - A hauler is told that no pile has room, or that no second load would help, only if that's so.
 
+Of when a heap should be back in range (src/recovery.stet), for the ground and the loads that it's given:
+- If a day is named, the heap is out of range as it begins, and in range at the end of it and of every later day. That holds whichever days the loads that the reader can't see are for.
+- The day is always that of a load that the reader can see. A reader who can see them all always gets an answer for a heap that's out of range.
+- The loads are said not to bring it back exactly when it's out of range with all of them in it.
+
 Of what's on the ground (src/state.stet):
 - A load is entered in a pile's totals on the ground exactly when it has been delivered to that pile.
 
@@ -71,10 +78,12 @@ Of privacy:
 - That a valid offer, or a valid change to a material or a pile, goes through, and the limits on an offer's day, on how many may wait and on how many are made in a day.
 - Which partner is named first, and which three materials and eight stuck loads are listed. The advice is compared with a plain model that tries every weight.
 - That a suggestion is the heaviest candidate, how a tie is settled, and that a typed load counts as the last in the queue. These are compared with a plain model too.
+- That each marked pile, and no other, gets its sentence, from its own loads at their accepted figures, and how that's worded. The day is compared with a plain model that goes through the calendar.
+- That a hauler is told their own load's day when other loads can't move it. It's held back, though it needn't be, if those loads could leave the heap too wet or too dry the day before, but never in range.
 - The book, and how a pile's history is worded and ordered.
 - The page, including that it shows each flag, mark and warning, whom a warning lists, what each preview says, "Wanted together", what "Try a mix" ticks and unticks, and that a form stays open as its list changes. Its tests read back figures that were worked out by hand.
 - Accounts and roles, including that only a manager can invite.
-- Starting on an older release's data, stale screens, late decisions, people acting at once, lost replies, crashes and restarts, random days against a plain model, a site with 3,000 loads, each screen's answers within a second while 1,000 wait for 20 piles, and requests with huge texts.
+- Starting on an older release's data, stale screens, late decisions, people acting at once, lost replies, crashes and restarts, random days against a plain model, a site with 3,000 loads, each screen's answers within a second while 1,000 wait for 20 piles or 1,960 are on their way to a marked one, and requests with huge texts.
 
 ## Reading it
 Start with share/mix.stet for the arithmetic, src/state.stet for the data and its rules, and src/access.stet for who may see what. The other files in src/ export what the screens in site/src/ call.

@@ -13,7 +13,8 @@ pub fn forecast_text(forecast: Forecast) -> Text {
   match forecast {
     :stays_out => "The loads on their way won't bring it back in range."
     :back_on(day) if day == calendar.today => "It should be back in range today."
-    :back_on(day) if day < calendar.today => "It should have been back in range on {calendar.name(day)}."
+    :back_on(day) if day < calendar.today =>
+      "It should have been back in range on {calendar.name(day)}."
     :back_on(day) => "It should be back in range on {calendar.name(day)}."
   }
 }
