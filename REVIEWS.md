@@ -1,0 +1,35 @@
+# Reviews
+
+## 2027-01-08, at 1e2cd1a
+One small bug, in a preview. I found none in what's accepted, flagged or saved, in who may see what, or in the day that a pile is back in range.
+
+The examples have scraps at 80% water, chips at 20% and grounds at 55%. North starts empty, holds 2,000 kg, and is kept at 50–60%.
+
+### Bug: Cancel and Put back can promise "in balance" for a change that flags the pile
+Input:
+1. Ann's 400 kg of scraps, Ann's 200 kg of chips and Bo's 200 kg of chips are accepted as a group for North.
+2. In My loads, Ann presses Cancel on her chips. She's asked "Cancel 200 kg Chips? North will be in balance, at 60.0%."
+3. While that's open, Bo cancels his chips.
+4. A minute later, Ann presses "Cancel the load".
+
+Right answer: before her load is canceled, Ann reads "North will be flagged as too wet, at 80.0%." NOTES.md says that open screens update by themselves, and this sentence is her only warning about a step that can't be undone.
+
+What it did: the question still read "North will be in balance, at 60.0%.", with her page online. The press went through with no warning, and North was flagged too wet, at 80.0%. I saw this in a scene, and in Chromium against the built server.
+
+The gate's Put back does the same. Accept 400 kg of scraps, 300 kg of chips and 100 kg of grounds as a group, press Put back on the grounds, and weigh in the scraps from elsewhere. The question goes on reading "North will be in balance, at 54.3%.", and after "Put it back" North is too wet on the ground, at 80.0%. NOTES.md says that if putting back would leave a pile marked, the preview says so, and doesn't say "in balance".
+
+### For the owner to decide
+README.md or NOTES.md allows each of these, but it could hurt someone.
+- **The yard can ask for loads that aren't needed.** Eight 10 kg loads of grounds wait, then four of 250 kg of scraps, then 900 kg of chips. The yard says of the last five, "No pile can take these loads until someone offers one to go with them." North takes those five together, at 51.6%. That the suggestion misses them is settled, but the sentence is false, and may send out a truck.
+- **A hauler often isn't told that the heap is waiting for their load.** This is the open question in NOTES.md. In my random cases with six haulers, one who had a load on the day that a manager read was told it 89 times out of 308. It's sometimes held back when it gives nothing away. With North at 3,000 kg, 400 kg of scraps on the ground, Ann's 600 kg of chips due tomorrow and Bo's 1,600 kg of grounds in three days, the day is Bo's whenever Ann comes, and he gets no sentence.
+- **A heap that's too wet on the ground still asks for more wet loads.** With 400 kg of scraps delivered and 300 kg of chips to come, North's card has "Too wet on the ground" above "Wanted now: Scraps, up to 200 kg".
+- **The gate can refuse a true weight while the heap is half empty.** With two 1,000 kg loads of grounds accepted, one of them for four weeks later, the first is refused at 1,001 kg. The manager has to put the other back, raise the capacity or record a false weight.
+- **A long queue is slow to draw.** With 1,000 loads waiting and 20 piles, its answers took 0.2 s, but Chromium took 9 s to show it, and 2 s after each Accept.
+
+### What I tried
+- **The built server:** a visitor and a hauler on managers' calls, canceling another's load, inviting taken and higher-ranked addresses, odd names, notes and days, the download, a repeated offer before and after a kill, 24 acceptances at once for room for three, and over 30,000 loads, with which the book, the gate and a pile's history each answered within 0.3 s.
+- **The day back in range:** 999 marked heaps against my own model, each read by a manager and six haulers, and the sentence in the furthest time zones.
+- **The page's proved arithmetic:** the flag, moisture and wanted weights of 150 random piles in Chromium, against my own model.
+- **Scenes:** midnight with a question or a form open, oddly typed weights, a lost reply, a reload, ten minutes offline or with the server down, a manager demoted with screens open, a material paused during an offer, reopening a pile whose name is taken, and odd addresses and searches in the book.
+
+Seen, and not counted: ticks in "Try a mix" come back by themselves if a material's water content is changed and changed back. "Wood chips" can be listed again with two spaces in it. Names of 40 letters with no space make the yard, the gate and a pile's page scroll sideways on a phone.
