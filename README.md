@@ -18,55 +18,56 @@ To check it, run `stet prove --thorough`, and then `stet test --thorough --scrip
 
 ## What's proved
 
-For every change to the saved data, whichever mutation makes it (src/state.stet):
+Of every change to the saved data, whatever code makes it (src/state.stet):
 - A load, a pair or a group is accepted only if its pile is open, has room and ends up in range, counting the offered weight and the material's listed water content. The same change can't move the pile's limits or that water content to suit.
 - A load is delivered to the pile that it was accepted for, and stays there when it's corrected.
-- A pile's weight and water are the sums of its loads', and don't change while it's closed.
+- A load counts as on the ground of the pile that it has been delivered to, and of no other. The weight and water that it adds there are only tested.
+- A pile's weight and water are the sums of its accepted and delivered loads', and don't change while it's closed.
 - No load is ever on its way to a closed pile.
 - Haulers offer and cancel only their own loads. Only a manager makes any other change to a load, a material, a pile's settings or someone else's name.
 - No material or pile is removed. No offer or line of history is erased or rewritten, and a canceled, declined or delivered load stays that way.
 - Each change to a pile, or to a load on it, adds a line to that pile's history. The line says what was done, by whom and when, names just the loads that moved, and has their true figures and the pile's. A pile's name or limits change only with a line that says so.
 
-For the mutations that handle a load (src/loads.stet, src/decisions.stet and src/gate.stet), when the caller's screen is up to date:
-- A hauler's cancellation is never refused while their load is waiting or accepted.
-- A manager is never refused when accepting a workable load, pair or group, declining a waiting load, putting back an accepted one, or recording a weight that its open pile has room for.
-- Each saves what was asked for: the offer, the chosen pile, both halves of a pair, every load of a group, the reason or the scale's figures. It leaves every other load alone.
-- A group is refused unless it has 3 to 30 different loads, and each is still waiting and is as it was shown. It's the store that saves nothing of a refused call.
+Of handling a load (src/loads.stet, src/decisions.stet and src/gate.stet):
+- A decision is refused if one of its loads is no longer as the screen showed it. What counts as a change is only tested.
+- Otherwise, a hauler can always cancel their own waiting or accepted load.
+- A manager can likewise always accept a load, pair or group that fits, decline a waiting load, put back an accepted one, and record a weight that its open pile has room for.
+- A group is refused unless it has 3 to 30 different loads, all still waiting.
+- Each step saves what was asked for: the offer, the chosen pile, both halves of a pair, every load of a group, the reason or the scale's figures. It leaves every other load alone.
 
-For the functions that do the arithmetic and give the advice (share/, src/pairing.stet, src/grouping.stet, src/queue.stet and src/outlook.stet):
-- A mix is flagged exactly when it's out of range.
-- A pile is marked too wet or too dry on the ground exactly when its ground is so, and its two readings differ. A heap that's out of range is never left with neither a mark nor a flag.
+Of flags and marks (share/):
+- A pile is flagged exactly when it's out of range.
+- A pile is marked too wet or too dry on the ground exactly when its delivered loads are so, and it holds more than those. A heap that's out of range always has a mark or a flag.
 - The rounded moisture is within a tenth of a point, and is in range exactly when the true one is.
+
+Of the advice (share/wanted.stet, src/pairing.stet, src/grouping.stet, src/queue.stet and src/outlook.stet):
 - The weights that a pile is said to want of a material are exactly those that it could take as one load.
-- Each suggested pair works only together, on some pile, and every load that has such a partner is in a pair.
+- For each suggested pair, some pile takes both loads and neither alone. Every load that has such a partner is in a pair. Which piles the pair's card names is only tested.
 - A suggested group has 3 to 30 loads, none of them twice, and its pile has room for them and ends up in range. Which group is picked, and that one is found at all, is only tested.
 - A load is said to fit exactly the piles that would take it. If none would, a waiting partner is named whenever there is one, along with a pile that takes both.
-- A load that some pile has room for is told of a group exactly when it's in a suggestion, and fits neither alone nor with a partner. It's told the pile and the number of other loads of the first suggestion that it's in.
-- The weights that are advised for a new partner are exactly those that work on one of the piles.
-- A hauler is told that no pile has room, or that no second load would help, only if that's so.
+- A load that fits neither alone nor with a partner is told of the first suggested group that it's in, if any: the pile, and how many other loads it has.
+- If a new partner is asked for, one pile would take the two at every weight that's named. Other weights may suit another pile. The load may not need a partner at all, since a group that fits can be missed.
+- A hauler is told that no pile has room, or that no second load would help, only if that's so. Paused materials aren't counted as help.
 
-Of when a heap should be back in range (src/recovery.stet), for the ground and the loads that it's given:
-- If a day is named, the heap is out of range as it begins, and in range at the end of it and of every later day. That holds whichever days the loads that the reader can't see are for.
-- The day is always that of a load that the reader can see. A reader who can see them all always gets an answer for a heap that's out of range.
-- The loads are said not to bring it back exactly when it's out of range with all of them in it.
-
-Of what's on the ground (src/state.stet):
-- A load is entered in a pile's totals on the ground exactly when it has been delivered to that pile.
+Of when a heap should be back in range (src/recovery.stet):
+- The day named is the earliest from which the heap ends every day in range, if each load comes on its day as it was accepted.
+- A manager always gets an answer for a heap that's out of range.
+- A hauler is only ever given the day of a load of their own, and it's right whichever days other people's loads are for. That they're given one at all is only tested.
+- The loads on their way are said not to bring it back exactly when it's out of range with all of them in it.
 
 Of accounts (src/main.stet and src/account.stet):
 - A request to join is always refused, before the step that would mail a code or make an account.
-- The compiler checks that the only other code that makes an account is for an invitation, or for the admin who's named at start-up. It goes by a list of the library's functions that make one.
+- An account is made only by an invitation, or for the admin who's named at start-up. The compiler checks this against a list of the library's ways to make one. That only a manager can invite is only tested.
 
-Of privacy:
-- The function that opens a whole offer does so only for its hauler or a manager. The compiler checks that the only other ways in are the rules and the anonymous list of waiting loads.
+Of privacy (src/access.stet, src/loads.stet and src/main.stet):
+- An offer, with its day and note, is opened only for its hauler or a manager. The only exceptions are the code that checks changes, and the code that lists waiting loads without names. That those pass on no day or note is only tested, as is hiding who offered a load and why it was declined.
 - A hauler who tries to cancel someone else's load gets the same refusal as if it didn't exist.
 
 ### Where the proofs stop
-- They're about calls that don't panic, and they trust Stet's store and its sign-in.
-- The rules are about this build's changes. Of rows that were saved earlier, a new release checks only the piles' sums, and that no load is on its way to a closed pile.
-- "Up to date" is judged by `loads.shown`, which the mutations use too, and which is only tested.
-- The store adds up what's on the ground. That each load counts there at its recorded figures, and that the page is sent the right pile's totals, is only tested.
-- The arithmetic and the advice are proved for the piles, loads, materials and suggestions that they're given. Finding those is only tested, as is listing each once and oldest first, and leaving out closed piles and paused materials.
+- Flags, marks, advice and the day back in range are proved as calculations. That they're given the right piles, loads, materials and suggestions is only tested. That includes listing each once and oldest first, leaving out closed piles and paused materials, and telling a hauler's own loads from other people's.
+- That a screen shows those answers, words them rightly and keeps them up to date is only tested. So is every preview of what a change will do to a pile.
+- The proofs don't cover a call that panics. They trust Stet's sign-in, and its store, which saves nothing of a refused call.
+- They cover the changes that this release makes. Of data that an earlier one saved, it checks only the piles' sums, and that no load is on its way to a closed pile.
 
 ## What's checked on every call
 - A pile stays within its capacity when it's edited or a load is weighed in.
