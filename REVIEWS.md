@@ -33,3 +33,26 @@ README.md or NOTES.md allows each of these, but it could hurt someone.
 - **Scenes:** midnight with a question or a form open, oddly typed weights, a lost reply, a reload, ten minutes offline or with the server down, a manager demoted with screens open, a material paused during an offer, reopening a pile whose name is taken, and odd addresses and searches in the book.
 
 Seen, and not counted: ticks in "Try a mix" come back by themselves if a material's water content is changed and changed back. "Wood chips" can be listed again with two spaces in it. Names of 40 letters with no space make the yard, the gate and a pile's page scroll sideways on a phone.
+
+## 2027-01-08, a second look, at 1579ad9
+No new bug. The code hasn't changed since the review above, so its bug is still open. I looked where it didn't: accounts and mail, damaged data, running on a local network, many screens at once, and the mouse, keyboard and Back button in a real browser. The examples use the same materials and North.
+
+### For the owner to decide
+Nothing rules these out, and NOTES.md names the second and third, but each could hurt someone.
+- **A disabled hauler's loads are still suggested, with no sign that they've left.** Ann offers 400 kg of scraps, Bo offers 300 kg of chips, and Bo is disabled. The queue still suggests the pair. Once it's accepted and the scraps have come, North is at 80.0% on the ground, and the yard says that it should be back in range on Bo's day. Bo can't sign in to learn that his load was accepted, or to cancel it.
+- **Weighing in the wrong load can't be undone.** With that pair accepted, record Bo's chips by mistake. They leave his My loads and can't be put back, and 0 kg is refused. If they never come, the best that a manager can do is a false delivery of 1 kg.
+- **A load that's declined late vanishes with no word.** Ann's load for March 1 is still waiting on March 10, and is declined with a reason. Her open My loads goes straight to "You have no loads to bring." The reason is only in her book.
+- **Disabling an admin leaves their invitations working.** Al invites a second address as an admin, and is then disabled. The link still works, and gives a working admin account. Whoever removes an admin has to look through People for those too.
+- **Two haulers can have the same name, and nobody can be renamed once they've joined.** With two Anns, the gate and the download show identical rows for their loads, and inviting one again under another name is refused. Every admin who's added at start-up is called "Admin".
+- **A manager isn't told that an invitation couldn't be sent.** When the relay refuses the address, People shows "invited" as usual. Only the server's log says so.
+
+### What I tried
+- **Accounts and mail, on the built server with a relay of my own:** two admins demoting each other at once 30 times, disabling someone who's invited, withdrawing an accepted invitation, odd addresses, refused and deferred mail among good mail and across a restart, and starting with ADMIN_EMAIL naming a disabled admin, a hauler or someone new.
+- **Saved data:** a second server on the same folder, a link to it, and each journal file cut short, damaged or missing. The server refused to start, logged what it had dropped, or lost nothing. Eight callers also offered, accepted, weighed, put back and canceled about 1,700 loads through six kills. No confirmed offer was lost, and each pile agreed with the download and its history.
+- **Many at once:** 40 haulers with My loads open in Chromium, 1,000 loads waiting and 20 piles. Each change reached every screen within half a second. The limit of 500 offers held exactly across eight connections.
+- **Chromium:** double clicks on Accept, Offer, Close and the buttons in People, a held Enter, Back with a dialog open and after signing out, a second person signing in from another tab, and nine tabs over plain http. Also the book's sorting and search while loads arrive, repeated corrections, two managers' ranges that clash, a load changing under Cancel, Decline and Weigh in, notes with control characters or markup, weights typed in five locales, and widths from 360 to 1,280 pixels.
+- **Scenes:** an invitation just before and after its week, a session that ends during a weigh-in, and the offer form left overnight.
+
+Not tried: README.md's steps for Docker and backups, since this copy of Stet lacks the extra tools for them. `stet release` itself passed.
+
+Seen, and not counted: over plain http, six windows that all count as focused use up the browser's connections, and saves hang. I had to force that, and ordinary tabs work. A pile's name can be just a zero-width space.
