@@ -1,5 +1,5 @@
 import test_tabs { css, open_tab }
-import server/scenarios { TestClient, anonymous, checkpoint }
+import server/scenarios { TestClient, anonymous, checkpoint, kill, start, wait }
 import ./account { mailed_code, sign_in_by_form, signed_in }
 import ./main { play }
 import ./people
@@ -10,13 +10,23 @@ import ./yard { Yard }
 
 // Returns someone whom the admin has invited, and their account's id.
 pub fn invited(name: Str, role: Role = :hauler) -> (TestClient, Text) {
-  (admin, since) = (signed_in("admin"), checkpoint())
-  admin.send(Server.people.invite(name, "{name}@example.com", role))
-  anonymous().send(Server.reset.set_password(mailed_code(name, since), "a-password"))
+  admin = signed_in("admin")
+  use_link(link_from(admin, name, role))
   (signed_in(name), id_of(admin, name))
 }
 
-fn id_of(staff: TestClient, name: Str) -> Text {
+// Invites someone, and returns the code in their link.
+fn link_from(sender: TestClient, name: Str, role: Role = :hauler) -> Text {
+  since = checkpoint()
+  sender.send(Server.people.invite(name, "{name}@example.com", role))
+  mailed_code(name, since)
+}
+
+pub fn use_link(code: Str) {
+  anonymous().send(Server.reset.set_password(code, "a-password"))
+}
+
+pub fn id_of(staff: TestClient, name: Str) -> Text {
   everyone = staff.send(Server.people.list())
   copy (everyone.first_where(it => it.email == "{name}@example.com") else panic("not listed")).id
 }
@@ -84,5 +94,63 @@ test "a manager invites a hauler, who then offers a load, and a hauler can invit
 
     inviting = Server.people.invite("Dee", "dee@example.com", :hauler)
     expect site.ann.send(inviting) fails e and e.kind is :forbidden
+  })
+}
+
+fn still_invited(staff: TestClient) -> List<Text> {
+  staff.send(Server.people.list()).filter(it => it.is_invited).map(it => it.name)
+}
+
+test "removing an admin ends the links that he sent, and bringing him back revives none"
+    with scenarios, test_tabs {
+  (removal, comeback) = each(
+    ("Disable al@example.com", "Enable al@example.com"),
+    ("Make al@example.com manager", "Make al@example.com admin"),
+  )
+  play(() => {
+    (owner, (al, _)) = (signed_in("admin"), invited("al", :admin))
+    cys = link_from(al, "cy", :admin)
+    use_link(link_from(al, "di"))
+    eds = link_from(owner, "ed")
+    kill()
+    start([])
+
+    office = owner.open_tab("/people")
+    expect office.screen().contains("cy@example.com")
+    office.click(removal)
+    expect use_link(cys) fails e and e.code == "bad-link"
+    expect not office.screen().contains("cy@example.com")
+
+    // A reset is only mailed once the last code is ten minutes old.
+    wait(11m)
+    since = checkpoint()
+    anonymous().send(Server.reset.send_link("cy@example.com"))
+    wait(1m)
+    expect since.outgoing_calls("MAIL").is_empty()
+
+    use_link(eds)
+    for name in ["di", "ed"] {
+      expect signed_in(name).send(Server.account.my_name()) == name
+    }
+
+    office.click(comeback)
+    expect use_link(cys) fails e and e.code == "bad-link"
+    use_link(link_from(owner, "cy"))
+    expect not signed_in("cy").send(Server.account.is_manager())
+  })
+}
+
+test "a promotion ends no invitation, and a demotion spares one that someone else has sent again"
+    with scenarios {
+  play(() => {
+    (owner, (mo, mo_id)) = (signed_in("admin"), invited("mo", :manager))
+    (cys, _) = (link_from(mo, "cy"), link_from(mo, "di"))
+    dis = link_from(owner, "di")
+    owner.send(Server.people.set_role(mo_id, :admin))
+    expect still_invited(owner) == ["cy", "di"]
+
+    owner.send(Server.people.set_role(mo_id, :hauler))
+    expect use_link(cys) fails e and e.code == "bad-link"
+    use_link(dis)
   })
 }
