@@ -16,6 +16,15 @@ import ./roles { Role }
 pub type UserName = Text
   where not it.is_blank() and it.char_count() <= 100, "Enter a name of up to 100 characters."
 
+// The last invitation that an account was sent. The row stays once that's accepted.
+pub data Invited { sender_id: Text }
+
+pub data InvitedIndexes { sender: store.Index<Text> }
+
+pub InvitedIndexes is store.Indexes<Text, Invited> {
+  fn add_keys(edit self, _id: Text, invited: Invited) { @sender.add(invited.sender_id) }
+}
+
 pub type Name = Text
   where not unicode.trim(it).is_empty() and it.char_count() <= 40,
     "Enter a name of up to 40 characters."
@@ -127,6 +136,9 @@ pub data Entry {
 pub type State {
   // By user id. Show these to others, and not email addresses.
   pub names: store.Table<Text, UserName> = store.Table(),
+
+  // By the invited user's id. Earlier releases didn't record theirs.
+  pub invited: store.Table<Text, Invited, store.InMemory, InvitedIndexes> = store.Table(),
   pub materials: store.Table<Text, Material, store.InMemory, MaterialIndexes> = store.Table(),
   pub piles: store.Table<Text, Pile, store.InMemory, PileIndexes> = store.Table(),
   pub loads: store.Table<Text, Load, store.InMemory, LoadIndexes> = store.Table(),
@@ -156,7 +168,7 @@ pub State is saved_state.Stored {
   // nothing is saved.
   fn rules(before: State, after: State, edit tx: saved_state.Tx) {
     // A new table won't compile until it's listed here.
-    State { names, materials, piles, loads, history } = after
+    State { names, invited, materials, piles, loads, history } = after
     is_manager = tx.role >= Role.manager.rank()
 
     // Who may change what.
@@ -165,6 +177,14 @@ pub State is saved_state.Stored {
     kept_names =
       tx.keeps_rule("only a manager sets someone else's name", only_own_name or is_manager)
     proved require kept_names
+
+    own_invitations = invited.all_changes(
+      before.invited,
+      (_, _, now) => is_manager and (now is none or now?.sender_id == tx.user_id),
+    )
+    kept_senders =
+      tx.keeps_rule("only a manager records an invitation, and only as their own", own_invitations)
+    proved require kept_senders
 
     same_materials = materials.all_changes(before.materials, (_, _, _) => false)
     kept_materials =

@@ -74,6 +74,16 @@ test "only a manager sets someone else's name" {
   expect broken("meg", manager, db => db.names.put("ann", "Ann")) == ""
 }
 
+test "only a manager records an invitation, and only as their own" {
+  var before = sample()
+  before.invited.insert("cy", Invited { sender_id: "al" })
+  (id, megs) = (each("cy", "di"), Invited { sender_id: "meg" })
+  expect broken("meg", manager, before, db => db.invited.put(id, megs)) == ""
+  expect broken("mo", manager, before, db => db.invited.put(id, megs)).contains("invitation")
+  expect broken("meg", 0, before, db => db.invited.put(id, megs)).contains("invitation")
+  expect broken("ann", 0, before, db => db.invited.remove("cy")).contains("invitation")
+}
+
 test "only a manager changes the materials" {
   hay = Material { name: "Hay", water: 15 }
   expect broken("meg", manager, db => db.materials.put("hay", hay)) == ""
