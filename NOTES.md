@@ -12,6 +12,7 @@ Who may see and do what:
 - A hauler offers loads only in their own name. Nobody else can cancel one, not even a manager.
 - Only a manager lists materials, opens, changes and closes piles, and accepts, declines, puts back and weighs in loads. Managers see every load, and may offer loads too.
 - An admin is a manager who also gives out roles.
+- An unaccepted invitation ends, as with Delete, once the last person to send it is disabled or demoted, and nothing revives it. Only those sent before senders were recorded are spared.
 
 The piles:
 - A load, a pair or a group is accepted only if, at that moment, the pile is open, has room for it, and ends up within the moisture range that it already had. Both ends of the range count as within it.
@@ -33,6 +34,7 @@ The book:
 - A pile's history is only ever added to. It gains a line, with the true figures, whenever the pile or a load on it changes.
 
 ## Other rules
+- Any step down is a demotion, so an admin who's made a manager loses their invitations to haulers too. Changing an invited person's role, or asking to reset their password, doesn't change who sent their invitation.
 - A pile's moisture, room, advice and flag count accepted loads as if they had come, and the loads of a pair or a group may be for different days.
 - While a load is on its way to a pile, the yard and the pile's page also show everyone its reading "On the ground", or "Nothing on the ground yet". With nothing on its way, there's one reading, and no mark.
 - If that second reading is out of range, the pile is marked "Too wet on the ground" or "Too dry on the ground", in place of "In balance" or "Full" and beside any flag. The mark refuses nothing.

@@ -14,6 +14,8 @@ That needs Node 22.15 or later. Sign in at http://127.0.0.1:8081, list your mate
 
 A hauler gets an account only by invitation. Any manager enters their name and email address under People, in the account menu. They're mailed a link, which `stet run` prints, and have a week to choose a password by it. If it expires, invite them again. Admins also make people managers there, and can demote or disable each other.
 
+Disabling or demoting someone ends every unaccepted invitation that they were the last to send. **When you remove an admin, look through People too.** Accounts that were accepted stay, and so do the roles that they gave, and any invitation that was sent before this app recorded senders. Disable or delete those that you don't know.
+
 To check it, run `stet prove --thorough`, and then `stet test --thorough --scripts`, which needs Chromium and Python 3.
 
 ## What's proved
@@ -58,6 +60,7 @@ Of when a heap should be back in range (src/recovery.stet):
 Of accounts (src/main.stet and src/account.stet):
 - A request to join is always refused, before the step that would mail a code or make an account.
 - An account is made only by an invitation, or for the admin who's named at start-up. The compiler checks this against a list of the library's ways to make one. That only a manager can invite is only tested.
+- Each invitation is recorded under the manager who sent it. That it ends when they're disabled or demoted is only tested, against a plain model.
 
 Of privacy (src/access.stet, src/loads.stet and src/main.stet):
 - An offer, with its day and note, is opened only for its hauler or a manager. The only exceptions are the code that checks changes, and the code that lists waiting loads without names. That those pass on no day or note is only tested, as is hiding who offered a load and why it was declined.

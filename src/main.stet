@@ -45,7 +45,12 @@ claim never uses backend.sign_up_with_code except [account.join]
 // Only these two take away someone's rights, and each ends the invitations that they sent.
 // Inviting sets the role of someone who hasn't accepted, and so has sent none.
 claim never uses members.disable except [people.set_disabled]
-claim never uses members.set_role except [people.set_role, people.Invitation.save, people.add_first_admin]
+
+claim never uses members.set_role except [
+  people.set_role,
+  people.Invitation.save,
+  people.add_first_admin,
+]
 
 fn main() {
   system.private_file_modes()  // so that this machine's other users can't read what it saves

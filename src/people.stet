@@ -61,6 +61,12 @@ data Invitation { name: UserName, email: Text, role: Role }
 
 Invitation is backend.Change {
   fn save(self, staff: Staff, edit db: State, edit tx: Tx) {
+    claim if succeeds {
+      after password_reset.invite returned member {
+        db.invited.row(member.id)?.sender_id == tx.user_id
+      }
+    }
+
     if @role is not :hauler { roles.check_at_least(staff.role, :admin) }
     member = password_reset.invite(edit tx, @email, members.as_staff(staff), database)
     members.set_role(edit tx, member.id, @role.rank(), members.as_staff(staff), database)
