@@ -17,12 +17,6 @@ fn accept_pair(site: Yard) -> (Text, Text) {
   (wet, dry)
 }
 
-fn weigh_in(site: Yard, id: Str, kg: Int? = none) {
-  load = site.booked(id)
-  offered = load.value.portion
-  site.manager.send(Server.gate.weigh_in(load, Portion { ..offered, kg: kg else offered.kg }))
-}
-
 // What someone reads of North on a fresh screen.
 fn north(user: TestClient, address: Str = "/") -> List<Text> {
   user.open_tab(address).texts(css(".pile .badge, .reading p, .reading div > small, .ground"))
@@ -32,7 +26,7 @@ test "a heap of scraps whose chips haven't come is marked wherever its badge is 
     with scenarios, test_tabs {
   play(() => {
     site = Yard()
-    weigh_in(site, accept_pair(site).0)
+    site.weigh_in(accept_pair(site).0)
     for address in ["/", "/piles/{site.north}", "/queue"] {
       expect site.manager.open_tab(address).texts(css(".card .row > .badge"))
         == ["Too wet on the ground"]
@@ -46,8 +40,8 @@ test "each pile's ground has only its own delivered loads, at their recorded fig
     site = Yard()
     (south, other) = (new_pile(site.manager, "South", 500), offered(site.bo, 90, site.grounds))
     site.manager.send(Server.decisions.accept(site.booked(other), south))
-    weigh_in(site, other)
-    weigh_in(site, site.accepted(400, site.grounds), kg: 410)
+    site.weigh_in(other)
+    site.weigh_in(site.accepted(400, site.grounds), kg: 410)
     _ = site.accepted(50, site.grounds)
     site.edit_grounds(Details { name: "Grounds", water: 70 })
 
@@ -68,14 +62,14 @@ test "everyone gets the second reading, for as long as a load is on its way"
     (scraps, chips) = accept_pair(site)
     expect north(user, address)
       == ["In balance", "54.3% moisture", "700 of 2,000 kg", "Nothing on the ground yet"]
-    weigh_in(site, scraps)
+    site.weigh_in(scraps)
     expect north(user, address) == [
       "Too wet on the ground",
       "54.3% moisture",
       "700 of 2,000 kg",
       "On the ground 400 kg at 80.0%",
     ]
-    weigh_in(site, chips)
+    site.weigh_in(chips)
     expect north(user, address) == ["In balance", "54.3% moisture", "700 of 2,000 kg"]
   })
 }
@@ -83,7 +77,7 @@ test "everyone gets the second reading, for as long as a load is on its way"
 test "a marked pile takes just the loads that it did before" with scenarios, test_tabs {
   play(() => {
     site = Yard()
-    weigh_in(site, accept_pair(site).1)
+    site.weigh_in(accept_pair(site).1)
     (mark, reading) = ("Too dry on the ground", "On the ground 300 kg at 20.0%")
     expect north(site.ann) == [mark, "54.3% moisture", "700 of 2,000 kg", reading]
     expect site.accepted(201, site.scraps) fails e and e.message.contains("too wet")
@@ -99,11 +93,11 @@ test "the ground may be at the end of the range, and a kilogram more is marked"
     (wet, dry) = (offered(site.ann, 400, site.scraps), offered(site.bo, 200, site.chips))
     site.manager.send(Server.decisions.accept_pair(site.booked(wet), site.booked(dry), site.north))
     _ = site.accepted(100, site.grounds)
-    for id in [wet, dry] { weigh_in(site, id) }
+    for id in [wet, dry] { site.weigh_in(id) }
     expect north(site.ann)
       == ["In balance", "59.3% moisture", "700 of 2,000 kg", "On the ground 600 kg at 60.0%"]
 
-    weigh_in(site, wet, kg: 401)
+    site.weigh_in(wet, kg: 401)
     expect north(site.ann) == [
       "Too wet on the ground",
       "59.3% moisture",
@@ -118,7 +112,7 @@ test "a pile shows both its flag and its mark, until nothing is on its way"
   play(() => {
     site = Yard()
     (scraps, chips) = accept_pair(site)
-    weigh_in(site, scraps, kg: 700)
+    site.weigh_in(scraps, kg: 700)
     expect north(site.ann) == [
       "Flagged: too wet",
       "Too wet on the ground",
@@ -141,7 +135,7 @@ test "a pile shows both its flag and its mark, until nothing is on its way"
 test "a flagged pile isn't marked if what's on the ground is in range" with scenarios, test_tabs {
   play(() => {
     site = Yard()
-    weigh_in(site, site.accepted(400, site.grounds))
+    site.weigh_in(site.accepted(400, site.grounds))
     site.bo.send(Server.loads.cancel(site.booked(accept_pair(site).1)))
     expect north(site.ann)
       == ["Flagged: too wet", "67.5% moisture", "800 of 2,000 kg", "On the ground 400 kg at 55.0%"]
@@ -154,7 +148,7 @@ test "the mark takes the place of Full" with scenarios, test_tabs {
     (scraps, _) = accept_pair(site)
     _ = site.accepted(1_300, site.grounds)
     expect site.ann.open_tab("/").texts(css(".pile .badge")) == ["Full"]
-    weigh_in(site, scraps)
+    site.weigh_in(scraps)
     expect site.ann.open_tab("/").texts(css(".pile .badge")) == ["Too wet on the ground"]
   })
 }
@@ -167,7 +161,7 @@ test "the yard warns everyone of a marked pile, and tells only a manager whom to
     (office, cab) = (site.manager.open_tab("/"), site.ann.open_tab("/"))
     for tab in [office, cab] { expect tab.count(css(".alert")) == 0 }
 
-    weigh_in(site, scraps)
+    site.weigh_in(scraps)
     wait(5s)
     warning = "North is too wet on the ground, at 80.0%."
     expect office.texts(css(".alert p, .alert .load > *")) == [
@@ -178,7 +172,7 @@ test "the yard warns everyone of a marked pile, and tells only a manager whom to
     expect cab.texts(css(".alert")) == [warning]
     expect not cab.screen().contains("bo ·") and not cab.screen().contains("Mar 25")
 
-    weigh_in(site, chips)
+    site.weigh_in(chips)
     wait(5s)
     for tab in [office, cab] { expect tab.count(css(".alert")) == 0 }
   })
@@ -188,14 +182,14 @@ test "each warning lists just the loads on their way to its own pile, soonest fi
     with scenarios, test_tabs {
   play(() => {
     site = Yard()
-    weigh_in(site, accept_pair(site).0)
+    site.weigh_in(accept_pair(site).0)
     for (kg, day) in [(10, 30), (20, 9), (30, 1)] { _ = site.accepted(kg, site.grounds, day) }
     _ = offered(site.bo, 40, site.grounds)
 
     south = new_pile(site.manager, "South", 500)
     (wet, dry) = (offered(site.ann, 80, site.scraps), offered(site.bo, 60, site.chips))
     site.manager.send(Server.decisions.accept_pair(site.booked(wet), site.booked(dry), south))
-    weigh_in(site, dry)
+    site.weigh_in(dry)
 
     expect site.manager.open_tab("/").texts(css(".alert strong")) == [
       "North is too wet on the ground, at 80.0%.",
@@ -236,7 +230,7 @@ test "a correction's preview replaces the load's old figures on the ground"
     with scenarios, test_tabs {
   play(() => {
     site = Yard()
-    for kg in [100, 300] { weigh_in(site, site.accepted(kg, site.grounds)) }
+    for kg in [100, 300] { site.weigh_in(site.accepted(kg, site.grounds)) }
     _ = site.accepted(400, site.grounds)
     tab = site.manager.open_tab("/book")
     tab.click("Correct 100 kg Grounds")
@@ -261,7 +255,7 @@ test "putting back and canceling warn of the mark, if another load is still on i
     site = Yard()
     (wet, dry) = (offered(site.ann, 400, site.scraps), offered(site.ann, 300, site.chips))
     site.manager.send(Server.decisions.accept_pair(site.booked(wet), site.booked(dry), site.north))
-    weigh_in(site, wet)
+    site.weigh_in(wet)
     _ = site.accepted(100, site.grounds)
     (tab, verb, yes, no) = if is_manager {
       (site.manager.open_tab("/gate"), "Put back", "Put it back", "Cancel")
@@ -288,7 +282,7 @@ test "a pile's settings warn of the mark that the typed range would leave"
     with scenarios, test_tabs {
   play(() => {
     site = Yard()
-    weigh_in(site, accept_pair(site).0)
+    site.weigh_in(accept_pair(site).0)
     tab = site.manager.open_tab("/piles/{site.north}")
     tab.click("Settings")
     mark = "With this range, the pile will be too wet on the ground, at 80.0%."

@@ -119,12 +119,6 @@ fn accept_pair(site: Yard) -> (Text, Text) {
   (wet, dry)
 }
 
-fn weigh_in(site: Yard, id: Str, kg: Int? = none) {
-  load = site.booked(id)
-  offered = load.value.portion
-  site.manager.send(Server.gate.weigh_in(load, Portion { ..offered, kg: kg else offered.kg }))
-}
-
 // The yard and North's page, which someone keeps open.
 data Screens { yard: BrowserTab, north: BrowserTab }
 
@@ -154,7 +148,7 @@ test "a manager and the hauler of the chips read their day, until they have come
     (office, cab) = (Screens(site, site.manager), Screens(site, site.bo))
     for screens in [office, cab] { expect screens.sentence() is none }
 
-    weigh_in(site, wet)
+    site.weigh_in(wet)
     sentence = "It should be back in range on Thu, Mar 4."
     for screens in [office, cab] { expect screens.sentence() == sentence }
     warning = "North is too wet on the ground, at 80.0%. {sentence}"
@@ -162,7 +156,7 @@ test "a manager and the hauler of the chips read their day, until they have come
       == ["{warning} On the way to it:", "300 kg Chips"]
     expect cab.yard.texts(css(".alert")) == [warning]
 
-    weigh_in(site, dry)
+    site.weigh_in(dry)
     for screens in [office, cab] { expect screens.sentence() is none }
   })
 }
@@ -172,7 +166,7 @@ test "a hauler isn't told the day of someone else's chips, even once it has come
   days = each(0, 3, 4)
   play(() => {
     site = Yard()
-    weigh_in(site, accept_pair(site).0)
+    site.weigh_in(accept_pair(site).0)
     wait(24h * days)
     cab = Screens(site, site.ann)
     expect cab.sentence() is none
@@ -185,7 +179,7 @@ test "a hauler reads their own load's day, unless someone else's load could move
   anns_day = each(2, 4, 9)
   play(() => {
     site = Yard()
-    weigh_in(site, accept_pair(site).0)
+    site.weigh_in(accept_pair(site).0)
     (bos, anns) = (Screens(site, site.bo), Screens(site, site.ann))
     sentence = "It should be back in range on Thu, Mar 4."
 
@@ -210,9 +204,9 @@ test "loads count by their days, and a heap at the very end of its range is back
     for (kg, day) in [(100, 5), (200, 2), (100, 3)] { _ = offered(site.bo, kg, site.chips, day) }
     site.manager.send(accepting_group(site.waiting(), site.north))
     office = Screens(site, site.manager)
-    weigh_in(site, wet)
+    site.weigh_in(wet)
     expect office.sentence() == "It should be back in range on Wed, Mar 3."
-    weigh_in(site, wet, kg: 601)
+    site.weigh_in(wet, kg: 601)
     expect office.sentence() == "It should be back in range on Fri, Mar 5."
   })
 }
@@ -229,7 +223,7 @@ test "the heap has to stay in range, and is judged only at the end of each day"
     _ = offered(site.bo, 300, site.chips, day: last_day)
     if are_chips_first { _ = offered(site.ann, 400, site.scraps, day: 3) }
     site.manager.send(accepting_group(site.waiting(), site.north))
-    weigh_in(site, first)
+    site.weigh_in(first)
     expect Screens(site, site.manager).sentence() == "It should be back in range on {expected}."
 
     // From "Tue, Mar 2", Bo could work out that Ann's scraps come with his second load.
@@ -242,7 +236,7 @@ test "everyone is told if the loads on their way aren't enough" with scenarios, 
     site = Yard()
     (wet, dry) = accept_pair(site)
     (office, cab) = (Screens(site, site.manager), Screens(site, site.ann))
-    weigh_in(site, wet, kg: 700)
+    site.weigh_in(wet, kg: 700)
     for screens in [office, cab] { expect screens.sentence() == wont }
 
     further = offered(site.bo, 100, site.chips, day: 5)
@@ -263,7 +257,7 @@ test "only the pile's own loads count, at the figures that they were accepted at
     with scenarios, test_tabs {
   play(() => {
     site = Yard()
-    weigh_in(site, accept_pair(site).1)
+    site.weigh_in(accept_pair(site).1)
     office = Screens(site, site.manager)
     today = "It should be back in range today."
     expect office.sentence() == today
@@ -295,7 +289,7 @@ test "an overdue load keeps its day, on screens that are open at midnight"
   )
   play(() => {
     site = Yard()
-    weigh_in(site, accept_pair(site).0)
+    site.weigh_in(accept_pair(site).0)
     wait(24h * (day - 2) + 14h + 55m)
     office = Screens(site, site.manager)
     expect office.sentence() == before
@@ -307,11 +301,11 @@ test "an overdue load keeps its day, on screens that are open at midnight"
 test "each marked pile has its own sentence, which follows its range" with scenarios, test_tabs {
   play(() => {
     site = Yard()
-    weigh_in(site, accept_pair(site).0)
+    site.weigh_in(accept_pair(site).0)
     south = new_pile(site.manager, "South", 500)
     (wet, dry) = (offered(site.ann, 80, site.scraps, day: 9), offered(site.bo, 60, site.chips))
     site.manager.send(Server.decisions.accept_pair(site.booked(wet), site.booked(dry), south))
-    weigh_in(site, dry)
+    site.weigh_in(dry)
     office = Screens(site, site.manager)
     expect office.yard.texts(css(".alert p")) == [
       "North is too wet on the ground, at 80.0%. It should be back in range on Thu, Mar 4. On the way to it:",

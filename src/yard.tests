@@ -3,10 +3,11 @@ import calls { Edit, ExportCall, Seen }
 import time
 import extra/data_table { Query }
 import server/scenarios { TestClient }
-import ../share/mix { Capacity, Kilograms, Limits, Mix, Percent }
+import ../share/mix { Capacity, Kilograms, Limits, Mix, Percent, Portion }
 import ./account { joined, signed_in }
 import ./book
 import ./decisions
+import ./gate
 import ./loads { Load, Offer }
 import ./materials { Details }
 import ./piles { Settings }
@@ -82,6 +83,23 @@ pub fn Yard.accepted_pair(self) -> (Text, Text) {
   (wet, dry) = (offered(@ann, 400, @scraps), offered(@bo, 300, @chips))
   @manager.send(Server.decisions.accept_pair(seen(@ann, wet), seen(@bo, dry), @north))
   (wet, dry)
+}
+
+// Accepts every waiting load, as a group for North.
+pub fn Yard.accept_all(self) { @manager.send(accepting_group(@waiting(), @north)) }
+
+// Ann's 400 kg of scraps, Bo's 300 kg of chips and Bo's 100 kg of grounds are accepted as a group.
+pub fn Yard.accepted_three(self) -> (Text, Text, Text) {
+  ids = (offered(@ann, 400, @scraps), offered(@bo, 300, @chips), offered(@bo, 100, @grounds))
+  @accept_all()
+  ids
+}
+
+// Weighs in a load or corrects it, at the figures that it has unless `kg` is given.
+pub fn Yard.weigh_in(self, id: Str, kg: Kilograms? = none) {
+  load = @booked(id)
+  portion = load.value.portion
+  @manager.send(Server.gate.weigh_in(load, Portion { ..portion, kg: kg else portion.kg }))
 }
 
 // Ann offers four vans of scraps for March 2.
