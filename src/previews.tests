@@ -1,10 +1,13 @@
 // A question or a preview that's open while its pile changes.
-import test_tabs { css }
+import calls { Edit }
+import test_tabs { BrowserTab, css }
 import server/scenarios { wait }
-import ../share/mix { Mix }
+import ../share/mix { Limits, Mix, Portion }
+import ./gate
 import ./loads
 import ./main { play }
 import ./people { invited }
+import ./piles { Settings }
 import ./yard { offered, seen, Yard }
 
 test "the question before Cancel follows another hauler's cancellation" with scenarios, test_tabs {
@@ -40,5 +43,92 @@ test "the question before Put back follows another manager's weighing" with scen
     expect tab.texts(css("dialog p")) == ["North will be too wet on the ground, at 80.0%."]
     tab.click("Put it back")
     expect site.held().kg == 700 and tab.count(css("dialog")) == 0
+  })
+}
+
+// Every dialog that says what a step would do to a pile. `leaves` is the button of one that takes a
+// load off it.
+table Preview | button: Str               | leaves: Str? {
+  cancel      | "Cancel 100 kg Grounds"   | "Cancel the load"
+  put_back    | "Put back 100 kg Grounds" | "Put it back"
+  weigh_in    | "Weigh in 100 kg Grounds" | none
+  correct     | "Correct 50 kg Grounds"   | none
+  settings    | "Settings"                | none
+}
+
+fn Preview.open(self, site: Yard) -> BrowserTab {
+  tab = match self {
+    :cancel => site.bo.open_tab("/loads")
+    :put_back | :weigh_in => site.manager.open_tab("/gate")
+    :correct => site.manager.open_tab("/book")
+    :settings => site.manager.open_tab("/piles/{site.north}")
+  }
+
+  tab.click(@button)
+  if self is :settings { tab.type("Lowest moisture (%)", "56") }
+  tab
+}
+
+// Every way in which a pile that expects a load can change.
+type PileChange = accepted | canceled | put_back | weighed | corrected | narrowed | renamed
+
+test "whatever happens to a pile, an open preview reads as a fresh one, and a load can still leave"
+    with scenarios, test_tabs {
+  set_time_limit(5m)
+  (preview, change) =
+    (Preview.all[each(0..Preview.all.size)], PileChange.all[each(0..PileChange.all.size)])
+  play(() => {
+    site = Yard()
+    (scraps, chips, _) = site.accepted_three()
+    heap = site.accepted(500, site.grounds)
+    for id in [heap, site.accepted(50, site.grounds)] { site.weigh_in(id) }
+    tab = preview.open(site)
+    before = tab.texts(css("dialog p"))
+
+    north = Settings { name: "North", limits: Limits { capacity: 2_000 } }
+    match change {
+      :accepted => _ = site.accepted(200, site.scraps)
+      :canceled => site.bo.send(Server.loads.cancel(seen(site.bo, chips)))
+      :put_back => site.manager.send(Server.gate.put_back(site.booked(chips)))
+      :weighed => site.weigh_in(scraps)
+      :corrected =>
+        site.manager.send(Server.gate.weigh_in(site.booked(heap), Portion { kg: 500, water: 65 }))
+      :narrowed | :renamed => {
+        edited = if change is :renamed {
+          Settings { ..north, name: "Bay 1" }
+        } else {
+          Settings { ..north, limits: Limits { capacity: 2_000, driest: 57 } }
+        }
+
+        _ = site.manager.send(Server.piles.update(site.north, Edit.of(north, edited)))
+      }
+    }
+
+    wait(5s)
+    expect tab.texts(css("dialog p")) == preview.open(site).texts(css("dialog p"))
+
+    // The settings' preview has a range of its own, and doesn't name the pile.
+    expect tab.texts(css("dialog p")) != before
+      or (preview is :settings and change is :narrowed | :renamed)
+
+    button = preview.leaves else return
+    held = site.held()
+    tab.click(button)
+    expect site.held().kg < held.kg and tab.count(css("dialog")) == 0
+  })
+}
+
+test "a screen that hasn't heard of its pile's new name can still cancel, and put back"
+    with scenarios {
+  play(() => {
+    site = Yard()
+    (scraps, chips) = site.accepted_pair()
+    (wet, dry) = (site.booked(scraps), seen(site.bo, chips))
+    north = Settings { name: "North", limits: Limits { capacity: 2_000 } }
+    renaming = Edit.of(north, Settings { ..north, name: "Bay 1" })
+    _ = site.manager.send(Server.piles.update(site.north, renaming))
+    site.manager.send(Server.gate.put_back(wet))
+    site.bo.send(Server.loads.cancel(dry))
+    expect site.held() == Mix {}
   })
 }
