@@ -26,6 +26,7 @@ The piles:
 - The day named for a marked pile is the earliest from which its heap ends every day in range, if each load comes on its day as it was accepted. Naming it changes nothing about which loads are accepted, or which piles are flagged or marked.
 - A load is delivered to the pile that it was accepted for. To send it to another, a manager puts it back and accepts it again.
 - A pile can't be closed while a load is on its way to it, and what's on a closed pile doesn't change.
+- An open question or preview says what the change would do to the pile as it now stands. A change to the pile doesn't close it, and is no reason to refuse a cancel or a put back, even if it's a new name.
 
 The book:
 - A load is never erased, and what was offered is never rewritten.
@@ -73,6 +74,7 @@ The book:
 - A manager can put an accepted load back in the queue, where it keeps its old place, and can correct a delivered load's figures while its pile is open. Either may flag the pile.
 - A closed pile that's out of range keeps its flag, but gets no warning at the top of the yard.
 - A decision on a load, or to close or reopen a pile, is refused if that has changed since it was shown, even if it has been changed back. If one load of a pair or a group has changed, none is accepted.
+- If a load changes under the question before Put back, that says so in place of its preview. The question before Cancel follows its load, stops the first press after a change, and goes with a notice if the load is weighed in.
 - A correction in the book stays open wherever its row goes. Another manager's change to that load is shown before it can be replaced, and if its pile has been closed, saving is refused.
 - In "Try a mix", a manager can tick up to 30 loads, and a change to any of them unticks them all.
 - A search of the book, with its filter and order, can be up to 500 characters.

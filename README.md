@@ -31,7 +31,7 @@ Of every change to the saved data, whatever code makes it (src/state.stet):
 - Each change to a pile, or to a load on it, adds a line to that pile's history. The line says what was done, by whom and when, names just the loads that moved, and has their true figures and the pile's. A pile's name or limits change only with a line that says so.
 
 Of handling a load (src/loads.stet, src/decisions.stet and src/gate.stet):
-- A decision is refused if one of its loads is no longer as the screen showed it. What counts as a change is only tested.
+- A decision is refused if one of its loads is no longer as the screen showed it. Canceling and putting back overlook a new name for its pile. What else counts as a change is only tested.
 - Otherwise, a hauler can always cancel their own waiting or accepted load.
 - A manager can likewise always accept a load, pair or group that fits, decline a waiting load, put back an accepted one, and record a weight that its open pile has room for.
 - A group is refused unless it has 3 to 30 different loads, all still waiting.
@@ -85,14 +85,14 @@ Of privacy (src/access.stet, src/loads.stet and src/main.stet):
 - That each marked pile, and no other, gets its sentence, from its own loads at their accepted figures, and how that's worded. The day is compared with a plain model that goes through the calendar.
 - That a hauler is told their own load's day when other loads can't move it. It's held back, though it needn't be, if those loads could leave the heap too wet or too dry the day before, but never in range.
 - The book, and how a pile's history is worded and ordered.
-- The page, including that it shows each flag, mark and warning, whom a warning lists, what each preview says, "Wanted together", what "Try a mix" ticks and unticks, and that a form stays open as its list changes. Its tests read back figures that were worked out by hand.
+- The page, including that it shows each flag, mark and warning, whom a warning lists, what each preview says and that it follows the pile, "Wanted together", what "Try a mix" ticks and unticks, and that a form stays open as its list changes. Its tests read back figures that were worked out by hand.
 - Accounts and roles, including that only a manager can invite.
 - Starting on an older release's data, stale screens, late decisions, people acting at once, lost replies, crashes and restarts, random days against a plain model, a site with 3,000 loads, each screen's answers within a second while 1,000 wait for 20 piles or 1,960 are on their way to a marked one, and requests with huge texts.
 
 ## Reading it
 Start with share/mix.stet for the arithmetic, src/state.stet for the data and its rules, and src/access.stet for who may see what. The other files in src/ export what the screens in site/src/ call.
 
-The page uses Stet's look, data_table, dialog, menus, toasts, avatar and icons. Four parts that might fit were left out. A moisture range is two typed fields and not a range_slider, since it has to be exact. The material is a plain select and not a combobox, since a site has only a handful. "Try a mix" has checkboxes and not a MultiSelect, so that what each load would do stays in sight. The gate has sections and not tabs, so that an overdue load is never out of sight.
+The page uses Stet's look, data_table, dialog, menus, toasts, avatar and icons. Four parts that might fit were left out. A moisture range is two typed fields and not a range_slider, since it has to be exact. The material is a plain select and not a combobox, since a site has only a handful. "Try a mix" has checkboxes and not a MultiSelect, so that what each load would do stays in sight. The gate has sections and not tabs, so that an overdue load is never out of sight. The questions before Cancel and Put back are dialogs of their own and not `dialog.confirm`, whose words can't follow the pile.
 
 ## Putting it online
 Stet's pages are experimental, and `stet doc KNOWN.pages` lists their known bugs.

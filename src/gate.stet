@@ -63,12 +63,13 @@ spec fn has_room(db: State, load_id: Str, kg: Int) -> Bool {
 // For a load that didn't come, or was accepted by mistake. This too may unbalance its pile.
 export mutation put_back(staff: Staff, edit db: State, edit tx: Tx, seen: Seen<Load>) {
   claim if (old db).strands_no_load() {
-    succeeds == loads.is_current(old db, User.of_staff(staff), seen.value, [:accepted])
+    succeeds
+      == loads.is_current_but_for_pile_name(old db, User.of_staff(staff), seen.value, [:accepted])
   }
 
   claim if succeeds { db.loads.row(seen.value.id)?.stage == :waiting }
   claim if succeeds { db.loads.differs_only_at(old db.loads, seen.value.id) }
 
-  found = loads.to_decide(db, User.of_staff(staff), seen, [:accepted])
+  found = loads.to_withdraw(db, User.of_staff(staff), seen, [:accepted])
   ledger.withdraw(edit db, edit tx, found, stage: :waiting, event: :put_back)
 }

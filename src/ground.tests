@@ -3,7 +3,6 @@ import test_tabs { css }
 import server/scenarios { TestClient, wait }
 import ../share/mix { Mix, Portion }
 import ./decisions
-import ./gate
 import ./loads
 import ./main { play }
 import ./materials { Details }

@@ -65,6 +65,12 @@ pub fn to_decide(db: State, user: User, seen: Seen<Load>, stages: [Stage]) -> Fo
   found
 }
 
+// The same for a load that's to leave its pile, whose new name is no reason to keep it there.
+pub fn to_withdraw(db: State, user: User, seen: Seen<Load>, stages: [Stage]) -> Found {
+  pile = shown(db, access.load(db, user, seen.value.id)).pile
+  to_decide(db, user, Seen.of(Load { ..seen.value, pile }), stages)
+}
+
 table wrong_stage(stage: Stage) -> Str {
   :waiting   => "That load is waiting, and has no place on a pile."
   :accepted  => "That load has already been accepted."
@@ -155,7 +161,7 @@ export mutation cancel(user: User, edit db: State, edit tx: Tx, seen: Seen<Load>
     fails calls.CallError(refusal) and refusal == calls.not_found("There's no such load.")
   }
 
-  found = to_decide(db, user, seen, [:waiting, :accepted])
+  found = to_withdraw(db, user, seen, [:waiting, :accepted])
   access.check_is_hauler(tx, found)
   ledger.withdraw(edit db, edit tx, found, stage: :canceled, event: :canceled)
 }
@@ -163,7 +169,7 @@ export mutation cancel(user: User, edit db: State, edit tx: Tx, seen: Seen<Load>
 // The load is the user's own, is still to come, and is as their screen shows it.
 spec fn may_cancel(db: State, user: User, seen: Load) -> Bool {
   db.loads.row(seen.id)?.offer.owner == user.id
-    and is_current(db, user, seen, [:waiting, :accepted])
+    and is_current_but_for_pile_name(db, user, seen, [:waiting, :accepted])
 }
 
 // The saved load is at one of these stages, and a fresh screen would show it to the user as `seen`.
@@ -172,4 +178,15 @@ pub spec fn is_current(db: State, user: User, seen: Load, stages: [Stage]) -> Bo
   found = access.read_load(user, seen.id, stored) else return false
   current = shown(db, found) catch _ { return false }
   stages.has(stored.stage) and current == seen
+}
+
+pub spec fn is_current_but_for_pile_name(
+  db: State,
+  user: User,
+  seen: Load,
+  stages: [Stage],
+) -> Bool {
+  place = db.loads.row(seen.id)?.placement
+  pile: Text = if place is some(it) { db.piles.row(it.pile_id)?.name else "" } else { "" }
+  is_current(db, user, Load { ..seen, pile }, stages)
 }

@@ -3,6 +3,7 @@ import calls { Edit }
 import test_tabs { BrowserTab, css }
 import server/scenarios { wait }
 import ../share/mix { Limits, Mix, Portion }
+import ./decisions
 import ./gate
 import ./loads
 import ./main { play }
@@ -130,5 +131,58 @@ test "a screen that hasn't heard of its pile's new name can still cancel, and pu
     site.manager.send(Server.gate.put_back(wet))
     site.bo.send(Server.loads.cancel(dry))
     expect site.held() == Mix {}
+  })
+}
+
+test "a question at the gate outlasts midnight, but doesn't put back a load that has changed"
+    with scenarios, test_tabs {
+  set_time_limit(2m)
+  is_weighed = each(true, false)
+  play(() => {
+    site = Yard()
+    (scraps, _) = site.accepted_pair()
+    wait(14h + 55m)
+    tab = site.manager.open_tab("/gate")
+    tab.click("Put back 400 kg Scraps")
+    wait(10m)
+    expect tab.texts(css("dialog p")) == ["North will be flagged as too dry, at 20.0%."]
+
+    if is_weighed {
+      site.weigh_in(scraps)
+    } else {
+      site.manager.send(Server.gate.put_back(site.booked(scraps)))
+      site.manager.send(Server.decisions.accept(site.booked(scraps), site.north))
+    }
+
+    wait(5s)
+    expect tab.texts(css("dialog p"))
+      == ["This load has changed since you chose it, so look at it again first."]
+    tab.click("Put it back")
+    expect site.held().kg == 700
+    expect tab.screen().contains(if is_weighed { "already been delivered" } else { "has changed" })
+  })
+}
+
+test "the question before Cancel gains a preview if its load is accepted, and goes once it has come"
+    with scenarios, test_tabs {
+  play(() => {
+    site = Yard()
+    _ = site.accepted(500, site.grounds)
+    id = offered(site.bo, 100, site.scraps)
+    tab = site.bo.open_tab("/loads")
+    tab.click("Cancel 100 kg Scraps")
+    expect tab.texts(css("dialog p")) == []
+
+    site.manager.send(Server.decisions.accept(site.booked(id), site.north))
+    wait(5s)
+    expect tab.texts(css("dialog p")) == ["North will be in balance, at 55.0%."]
+    tab.click("Cancel the load")
+    expect site.held().kg == 600 and tab.screen().contains("has changed")
+
+    tab.click("Cancel 100 kg Scraps")
+    site.weigh_in(id)
+    wait(2s)
+    expect tab.count(css("dialog")) == 0
+    expect tab.is_visible("That load changed before you could answer, and is no longer to come.")
   })
 }

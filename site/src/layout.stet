@@ -2,7 +2,6 @@
 import avatar { Avatar }
 import icons { Icon }
 import router
-import widgets/dialog
 import widgets/menus
 import widgets/toasts
 import ../../src/account
@@ -16,7 +15,6 @@ pub view Layout(children: view()) {
 
   // An invisible screen keeps its typing and its scroll position.
   <div class.signed-out={Server.session_ended}>children()</div>
-  <dialog.ConfirmDialog/>
   <toasts.ToastList/>
 
   // The last title wins, and the screen's may be private.

@@ -1,13 +1,14 @@
 // Where a hauler offers loads, and follows those that are still to come.
 import calls
 import icons { Icon }
-import widgets/dialog
+import widgets/toasts
 import ../../src/loads { Load }
 import ../../src/materials
 import ../../src/outlook { Outlook }
 import ../../src/piles { Pile }
 import ./layout { Shell }
-import ./load_text { effect_of_leaving, LoadText, StageBadge, title }
+import ./leaving { CancelQuestion, without_pile_name }
+import ./load_text { LoadText, StageBadge, title }
 import ./offer_form { OfferForm }
 import ./outlook_views { sentence }
 
@@ -17,6 +18,15 @@ view MyLoadsScreen(material: Text = "") at "/loads" in Shell {
   live outlooks = await Server.outlook.of_waiting()
   live all_piles = await Server.piles.list()
   live taken = @materials.filter(it => it.details.is_taken)
+  var asked_id: Text? = none  // the load whose question is open
+
+  // A question goes with its row, which could be taken to mean that the load was canceled.
+  task tell_if_gone {
+    run while @asked_id is some(id) and not @coming.any(it => it.id == id)
+
+    toasts.show("That load changed before you could answer, and is no longer to come.")
+    @asked_id = none
+  }
 
   <title>"My loads"</title>
   <header>
@@ -45,6 +55,7 @@ view MyLoadsScreen(material: Text = "") at "/loads" in Shell {
             load={load}
             pile={@all_piles.first_where(it => it.id == load.pile_id)}
             chances={@outlooks.get(load.id)}
+            asked_id={edit @asked_id}
           />
         }
       </ul>
@@ -52,20 +63,14 @@ view MyLoadsScreen(material: Text = "") at "/loads" in Shell {
   </div>
 }
 
-view MyLoadRow(load: Load, pile: Pile?, chances: Outlook?) {
-  live decision = calls.deciding_on(load)
+view MyLoadRow(load: Load, pile: Pile?, chances: Outlook?, edit asked_id: Text?) {
+  live decision = calls.deciding_on(without_pile_name(load))
 
   action cancel() {
     skip if running
 
-    is_sure = await dialog.confirm(
-      "Cancel {title(load)}?",
-      detail: pile.map(it => effect_of_leaving(load, it)) else "",
-      accept: "Cancel the load",
-      decline: "Keep it",
-      is_destructive: true,
-    )
-    if is_sure { await Server.loads.cancel(@decision.seen) }
+    @asked_id = none
+    await Server.loads.cancel(@decision.seen)
   }
 
   <li>
@@ -73,11 +78,18 @@ view MyLoadRow(load: Load, pile: Pile?, chances: Outlook?) {
     <div class="row actions">
       <StageBadge load={load}/>
       if load.stage is :waiting | :accepted {
-        <button class="ghost small" aria-label="Cancel {title(load)}" on.click={cancel()}>
+        <button
+          class="ghost small"
+          aria-label="Cancel {title(load)}"
+          on.click={@asked_id = load.id}
+        >
           "Cancel"
         </button>
       }
     </div>
     if chances is some(known) { <small class="hint">{sentence(known)}</small> }
+    if @asked_id == load.id {
+      <CancelQuestion load={load} pile={pile} on.confirm={cancel()} on.close={@asked_id = none}/>
+    }
   </li>
 }
