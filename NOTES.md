@@ -30,7 +30,7 @@ The piles:
 
 The book:
 - A load is never erased, and what was offered is never rewritten.
-- A canceled or declined load stays that way, and a delivered load stays delivered.
+- A canceled or declined load stays that way. A delivered load stays delivered unless a manager puts it back, while its pile is open.
 - Materials and piles are never removed.
 - A pile's history is only ever added to. It gains a line, with the true figures, whenever the pile or a load on it changes.
 
@@ -71,11 +71,13 @@ The book:
 - A load that fits neither alone nor with one partner, but is in a suggestion, is told of the oldest such pile and how many other loads it would go with, and isn't "Waiting for a partner". The offer form judges a typed load as the last in the queue.
 - An empty, open pile shows "Wanted together": the unpaused materials that are wetter than its range, and those that are drier, if there are both.
 - Haulers can learn the material and weight of other people's waiting loads, so that they can offer a partner. The yard asks for partners for the eight stuck loads that have waited longest, and names the three lightest materials for each.
-- A manager can put an accepted load back in the queue, where it keeps its old place, and can correct a delivered load's figures while its pile is open. Either may flag the pile.
+- A manager can put an accepted load back in the queue from the gate. While its pile is open, they can put back a delivered one from the book, or correct its figures. Any of those may flag the pile.
+- A load that's put back leaves its pile and the ground, and waits in its old place, at its offered weight and its material's present water content. Its hauler can then cancel it. The history's line has the figures that it left with.
 - A closed pile that's out of range keeps its flag, but gets no warning at the top of the yard.
 - A decision on a load, or to close or reopen a pile, is refused if that has changed since it was shown, even if it has been changed back. If one load of a pair or a group has changed, none is accepted.
 - If a load changes under the question before Put back, that says so in place of its preview. The question before Cancel follows its load, stops the first press after a change, and goes with a notice if the load is weighed in.
-- A correction in the book stays open wherever its row goes. Another manager's change to that load is shown before it can be replaced, and if its pile has been closed, saving is refused.
+- A correction in the book stays open wherever its row goes. Another manager's change to that load is shown before it can be replaced, and if it has been put back, a notice takes the form's place.
+- If a pile is closed under a correction, or under the question before Put back, the preview says so, and going on is refused.
 - In "Try a mix", a manager can tick up to 30 loads, and a change to any of them unticks them all.
 - A search of the book, with its filter and order, can be up to 500 characters.
 - With 1,000 loads waiting and 20 piles, each screen gets its answers within a second.
