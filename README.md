@@ -27,13 +27,13 @@ Of every change to the saved data, whatever code makes it (src/state.stet):
 - A pile's weight and water are the sums of its accepted and delivered loads', and don't change while it's closed.
 - No load is ever on its way to a closed pile.
 - Haulers offer and cancel only their own loads. Only a manager makes any other change to a load, a material, a pile's settings or someone else's name.
-- No material or pile is removed. No offer or line of history is erased or rewritten, and a canceled, declined or delivered load stays that way.
+- No material or pile is removed. No offer or line of history is erased or rewritten, and a canceled or declined load stays that way. A delivered load stays delivered, or is put back to wait.
 - Each change to a pile, or to a load on it, adds a line to that pile's history. The line says what was done, by whom and when, names just the loads that moved, and has their true figures and the pile's. A pile's name or limits change only with a line that says so.
 
 Of handling a load (src/loads.stet, src/decisions.stet and src/gate.stet):
 - A decision is refused if one of its loads is no longer as the screen showed it. Canceling and putting back overlook a new name for its pile. What else counts as a change is only tested.
 - Otherwise, a hauler can always cancel their own waiting or accepted load.
-- A manager can likewise always accept a load, pair or group that fits, decline a waiting load, put back an accepted one, and record a weight that its open pile has room for.
+- A manager can likewise always accept a load, pair or group that fits, decline a waiting load, put back an accepted one, put back a delivered one just if its pile is open, and record a weight that its open pile has room for.
 - A group is refused unless it has 3 to 30 different loads, all still waiting.
 - Each step saves what was asked for: the offer, the chosen pile, both halves of a pair, every load of a group, the reason or the scale's figures. It leaves every other load alone.
 

@@ -66,6 +66,7 @@ type Fate =
   | chased
   | escorted
   | delivered
+  | put_back
   | declined
   | canceled
 
@@ -106,6 +107,7 @@ test "a hauler can't tell whose another load is, its day, its note or why it was
     for outsider in [site.bo, anonymous()] {
       _ = outsider.post_call(Server.loads.cancel(Seen.of(guess)))
       _ = outsider.post_call(Server.gate.one(guess.id))
+      _ = outsider.post_call(Server.decisions.accept_pair(Seen.of(guess), bos, site.north))
       _ = outsider.post_call(accepting_group([guess, bos.value, guess], site.north))
       _ = outsider.post_call(Server.piles.update(site.north, Edit.of(north, north)))
     }
@@ -129,7 +131,7 @@ fn play_out(
   reason: Str,
 ) -> Reply {
   id = hauler.send(Server.loads.offer(offer))
-  if fate is :accepted | :delivered | :canceled {
+  if fate is :accepted | :delivered | :put_back | :canceled {
     site.manager.send(Server.decisions.accept(seen(hauler, id), site.north))
   }
 
@@ -147,6 +149,10 @@ fn play_out(
       site.manager.send(Server.gate.weigh_in(site.booked(partner.value.id), partner.value.portion))
     }
     :delivered => site.manager.send(Server.gate.weigh_in(hidden, Portion { kg: 400, water: 80 }))
+    :put_back => {
+      site.weigh_in(id)
+      site.manager.send(Server.gate.put_back(site.booked(id)))
+    }
     :declined => site.manager.send(Server.decisions.decline(hidden, reason))
     :canceled => hauler.send(Server.loads.cancel(hidden))
   }

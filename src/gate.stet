@@ -15,7 +15,7 @@ export query expected(staff: Staff, db: State) -> List<Load> {
   accepted.map(found => loads.shown(db, found)).sorted_by(load => load.day)
 }
 
-// Lets a correction follow its load, whichever page of the book that's on.
+// Lets a dialog follow its load, whichever page of the book that's on.
 export query one(staff: Staff, db: State, id: Text) -> Load {
   loads.shown(db, access.load(db, User.of_staff(staff), id))
 }
@@ -60,16 +60,25 @@ spec fn has_room(db: State, load_id: Str, kg: Int) -> Bool {
   pile.is_open and pile.held.kg - place.portion.kg + kg <= pile.limits.capacity
 }
 
-// For a load that didn't come, or was accepted by mistake. This too may unbalance its pile.
+// For a load that didn't come, or was accepted or weighed in by mistake. This too may unbalance its
+// pile.
 export mutation put_back(staff: Staff, edit db: State, edit tx: Tx, seen: Seen<Load>) {
+  spec user = User.of_staff(staff)
   claim if (old db).strands_no_load() {
     succeeds
-      == loads.is_current_but_for_pile_name(old db, User.of_staff(staff), seen.value, [:accepted])
+      == (loads.is_current_but_for_pile_name(old db, user, seen.value, [:accepted])
+        or (loads.is_current_but_for_pile_name(old db, user, seen.value, [:delivered])
+          and is_on_open_pile(old db, seen.value.id)))
   }
 
   claim if succeeds { db.loads.row(seen.value.id)?.stage == :waiting }
   claim if succeeds { db.loads.differs_only_at(old db.loads, seen.value.id) }
 
-  found = loads.to_withdraw(db, User.of_staff(staff), seen, [:accepted])
+  found = loads.to_withdraw(db, User.of_staff(staff), seen, [:accepted, :delivered])
   ledger.withdraw(edit db, edit tx, found, stage: :waiting, event: :put_back)
+}
+
+spec fn is_on_open_pile(db: State, load_id: Str) -> Bool {
+  place = db.loads.row(load_id)?.placement else return false
+  db.piles.row(place.pile_id)?.is_open == true
 }

@@ -1,8 +1,10 @@
+import tasks
 import test_tabs { css }
 import server/scenarios { wait }
 import ../share/mix { Mix }
 import ./decisions
 import ./main { play }
+import ./people { invited }
 import ./yard { offered, seen, Yard }
 
 test "the gate sorts loads into overdue, today and later, with each group's weight"
@@ -87,7 +89,7 @@ test "an acceptance that arrives late doesn't undo putting the load back" with s
   })
 }
 
-test "only a manager works the gate, and a delivered load stays delivered" with scenarios {
+test "only a manager works the gate, and a delivered load can't be canceled" with scenarios {
   play(() => {
     site = Yard()
     load = seen(site.ann, site.accepted(100, site.grounds))
@@ -100,8 +102,53 @@ test "only a manager works the gate, and a delivered load stays delivered" with 
     site.manager.send(weighing)
     too_late = "That load has already been delivered."
     expect site.ann.send(Server.loads.cancel(load)) fails e and e.message == too_late
-    expect site.manager.send(Server.gate.put_back(load)) fails e and e.message == too_late
+    expect site.manager.send(Server.gate.put_back(load)) fails e and e.code == "changed_elsewhere"
     expect site.manager.send(weighing) fails e and e.code == "changed_elsewhere"
     site.set_open(false)
+  })
+}
+
+test "a delivered load is put back only by a manager, as it was shown, and while its pile is open"
+    with scenarios {
+  play(() => {
+    site = Yard()
+    (scraps, chips, grounds) = site.accepted_three()
+    for id in [scraps, grounds] { site.weigh_in(id) }
+    as_shown = Server.gate.put_back(site.booked(grounds))
+    expect site.bo.send(as_shown) fails e and e.kind is :forbidden
+    site.weigh_in(grounds, kg: 110)
+    expect site.manager.send(as_shown) fails e and e.code == "changed_elsewhere"
+
+    site.weigh_in(chips)
+    site.set_open(false)
+    putting_back = Server.gate.put_back(site.booked(grounds))
+    expect site.manager.send(putting_back) fails e and e.message == "North has been closed."
+    expect site.held().kg == 810 and site.ground().kg == 810
+
+    site.set_open(true)
+    site.manager.send(putting_back)
+    expect site.held() == Mix { kg: 700, water: 38_000 } and site.ground() == site.held()
+    expect site.waiting().map(it => it.portion) == [Portion { kg: 100, water: 55 }]
+  })
+}
+
+test "if a delivered load is put back twice and corrected, all at once, only one of those happens"
+    with scenarios {
+  play(() => {
+    (site, (meg, _)) = (Yard(), invited("meg", :manager))
+    (scraps, chips) = site.accepted_pair()
+    for id in [scraps, chips] { site.weigh_in(id) }
+    load = site.booked(chips)
+    simulate(only: [], () => {
+      replies = tasks.map_index(3, i => match i {
+        0 => meg.post_call(Server.gate.weigh_in(load, Portion { kg: 320, water: 20 }))
+        1 => meg.post_call(Server.gate.put_back(load))
+        else => site.manager.post_call(Server.gate.put_back(load))
+      })
+
+      expect replies.count(reply => reply.status() == 200) == 1
+      expect site.held().kg == if replies[0].status() == 200 { 720 } else { 400 }
+      expect site.ground() == site.held()
+    })
   })
 }

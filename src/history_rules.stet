@@ -59,6 +59,7 @@ table load_event(earlier: Stage?, later: Stage?) -> Event? {
   some(:accepted)  | some(:delivered) => :weighed
   some(:delivered) | some(:delivered) => :corrected
   some(:accepted)  | some(:waiting)   => :put_back
+  some(:delivered) | some(:waiting)   => :put_back
   some(:accepted)  | some(:canceled)  => :canceled
   _                | _                => none
 }

@@ -13,7 +13,14 @@ import ./main { play }
 import ./recovery { Coming, day_by_day, Forecast }
 import ./yard { accepting_group, march, offered, Yard }
 
-data Plain { id: Text, kg: Int, water: Int, day: Int, stage: Stage = :waiting }
+data Plain {
+  id: Text,
+  as_offered: (Int, Int),
+  kg: Int,
+  water: Int,
+  day: Int,
+  stage: Stage = :waiting,
+}
 
 type Step = accept | accept_pair | accept_group | cancel | put_back | weigh_in
 
@@ -41,7 +48,10 @@ fn predict(before: [Plain], step: Step, picked: [Int], weighed: Portion) -> List
       }
     }
     (:cancel, :waiting | :accepted) => after[one].stage = :canceled
-    (:put_back, :accepted) => after[one].stage = :waiting
+    (:put_back, :accepted | :delivered) => {
+      (kg, water) = before[one].as_offered
+      after[one] = Plain { ..before[one], kg, water, stage: :waiting }
+    }
     (:weigh_in, :accepted | :delivered) => {
       after[one] = Plain { ..before[one], kg: weighed.kg, water: weighed.water, stage: :delivered }
     }
@@ -75,7 +85,8 @@ fn play_days(site: Yard, seed: Int, steps: [Step], check: fn([Plain])) {
   for (material, water) in [(site.scraps, 80), (site.chips, 20), (site.grounds, 55)] {
     for day in [5, 2, 9, 2, 1, 7, 3] {
       kg = 100 * (1 + dice.below(6))
-      model.push(Plain { id: offered(site.ann, kg, material, day), kg, water, day })
+      id = offered(site.ann, kg, material, day)
+      model.push(Plain { id, as_offered: (kg, water), kg, water, day })
     }
   }
 

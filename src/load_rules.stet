@@ -8,11 +8,11 @@ fn is_haulers_own(was: Load?, now: Load?, user_id: Str) -> Bool {
 }
 
 table may_follow(earlier: Stage?, later: Stage?) -> Bool {
-  none             | some(:waiting)   => true
+  none             | some(:waiting)                     => true
   some(:waiting)   | some(:accepted) or some(:declined) or some(:canceled) => true
   some(:accepted)  | some(:delivered) or some(:waiting) or some(:canceled) => true
-  some(:delivered) | some(:delivered) => true
-  _                | _                => false
+  some(:delivered) | some(:delivered) or some(:waiting) => true
+  _                | _                                  => false
 }
 
 // This spells the brief's rule out again, so that a slip in share/mix.stet can't get past it.

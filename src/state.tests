@@ -210,6 +210,35 @@ test "what's on a closed pile doesn't change" {
   expect broken("meg", manager, before, db => force(edit db, :delivered, kg: 90)).contains("closed")
 }
 
+// Takes Ann's load off North, with none of the mutations' checks.
+fn take_off(edit db: State, stage: Stage, event: Event) {
+  db.loads.put("load", Load { ..offered_by("ann"), stage })
+  _ = db.piles.update("north", pile => { pile.held = Mix {} })
+  note(edit db, event, [Moved { load_id: "load", portion: Portion { kg: 100, water: 55 } }])
+}
+
+test "a delivered load leaves its pile only by being put back, by a manager, while that's open" {
+  var before = sample()
+  force(edit before, :delivered)
+  expect broken("meg", manager, before, db => take_off(edit db, :waiting, :put_back)) == ""
+  expect broken("ann", 0, before, db => take_off(edit db, :waiting, :put_back)).contains("decides")
+  expect broken("ann", 0, before, db => take_off(edit db, :canceled, :canceled))
+    .contains("in order")
+  expect broken("meg", manager, before, db => take_off(edit db, :declined, :put_back))
+    .contains("in order")
+  expect broken("meg", manager, before, db => force(edit db)).contains("in order")
+  close_north(edit before)
+  expect broken("meg", manager, before, db => take_off(edit db, :waiting, :put_back))
+    .contains("closed")
+}
+
+test "a canceled or declined load can't be put back" {
+  var before = sample()
+  before.loads.put("load", Load { ..offered_by("ann"), stage: each(:canceled, :declined) })
+  expect broken("meg", manager, before, db => db.loads.put("load", offered_by("ann")))
+    .contains("in order")
+}
+
 test "a pile's history is only added to" {
   var before = sample()
   note(edit before, :opened)

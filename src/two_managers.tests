@@ -217,6 +217,7 @@ type Decision =
   | weigh_in
   | put_back
   | correct
+  | put_back_delivered
   | close
   | reopen
 
@@ -227,8 +228,11 @@ test "a decision that arrives late is refused, even if things are back as they w
     site = Yard()
     (id, other) = (offered(site.ann, 400, site.grounds), offered(site.bo, 50, site.grounds))
     as_offered = Portion { kg: 400, water: 55 }
-    if decision is :weigh_in | :put_back | :correct { Upset.accepted.befall(site, id) }
-    if decision is :correct {
+    if decision is :weigh_in | :put_back | :correct | :put_back_delivered {
+      Upset.accepted.befall(site, id)
+    }
+
+    if decision is :correct | :put_back_delivered {
       site.manager.send(Server.gate.weigh_in(site.booked(id), as_offered))
     }
 
@@ -245,7 +249,7 @@ test "a decision that arrives late is refused, even if things are back as they w
       :decline => Server.decisions.decline(load, "")
       :cancel => Server.loads.cancel(load)
       :weigh_in | :correct => Server.gate.weigh_in(load, Portion { kg: 410, water: 55 })
-      :put_back => Server.gate.put_back(load)
+      :put_back | :put_back_delivered => Server.gate.put_back(load)
       :close | :reopen => Server.piles.set_open(pile, decision is :reopen)
     }
 
@@ -259,6 +263,11 @@ test "a decision that arrives late is refused, even if things are back as they w
       :correct => {
         site.manager.send(Server.gate.weigh_in(load, Portion { kg: 410, water: 55 }))
         site.manager.send(Server.gate.weigh_in(site.booked(id), as_offered))
+      }
+      :put_back_delivered => {
+        site.manager.send(Server.gate.put_back(load))
+        Upset.accepted.befall(site, id)
+        site.weigh_in(id)
       }
       :close | :reopen => {
         site.set_open(not pile.value.is_open)
