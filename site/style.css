@@ -66,6 +66,9 @@ h1, h2, .tiles a { overflow-wrap: anywhere }
 .load > small:not(.danger) { color: var(--muted-foreground) }
 .load .note { font-style: italic }
 
+/* The book's two buttons go one above the other where its table is tight. */
+.book-actions { --gap: .25rem; padding-block: .25rem }
+
 .pairs { --card-width: 27rem }
 .cards > .pair { align-content: space-between }
 .pair-loads { display: grid; grid-template-columns: 1fr auto 1fr; gap: .375rem .75rem }

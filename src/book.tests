@@ -1,9 +1,11 @@
 import test_tabs { css }
-import server/scenarios { wait }
-import ../share/mix { Portion }
+import server/scenarios { kill, start, wait }
+import ../share/mix { Mix, Portion }
+import ./decisions
 import ./gate
+import ./history
 import ./main { play }
-import ./yard { offered, seen, Yard }
+import ./yard { new_pile, offered, seen, Yard }
 
 // Ann's scraps came in at 420 kg, Bo's chips are on their way, and his grounds are waiting.
 fn part_way() -> Yard {
@@ -27,7 +29,7 @@ test "a manager reads, sorts and searches the book, and corrects a weight"
     tab.type(css("input[type=search]"), "ANN north")
     wait(1s)
     expect tab.texts(css("tbody td"))
-      == ["Scraps", "Mar 2, 2027", "ann", "420 kg", "78%", "Delivered", "North", "Correct"]
+      == ["Scraps", "Mar 2, 2027", "ann", "420 kg", "78%", "Delivered", "North", "Correct Put back"]
     tab.click("Correct 420 kg Scraps")
     tab.type("Weight (kg)", "402")
     tab.click("Record it")
@@ -125,6 +127,7 @@ test "a correction stays open if its pile is closed, and says why it can't be sa
     tab.type("Weight (kg)", "417")
     site.set_open(false)
     wait(5s)
+    expect tab.is_visible("North is closed, so nothing on it can change.")
     tab.click("Record it")
     expect tab.has_text(css("dialog"), "North has been closed.") and site.held().kg == 400
     tab.click("Cancel")
@@ -150,5 +153,117 @@ test "each correction starts from its own load's figures" with scenarios, test_t
     tab.click("Record it")
     tab.click("Correct 310 kg Grounds")
     expect tab.value("Weight (kg)") == "310" and site.ground().kg == 710
+  })
+}
+
+// What the yard says of North.
+fn north(site: Yard) -> List<Text> {
+  site.manager.open_tab("/").texts(css(".pile .badge, .reading p, .reading div > small, .ground"))
+}
+
+test "a load that was weighed in by mistake is put back, and can be accepted again"
+    with scenarios, test_tabs {
+  play(() => {
+    site = Yard()
+    (scraps, chips) =
+      (offered(site.ann, 400, site.scraps, day: 1), offered(site.bo, 300, site.chips, day: 4))
+    site.manager.send(
+      Server.decisions.accept_pair(site.booked(scraps), site.booked(chips), site.north)
+    )
+    _ = offered(site.ann, 50, site.grounds)
+    site.weigh_in(chips, kg: 320)
+    site.weigh_in(scraps)
+    expect north(site) == ["In balance", "53.3% moisture", "720 of 2,000 kg"]
+    earlier = site.manager.send(Server.history.of_pile(site.north))
+
+    tab = site.manager.open_tab("/book")
+    tab.click("Put back 320 kg Chips")
+    expect tab.texts(css("dialog p")) == ["North will be flagged as too wet, at 80.0%."]
+    tab.click("Put it back")
+    expect tab.is_visible("3 loads · 400 kg delivered") and tab.count(css("dialog")) == 0
+    expect north(site) == ["Flagged: too wet", "80.0% moisture", "400 of 2,000 kg"]
+    lines = site.manager.send(Server.history.of_pile(site.north))
+    expect lines[1..] == earlier
+    expect (lines[0].what, lines[0].loads) == ("Put back by Admin", "320 kg Chips at 20% from bo")
+    expect site.bo.open_tab("/loads").texts(css(".load strong, .loads .badge"))
+      == ["300 kg Chips", "Waiting"]
+
+    tab.visit("/queue")
+    expect tab.texts(css(".waiting .load strong")) == ["300 kg Chips", "50 kg Grounds"]
+    tab.click("Accept 300 kg Chips for North")
+    for _ in 0..2 {
+      expect north(site) == [
+        "Too wet on the ground",
+        "54.3% moisture",
+        "700 of 2,000 kg",
+        "On the ground 400 kg at 80.0%",
+      ]
+      expect site.manager.open_tab("/piles/{site.north}").texts(css(".forecast"))
+        == ["It should be back in range on Thu, Mar 4."]
+      kill()
+      start([])
+    }
+  })
+}
+
+test "the question before putting back a delivered load follows the ground, the load and a closing"
+    with scenarios, test_tabs {
+  play(() => {
+    site = Yard()
+    (scraps, chips, grounds) = site.accepted_three()
+    for id in [scraps, grounds] { site.weigh_in(id) }
+    expect not site.bo.open_tab("/book").screen().contains("Put back")
+    tab = site.manager.open_tab("/book")
+    expect not tab.is_visible("Put back 300 kg Chips")
+    tab.click("Put back 100 kg Grounds")
+    expect tab.texts(css("dialog p")) == ["North will be too wet on the ground, at 80.0%."]
+
+    site.weigh_in(grounds, kg: 110)
+    wait(5s)
+    expect tab.has_text(css("dialog"), "This load has changed since you chose it")
+    tab.click("Put it back")
+    expect site.held().kg == 810
+
+    tab.click("Put back 110 kg Grounds")
+    site.weigh_in(chips)
+    site.set_open(false)
+    wait(5s)
+    expect tab.texts(css("dialog p")) == ["North is closed, so nothing on it can change."]
+    tab.click("Put it back")
+    expect tab.is_visible("North has been closed.") and site.held().kg == 810
+    expect not tab.is_visible("Put back 110 kg Grounds")
+
+    site.set_open(true)
+    wait(5s)
+    tab.click("Put back 110 kg Grounds")
+    for _ in 0..25 { _ = offered(site.ann, 10, site.grounds, day: 9) }
+    wait(5s)
+    expect tab.texts(css("dialog p")) == ["North will be in balance, at 54.3%."]
+    tab.click("Put it back")
+    expect north(site) == ["In balance", "54.3% moisture", "700 of 2,000 kg"]
+  })
+}
+
+test "a correction can't weigh in a load that has been put back, and follows it to another pile"
+    with scenarios, test_tabs {
+  play(() => {
+    site = Yard()
+    (id, south) = (site.accepted(400, site.grounds), new_pile(site.manager, "South", 500))
+    site.weigh_in(id)
+    tab = site.manager.open_tab("/book")
+    tab.click("Correct 400 kg Grounds")
+    tab.type("Weight (kg)", "417")
+
+    notice = "That load has been put back, so it has no figures to correct."
+    site.manager.send(Server.gate.put_back(site.booked(id)))
+    wait(5s)
+    expect tab.is_visible(notice) and not tab.is_visible("Record it")
+    site.manager.send(Server.decisions.accept(site.booked(id), south))
+    wait(5s)
+    expect tab.is_visible(notice) and not tab.is_visible("Record it")
+
+    site.weigh_in(id, kg: 390)
+    wait(5s)
+    expect tab.is_visible("South will be in balance, at 55.0%.") and site.held() == Mix {}
   })
 }

@@ -52,6 +52,7 @@ test "the question before Put back follows another manager's weighing" with scen
 table Preview | button: Str               | leaves: Str? {
   cancel      | "Cancel 100 kg Grounds"   | "Cancel the load"
   put_back    | "Put back 100 kg Grounds" | "Put it back"
+  delivered   | "Put back 50 kg Grounds"  | "Put it back"
   weigh_in    | "Weigh in 100 kg Grounds" | none
   correct     | "Correct 50 kg Grounds"   | none
   settings    | "Settings"                | none
@@ -61,7 +62,7 @@ fn Preview.open(self, site: Yard) -> BrowserTab {
   tab = match self {
     :cancel => site.bo.open_tab("/loads")
     :put_back | :weigh_in => site.manager.open_tab("/gate")
-    :correct => site.manager.open_tab("/book")
+    :delivered | :correct => site.manager.open_tab("/book")
     :settings => site.manager.open_tab("/piles/{site.north}")
   }
 
@@ -158,8 +159,7 @@ test "a question at the gate outlasts midnight, but doesn't put back a load that
     expect tab.texts(css("dialog p"))
       == ["This load has changed since you chose it, so look at it again first."]
     tab.click("Put it back")
-    expect site.held().kg == 700
-    expect tab.screen().contains(if is_weighed { "already been delivered" } else { "has changed" })
+    expect site.held().kg == 700 and tab.screen().contains("has changed since you saw it")
   })
 }
 

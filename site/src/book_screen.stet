@@ -3,6 +3,7 @@ import browser
 import icons { Icon }
 import locale
 import extra/data_table { column, DataTable, Query }
+import widgets/dialog { Dialog }
 import ../../share/words
 import ../../src/account
 import ../../src/book
@@ -10,6 +11,7 @@ import ../../src/gate
 import ../../src/loads { Load }
 import ../../src/piles { Pile }
 import ./layout { Shell }
+import ./leaving { PutBackButton, PutBackQuestion }
 import ./load_text { Remarks, StageBadge }
 import ./weighing { WeighButton, WeighingDialog }
 
@@ -49,9 +51,10 @@ view BookScreen(
     on.query: (@search, @filter, @sort, @page, @page_size) = value.parts(),
   )
 
-  // The load that's being corrected, as its row showed it. Its dialog isn't in that row, which
-  // other people's changes can push off the page.
+  // The load that's being corrected or put back, as its row showed it. Its dialog isn't in that
+  // row, which other people's changes can push off the page.
   var corrected: Load? = none
+  var unwanted: Load? = none
 
   action download() {
     skip if running
@@ -72,12 +75,14 @@ view BookScreen(
   </header>
   <DataTable table={@table} label="Loads" empty="No loads have been offered yet.">
     view cell(load, field) {
-      <BookCell load={load} field={field} all_piles={@all_piles} on.correct={@corrected = load}/>
+      <BookCell load={load} field={field} all_piles={@all_piles} on.correct={@corrected = load} on.put_back={@unwanted = load}/>
     }
   </DataTable>
-  if @corrected is some(load)
-      and @all_piles.first_where(it => it.id == load.pile_id) is some(pile) {
-    <Correction key={load.id} clicked={load} pile={pile} on.close={@corrected = none}/>
+  if @corrected is some(load) {
+    <Correction key={load.id} clicked={load} all_piles={@all_piles} on.close={@corrected = none}/>
+  }
+  if @unwanted is some(load) {
+    <PutBackQuestion clicked={load} all_piles={@all_piles} on.close={@unwanted = none}/>
   }
 }
 
@@ -90,11 +95,11 @@ fn columns(is_manager: Bool) -> List<data_table.Column> {
     column("portion.water", "Water", numeric: true),
     column("stage", "Status", filter: true, cell_class: "card-top"),
     column("pile", "Pile"),
-    data_table.actions_column("Actions", width: 100),
+    data_table.actions_column("Actions", width: 168),
   ].filter(it => is_manager or it.field is not "hauler" | "actions")
 }
 
-view BookCell(load: Load, field: Str, all_piles: [Pile], on.correct) {
+view BookCell(load: Load, field: Str, all_piles: [Pile], on.correct, on.put_back) {
   match field {
     "material" => <div class="load"><strong>{load.material}</strong><Remarks load={load}/></div>
     "day" => "{locale.date(load.day)}"
@@ -105,15 +110,27 @@ view BookCell(load: Load, field: Str, all_piles: [Pile], on.correct) {
     "pile" => "{load.pile}"
     else => {
       if load.stage is :delivered and all_piles.any(it => it.id == load.pile_id and it.is_open) {
-        <WeighButton load={load} on.click={on.correct()}/>
+        <div class="row book-actions">
+          <WeighButton load={load} on.click={on.correct()}/>
+          <PutBackButton load={load} on.click={on.put_back()}/>
+        </div>
       }
     }
   }
 }
 
-// This follows the saved load, so that another manager's change to it is shown.
-view Correction(clicked: Load, pile: Pile, on.close) {
+// This follows the saved load, so that another manager's change to it is shown. They may even put it
+// back, and have it delivered to another pile.
+view Correction(clicked: Load, all_piles: [Pile], on.close) {
   live saved = Server.gate.one(clicked.id)
 
-  <WeighingDialog load={@saved else clicked} pile={pile} on.close={on.close()}/>
+  load = @saved else clicked
+  if load.stage is :delivered and all_piles.first_where(it => it.id == load.pile_id) is some(pile) {
+    <WeighingDialog load={load} pile={pile} on.close={on.close()}/>
+  } else {
+    <Dialog aria-label="Correct a load" on.close={on.close()}>
+      <p>"That load has been put back, so it has no figures to correct."</p>
+      <footer><button on.click={on.close()}>"Close"</button></footer>
+    </Dialog>
+  }
 }

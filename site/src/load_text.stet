@@ -8,10 +8,16 @@ import ./calendar
 
 pub fn title(load: Load) -> Text { "{words.weight(load.portion.kg)} {load.material}" }
 
+// The pile as it will be once this load of its own has left.
+fn without(load: Load, pile: Pile) -> Pile {
+  others = if load.stage is :delivered { pile.ground.minus(load.portion) } else { pile.ground }
+  Pile { ..pile, held: pile.held.minus(load.portion), ground: others }
+}
+
 // The pile as it will be once this load of its own is recorded at the scale's figures.
 pub fn after_weighing(load: Load, pile: Pile, weighed: Portion) -> Pile {
-  others = if load.stage is :delivered { pile.ground.minus(load.portion) } else { pile.ground }
-  Pile { ..pile, held: pile.held.minus(load.portion).plus(weighed), ground: others.plus(weighed) }
+  rest = without(load, pile)
+  Pile { ..rest, held: rest.held.plus(weighed), ground: rest.ground.plus(weighed) }
 }
 
 // Words a pile's mark, if it has one, as "too wet on the ground, at 80.0%".
@@ -23,6 +29,7 @@ pub fn mark_text(pile: Pile) -> Text? {
 // Says how a pile will stand, for someone who's about to leave it as `after`.
 pub fn effect(after: Pile) -> Text {
   Pile { name, held, limits, .. } = after
+  if not after.is_open { return "{name} is closed, so nothing on it can change." }
   if held.kg <= 0 { return "{name} will be empty." }
   moisture = words.moisture(held, limits)
   match (held.problem(limits), mark_text(after)) {
@@ -35,10 +42,7 @@ pub fn effect(after: Pile) -> Text {
   }
 }
 
-// Only a load that hasn't come can leave, so the ground stays as it is.
-pub fn effect_of_leaving(load: Load, pile: Pile) -> Text {
-  effect(Pile { ..pile, held: pile.held.minus(load.portion) })
-}
+pub fn effect_of_leaving(load: Load, pile: Pile) -> Text { effect(without(load, pile)) }
 
 pub view LoadText(load: Load, names_hauler: Bool = true) {
   <div class="load">
