@@ -298,3 +298,25 @@ test "haulers get the advice that a plain model gives, as the site changes" with
     }
   })
 }
+
+test "the yard doesn't deny a group that the suggestion has missed" with scenarios, test_tabs {
+  play(() => {
+    site = Yard()
+    for _ in 0..8 { _ = offered(site.ann, 10, site.grounds) }
+    for _ in 0..4 { _ = offered(site.ann, 250, site.scraps) }
+    _ = offered(site.ann, 900, site.chips)
+    yard = site.bo.open_tab("/")
+    expect yard.texts(css(".unmatched strong"))
+      == List.filled(4, Text("250 kg Scraps")) + ["900 kg Chips"]
+    expect yard.texts(css("section hgroup > *"))
+      == ["Waiting for a partner", "No partner or group has been found for these loads yet."]
+    advice = "It would fit with a partner: 125–250 kg Chips or 1,000–1,750 kg Grounds."
+    expect site.ann.open_tab("/loads").texts(css(".hint")).count(it => it == advice) == 4
+
+    office = site.manager.open_tab("/piles/{site.north}")
+    for row in 9..=13 { office.click(css(".bench li:nth-child({row}) input")) }
+    office.click("Accept all 5")
+    expect office.texts(css(".reading p, .reading div > small"))
+      == ["51.6% moisture", "1,900 of 2,000 kg"]
+  })
+}
