@@ -8,7 +8,7 @@ import ./loads
 import ./main { play }
 import ./materials { Details, Material }
 import ./queue
-import ./yard { new_pile, offered, seen, Yard }
+import ./yard { accepting_group, new_pile, offered, seen, Yard }
 
 test "a hauler learns a load's chances while typing it" with scenarios, test_tabs {
   play(() => {
@@ -318,5 +318,37 @@ test "the yard doesn't deny a group that the suggestion has missed" with scenari
     office.click("Accept all 5")
     expect office.texts(css(".reading p, .reading div > small"))
       == ["51.6% moisture", "1,900 of 2,000 kg"]
+  })
+}
+
+// Whether a sentence can be true of a load that some group would get onto a pile. It may say what
+// would work, or what has been found, but not what's impossible or needed.
+fn leaves_group_open(sentence: Str) -> Bool {
+  sentence.starts_with("North could take it ")
+    or sentence.starts_with("It would fit with ")
+    or sentence.contains(" has been found ")
+}
+
+test "no screen rules out a load that's in a group which fits, whether or not that's suggested"
+    with scenarios, test_tabs {
+  seed = each(0..12)
+  play(() => {
+    site = Yard()
+    var dice = random.new(seed)
+
+    // From eight of these on, the suggestion never gets as far as the chips.
+    for _ in 0..(6 + dice.below(5)) { _ = offered(site.bo, 1 + dice.below(20), site.grounds) }
+    vans = List.filled_by(2 + dice.below(4), _ => 150 + dice.below(70))
+    truck = vans.sum() * (55 + dice.below(25)) / 100
+    group =
+      vans.map(kg => offered(site.ann, kg, site.scraps)) + [offered(site.ann, truck, site.chips)]
+
+    (anns, office) = (site.ann.open_tab("/loads"), site.manager.open_tab("/queue"))
+    expect anns.count(css(".hint")) == group.size
+    said = anns.texts(css(".hint"))
+      + office.texts(css(".hint"))
+      + site.bo.open_tab("/").texts(css("section hgroup p"))
+    site.manager.send(accepting_group(site.waiting().filter(it => group.has(it.id)), site.north))
+    expect said.filter(sentence => not leaves_group_open(sentence)) == []
   })
 }
