@@ -69,6 +69,7 @@ The book:
   - The suggestion is the heaviest candidate of three or more loads that the pile would accept. In a tie, the one with the longest-waiting load that the other lacks wins.
 - A suggestion shows its loads in queue order, their total weight, their first and last day, and the moisture that the pile would end at. "Adjust" opens "Try a mix" with its loads ticked.
 - A load that fits neither alone nor with one partner, but is in a suggestion, is told of the oldest such pile and how many other loads it would go with, and isn't "Waiting for a partner". The offer form judges a typed load as the last in the queue.
+- A suggestion can miss a group, so the yard says only "No partner or group has been found for these loads yet.", and such a load's advice begins "It would fit with a partner:".
 - An empty, open pile shows "Wanted together": the unpaused materials that are wetter than its range, and those that are drier, if there are both.
 - Haulers can learn the material and weight of other people's waiting loads, so that they can offer a partner. The yard asks for partners for the eight stuck loads that have waited longest, and names the three lightest materials for each.
 - A manager can put an accepted load back in the queue from the gate. While its pile is open, they can put back a delivered one from the book, or correct its figures. Any of those may flag the pile.

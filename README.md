@@ -4,7 +4,7 @@ A delivery book for a composting site. Haulers offer loads by material and weigh
 
 Managers always read that day. A hauler reads it only when it's the day of their own load and other people's loads can't move it, since it would otherwise give away someone else's day.
 
-A group is 3 to 30 loads that are accepted together, such as several vans of scraps with a truck of chips. The queue suggests at most one for each open pile. It tries only the eight dry loads that have waited longest, and adds wet ones in the queue's order, so it can miss a group that would fit, and those loads may still be shown as waiting for a partner. A manager can tick any group by hand, in "Try a mix" on the pile's page.
+A group is 3 to 30 loads that are accepted together, such as several vans of scraps with a truck of chips. The queue suggests at most one for each open pile. It tries only the eight dry loads that have waited longest, and adds wet ones in the queue's order, so it can miss a group that would fit, and those loads may still be shown as waiting for a partner, with the words that none has been found yet. A manager can tick any group by hand, in "Try a mix" on the pile's page.
 
 ## Starting it
 

@@ -237,7 +237,7 @@ export query of_waiting(user: User, db: State) -> Map<Text, Outlook> {
   )
 }
 
-// A waiting load that no pile can take until someone offers a partner for it.
+// A waiting load for which no partner or group has been found, though a group may fit.
 pub data Unmatched { material: Text, kg: Int, one_of: List<Wish> }
 
 const most_unmatched = 8

@@ -19,7 +19,7 @@ test "a hauler learns a load's chances while typing it" with scenarios, test_tab
     for (kg, expected) in [
       ("250", "North could take it now."),
       ("350", "North could take it along with the 50 kg Chips in the queue."),
-      ("450", "It needs a partner: 100–550 kg Chips."),
+      ("450", "It would fit with a partner: 100–550 kg Chips."),
       ("1000", "No pile could take it, even with a second load. A lighter one may fit."),
       ("1001", "No open pile has room for it."),
     ] {
@@ -36,7 +36,7 @@ test "the yard asks for a partner for a stuck load, until another hauler offers 
     _ = offered(site.ann, 400, site.scraps)
     (anns, bos, office) =
       (site.ann.open_tab("/loads"), site.bo.open_tab("/"), site.manager.open_tab("/queue"))
-    needs = "It needs a partner: 200–400 kg Chips or 1,600 kg Grounds."
+    needs = "It would fit with a partner: 200–400 kg Chips or 1,600 kg Grounds."
     expect anns.is_visible(needs) and office.is_visible(needs)
     expect bos.texts(css(".unmatched strong")) == ["400 kg Scraps"]
 
@@ -128,7 +128,7 @@ test "four vans stop waiting for a partner when a truck makes a group of them"
   })
 }
 
-test "a partner is named before a group, and a load that was passed over still needs one"
+test "a partner is named before a group, and a load that was passed over is told what would fit"
     with scenarios, test_tabs {
   play(() => {
     site = Yard()
@@ -137,7 +137,7 @@ test "a partner is named before a group, and a load that was passed over still n
     _ = offered(site.bo, 1_000, site.chips)
     expect site.manager.open_tab("/queue").texts(css(".hint")) == [
       "South could take it along with the 1,000 kg Chips in the queue.",
-      "It needs a partner: 1,500–3,000 kg Chips or 12,000–37,000 kg Grounds.",
+      "It would fit with a partner: 1,500–3,000 kg Chips or 12,000–37,000 kg Grounds.",
       "South could take it along with 3 other loads in the queue.",
       "South could take it along with 3 other loads in the queue.",
       "South could take it along with the 1,000 kg Scraps in the queue.",

@@ -13,7 +13,7 @@ pub fn sentence(chances: Outlook) -> Text {
       "{pile} could take it along with the {words.weight(kg)} {material} in the queue."
     :fits_in_group(others, pile) =>
       "{pile} could take it along with {others} other loads in the queue."
-    :needs(one_of) => "It needs a partner: {locale.list(one_of.map(wish_text), :disjunction)}."
+    :needs(one_of) => "It would fit with a partner: {locale.list(one_of.map(wish_text), :disjunction)}."
     :no_room => "No open pile has room for it."
     :no_match => "No pile could take it, even with a second load. A lighter one may fit."
   }
@@ -32,7 +32,7 @@ pub view UnmatchedLoads(unmatched: [Unmatched]) {
   <section>
     <hgroup>
       <h2>"Waiting for a partner"</h2>
-      <p>"No pile can take these loads until someone offers one to go with them."</p>
+      <p>"No partner or group has been found for these loads yet."</p>
     </hgroup>
     <ul class="list loads unmatched">
       for i, load in unmatched key i {
