@@ -1,7 +1,7 @@
 # Notes
 
 ## Open questions
-- May a hauler be told the day that a pile should be back in range, when that gives away another hauler's day? The ticket on that sentence doesn't limit who reads it, but a hauler never sees which day someone else's load is for. In its first case, "Thu, Mar 4" would tell Ann the day of Bo's chips. So that rule is kept: Bo and the managers read the sentence, and Ann gets the warning without it.
+- Should a manager be able to give a pile a new name as they reopen it? Reopening judges its name, and a closed pile can't be changed. So a pile that an earlier release saved with a blank name, or one with a line break or tab, can't be reopened once it's closed, and its loads can't be corrected or put back. That's what the ticket on names asks, so it stands.
 
 ## Rules that always hold
 Who may see and do what:
@@ -52,7 +52,9 @@ The book:
 - A material can be paused, which stops new offers of it, though waiting ones can still be accepted. A pile can be closed and reopened.
 - A material's new water content doesn't reach accepted or delivered loads.
 - A material's new name shows on past loads and in piles' histories. Canceled and declined loads show its present water content.
-- No two materials share a name, and no two open piles do. Case and outer spaces don't count.
+- A material's or pile's name has to show something, and can't have a line break or a tab inside it. One at either end counts as an outer space.
+- No material can take another's name, and no open pile another's. Case, outer spaces and characters that take no room, such as a zero-width space or a soft hyphen, don't count. Any run of spaces, of any kind, counts as one. A name is saved as it was typed.
+- A saved name is judged only when it's changed, or its pile is reopened.
 - A pile's capacity can't be lowered below what it holds. Its range can be changed freely, which may flag it.
 - An offer names a day, up to a year ahead. A day counts as past once it's over in every time zone. A load whose day has passed is marked, and otherwise stays as it is.
 - A hauler can't offer another load while 25 of theirs are waiting. To change an offer, they cancel it and offer again.

@@ -6,6 +6,8 @@ Managers always read that day. A hauler reads it only when it's the day of their
 
 A group is 3 to 30 loads that are accepted together, such as several vans of scraps with a truck of chips. The queue suggests at most one for each open pile. It tries only the eight dry loads that have waited longest, and adds wet ones in the queue's order, so it can miss a group that would fit, and those loads may still be shown as waiting for a partner, with the words that none has been found yet. A manager can tick any group by hand, in "Try a mix" on the pile's page.
 
+A material or a pile can't be given a name that shows nothing, or that differs from another's only in case, spacing or invisible characters. Letters that merely look alike, such as a Latin "o" and a Cyrillic "о", aren't caught. Names that were saved before this check keep working. Rename such a pile before you close it, since its name is judged when it's reopened.
+
 ## Starting it
 
     ADMIN_EMAIL=you@example.com ADMIN_PASSWORD=… stet run --watch
@@ -74,7 +76,7 @@ Of privacy (src/access.stet, src/loads.stet and src/main.stet):
 
 ## What's checked on every call
 - A pile stays within its capacity when it's edited or a load is weighed in.
-- No two materials share a name, and no two open piles do.
+- A name that's new or changed, or whose pile is reopened, shows something, has no line break or tab inside it, and isn't another material's or open pile's. What shows, and which names count as the same, is only tested, against a plain model.
 - A recipe for filling a pile is workable.
 
 ## What's only tested

@@ -1,10 +1,10 @@
 // The list of what the site takes. Everyone reads it, and managers keep it.
 import calls { Edit }
 import fields
-import unicode
 import server/backend { Staff, Tx, User }
 import ../share/mix { Percent }
 import ./access
+import ./naming
 import ./state { Name, State }
 
 pub data Details { name: Name, water: Percent, is_taken: Bool = true }
@@ -51,19 +51,23 @@ const common: List<Details> = [
 // Leaves alone any that's already listed.
 export mutation add_common(_: Staff, edit db: State, edit tx: Tx) {
   for details in common {
-    if id_named(db, details.name) is none { save(edit db, tx.new_id(), details) }
+    if ids_named(db, details.name).is_empty() { save(edit db, tx.new_id(), details) }
   }
 }
 
-fn id_named(db: State, name: Str) -> Text? {
-  db.materials.find(it => it.name, unicode.name_key(name))?.0
+fn ids_named(db: State, name: Str) -> List<Text> {
+  db.materials.all_with_key(it => it.name, naming.key(name)).keys()
+}
+
+fn check_new_name(db: State, id: Str, name: Str) {
+  naming.check_readable(name)
+  if ids_named(db, name).any(other => other != id) {
+    fail calls.invalid("There's already a material with that name.", field: "name")
+  }
 }
 
 fn save(edit db: State, id: Str, details: Details) {
   Details { name, water, is_taken } = details
-  if id_named(db, name) is some(other) and other != id {
-    fail calls.invalid("There's already a material with that name.", field: "name")
-  }
-
+  if db.materials.get(id)?.name != name { check_new_name(db, id, name) }
   db.materials.put(id, state.Material { name, water, is_taken })
 }

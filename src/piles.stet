@@ -1,11 +1,11 @@
 // The piles. Everyone sees how they stand, and managers open, change and close them.
 import calls { Edit, Seen }
-import unicode
 import server/backend { Staff, Tx, User }
 import ../share/mix { Limits, Mix }
 import ../share/words
 import ./access
 import ./history
+import ./naming
 import ./state { Name, State }
 
 pub data Settings { name: Name, limits: Limits }
@@ -49,7 +49,7 @@ export query one(_: User, db: State, id: Text) -> Pile { shown(db, id, access.pi
 
 export mutation open(_: Staff, edit db: State, edit tx: Tx, settings: Settings) -> Text {
   id = tx.new_id()
-  check_name_is_free(db, id, settings.name)
+  check_new_name(db, id, settings.name)
   db.piles.insert(id, state.Pile {
     name: settings.name,
     limits: settings.limits,
@@ -74,7 +74,7 @@ export mutation update(
     fail calls.invalid("It already holds {words.weight(pile.held.kg)}.", field: "limits.capacity")
   }
 
-  check_name_is_free(db, id, settings.name)
+  if settings.name != pile.name { check_new_name(db, id, settings.name) }
   db.piles.put(id, state.Pile { ..pile, name: settings.name, limits: settings.limits })
   if (settings.name, settings.limits) != (pile.name, pile.limits) {
     history.record(edit db, edit tx, id, :changed)
@@ -96,13 +96,14 @@ export mutation set_open(_: Staff, edit db: State, edit tx: Tx, seen: Seen<Pile>
     )
   }
 
-  if is_open { check_name_is_free(db, id, pile.name) }
+  if is_open { check_new_name(db, id, pile.name) }
   db.piles.put(id, state.Pile { ..pile, is_open })
   history.record(edit db, edit tx, id, if is_open { :reopened } else { :closed })
 }
 
-fn check_name_is_free(db: State, id: Str, name: Str) {
-  if db.piles.find(it => it.open_name, unicode.name_key(name)) is some((other, _)) and other != id {
+fn check_new_name(db: State, id: Str, name: Str) {
+  naming.check_readable(name)
+  if db.piles.all_with_key(it => it.open_name, naming.key(name)).keys().any(other => other != id) {
     fail calls.invalid("There's already an open pile called {name}.", field: "name")
   }
 }

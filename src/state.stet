@@ -10,6 +10,7 @@ import server/private_rows { Private }
 import server/saved_state
 import server/store
 import ../share/mix { Kilograms, Limits, Mix, Percent, Portion }
+import ./naming
 import ./roles { Role }
 
 // A form shows the message that follows each `where`.
@@ -35,9 +36,8 @@ pub data Material { name: Name, water: Percent, is_taken: Bool = true }
 pub data MaterialIndexes { name: store.Index<Text> }
 
 pub MaterialIndexes is store.Indexes<Text, Material> {
-  fn add_keys(edit self, _id: Text, material: Material) {
-    @name.add_unique(unicode.name_key(material.name))
-  }
+  // Older names may share a key, so it's `State.rules` that keeps new ones apart.
+  fn add_keys(edit self, _id: Text, material: Material) { @name.add(naming.key(material.name)) }
 }
 
 // `held` counts the loads that are on their way as well as those that have come.
@@ -54,7 +54,7 @@ pub data PileIndexes { open_name: store.Index<Text> }
 pub PileIndexes is store.Indexes<Text, Pile> {
   // Sites name a pile after its bay, so a closed pile's name is free again.
   fn add_keys(edit self, _id: Text, pile: Pile) {
-    if pile.is_open { @open_name.add_unique(unicode.name_key(pile.name)) }
+    if pile.is_open { @open_name.add(naming.key(pile.name)) }
   }
 }
 
@@ -221,6 +221,24 @@ pub State is saved_state.Stored {
     piles_stay = piles.all_changes(before.piles, (_, _, now) => now is not none)
     kept_standing = tx.keeps_rule("a pile is never removed", piles_stay)
     proved require kept_standing
+
+    materials_apart = materials.all_changes(before.materials, (_, was, now) => {
+      name = now?.name else return true
+      name == was?.name
+        or (naming.fault(name) is none and materials.count_by(it => it.name, naming.key(name)) == 1)
+    })
+
+    tx.guard_rule("a material's new name can be read, and is no other's", materials_apart)
+
+    piles_apart = piles.all_changes(before.piles, (_, was, now) => {
+      Pile { name, is_open, .. } = now else return true
+      not is_open
+        or (was?.is_open == true and name == was?.name)
+        or (naming.fault(name) is none
+          and piles.count_by(it => it.open_name, naming.key(name)) == 1)
+    })
+
+    tx.guard_rule("a pile is opened or renamed only with a readable name of its own", piles_apart)
 
     offers_stay =
       loads.all_changes(before.loads, (_, was, now) => was is none or now?.offer == was?.offer)

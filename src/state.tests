@@ -120,6 +120,44 @@ test "a pile is never removed, even if it's empty" {
   expect broken("meg", manager, before, db => db.piles.remove("north")) == "a pile is never removed"
 }
 
+test "a new name has to be readable, and nobody else's, but a saved one is left alone" {
+  var before = sample()
+  (name, is_allowed) =
+    each(("Hay", true), ("\u{200b}", false), ("Oak\tleaves", false), ("NORTH\u{200b}", false))
+  before.materials.insert("other", Material { name: "North", water: 15 })
+  rules = [
+    broken("meg", manager, before, db => db.materials.put(each("grounds", "new"), Material {
+      name,
+      water: 15,
+    })),
+    broken("meg", manager, before, db => {
+      db.piles.put("south", Pile { ..north, name })
+      note(edit db, :opened, pile_id: "south")
+    }),
+  ]
+  expect rules.all(rule => if is_allowed { rule == "" } else { rule.contains("name") })
+
+  before.materials.insert("older", Material { name, water: 15 })
+  before.piles.insert("south", Pile { ..north, name })
+  expect broken("meg", manager, before, db => db.materials.put("older", Material {
+    name,
+    water: 16,
+  })) == ""
+
+  expect broken("meg", manager, before, db => {
+    db.piles.put("south", Pile { ..north, name, limits: Limits { capacity: 900 } })
+    note(edit db, :changed, pile_id: "south")
+  }) == ""
+
+  before.piles.put("south", Pile { ..north, name, is_open: false })
+  reopening = broken("meg", manager, before, db => {
+    db.piles.put("south", Pile { ..north, name })
+    note(edit db, :reopened, pile_id: "south")
+  })
+
+  expect if is_allowed { reopening == "" } else { reopening.contains("name") }
+}
+
 test "an offer is never erased or rewritten" {
   (hauler, kg) = each(("ann", 1), ("bo", 100))
   rewritten = Load { ..offered_by(hauler, kg), stage: :canceled }
