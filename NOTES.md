@@ -8,7 +8,7 @@ Who may see and do what:
 - A visitor sees nothing but the sign-in form.
 - Only an admin named at start-up gets a new account without an invitation. Any other attempt to join is refused, and nothing is mailed for it.
 - A hauler sees the materials, the piles, what's wanted and their own loads. They never see who else has offered a load, for which day, with what note, or why it was declined, whatever becomes of it.
-- So whether a hauler is told when a pile should be back in range, and what they're told, never depends on the day of someone else's load.
+- A hauler is never told a day that depends on someone else's load. So whether they're told when a pile should be back in range, and what they're told, never depends on that load's day.
 - A hauler offers loads only in their own name. Nobody else can cancel one, not even a manager.
 - Only a manager lists materials, opens, changes and closes piles, and accepts, declines, puts back and weighs in loads. Managers see every load, and may offer loads too.
 - An admin is a manager who also gives out roles.
