@@ -6,7 +6,7 @@ Managers always read that day. A hauler reads it only when it's the day of their
 
 A group is 3 to 30 loads that are accepted together, such as several vans of scraps with a truck of chips. The queue suggests at most one for each open pile. It tries only the eight dry loads that have waited longest, and adds wet ones in the queue's order, so it can miss a group that would fit, and those loads may still be shown as waiting for a partner, with the words that none has been found yet. A manager can tick any group by hand, in "Try a mix" on the pile's page.
 
-A material or a pile can't be given a name that shows nothing, or that differs from another's only in case, spacing or invisible characters. Letters that merely look alike, such as a Latin "o" and a Cyrillic "о", aren't caught. Names that were saved before this check keep working. Rename such a pile before you close it, since its name is judged when it's reopened.
+A material or a pile can't be given a name that shows nothing, or that differs from another's only in case, spacing or invisible characters. Letters that merely look alike, such as a Latin "o" and a Cyrillic "о", aren't caught. Names that were saved before this check keep working. Rename such a pile before you close it, since its name is judged when it's reopened. If its name is blank, click where that would be in the yard.
 
 ## Starting it
 

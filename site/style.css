@@ -54,6 +54,9 @@ h1, h2, .tiles a { overflow-wrap: anywhere }
 .tiles > .card { padding: .875rem; --gap: .75rem; align-content: space-between }
 .tiles a, .pile h2 a { color: inherit; font-weight: 600 }
 
+/* An older pile's name may show nothing, and its page is where that's mended. */
+.pile h2 a { display: inline-block; min-width: 3rem }
+
 /* Loads. A row has a load's text, and then its buttons, which go underneath if there's no room. */
 
 .loads > li { flex-wrap: wrap; align-items: center; row-gap: .5rem }
