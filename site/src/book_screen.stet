@@ -75,7 +75,13 @@ view BookScreen(
   </header>
   <DataTable table={@table} label="Loads" empty="No loads have been offered yet.">
     view cell(load, field) {
-      <BookCell load={load} field={field} all_piles={@all_piles} on.correct={@corrected = load} on.put_back={@unwanted = load}/>
+      <BookCell
+        load={load}
+        field={field}
+        all_piles={@all_piles}
+        on.correct={@corrected = load}
+        on.put_back={@unwanted = load}
+      />
     }
   </DataTable>
   if @corrected is some(load) {
@@ -119,12 +125,13 @@ view BookCell(load: Load, field: Str, all_piles: [Pile], on.correct, on.put_back
   }
 }
 
-// This follows the saved load, so that another manager's change to it is shown. They may even put it
-// back, and have it delivered to another pile.
+// This follows the saved load, so that another manager's change to it is shown. They may even put
+// it back, and have it delivered to another pile.
 view Correction(clicked: Load, all_piles: [Pile], on.close) {
   live saved = Server.gate.one(clicked.id)
 
   load = @saved else clicked
+
   if load.stage is :delivered and all_piles.first_where(it => it.id == load.pile_id) is some(pile) {
     <WeighingDialog load={load} pile={pile} on.close={on.close()}/>
   } else {

@@ -13,7 +13,8 @@ pub fn sentence(chances: Outlook) -> Text {
       "{pile} could take it along with the {words.weight(kg)} {material} in the queue."
     :fits_in_group(others, pile) =>
       "{pile} could take it along with {others} other loads in the queue."
-    :needs(one_of) => "It would fit with a partner: {locale.list(one_of.map(wish_text), :disjunction)}."
+    :needs(one_of) =>
+      "It would fit with a partner: {locale.list(one_of.map(wish_text), :disjunction)}."
     :no_room => "No open pile has room for it."
     :no_match => "No pile could take it, even with a second load. A lighter one may fit."
   }
