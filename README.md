@@ -1,6 +1,6 @@
 # Balanced Compost Deliveries
 
-A delivery book for a composting site. Haulers offer loads by material and weight. The app shows which pile can take each one, finds pairs that work only together, suggests larger groups, and says what's still wanted. A manager accepts loads and weighs them in, and any pile that's thrown out of balance is flagged. A pile is also marked if what has been delivered so far is too wet or too dry, and the yard says when it should be back in range. NOTES.md has the rules and the open questions.
+A delivery book for a composting site. Haulers offer loads by material and weight. The app shows which pile can take each one, finds pairs that work only together, suggests larger groups, and says what's still wanted. A manager accepts loads and weighs them in, and can put one back from the book if that was a mistake. Any pile that's thrown out of balance is flagged. A pile is also marked if what has been delivered so far is too wet or too dry, and the yard says when it should be back in range. NOTES.md has the rules and the open questions.
 
 Managers always read that day. A hauler reads it only when it's the day of their own load and other people's loads can't move it, since it would otherwise give away someone else's day.
 
@@ -86,6 +86,8 @@ Of privacy (src/access.stet, src/loads.stet and src/main.stet):
 - That a suggestion is the heaviest candidate, how a tie is settled, and that a typed load counts as the last in the queue. These are compared with a plain model too.
 - That each marked pile, and no other, gets its sentence, from its own loads at their accepted figures, and how that's worded. The day is compared with a plain model that goes through the calendar.
 - That a hauler is told their own load's day when other loads can't move it. It's held back, though it needn't be, if those loads could leave the heap too wet or too dry the day before, but never in range.
+- That a load that's put back waits in its old place, at its offered weight.
+- That names and invitations that an earlier release saved keep working.
 - The book, and how a pile's history is worded and ordered.
 - The page, including that it shows each flag, mark and warning, whom a warning lists, what each preview says and that it follows the pile, "Wanted together", what "Try a mix" ticks and unticks, and that a form stays open as its list changes. Its tests read back figures that were worked out by hand.
 - Accounts and roles, including that only a manager can invite.
