@@ -180,6 +180,11 @@ try:
     last_needed = 1_000 + 40 + 1_040
     assert timed("recovery/forecasts") == {sump: {"back_on": days_ahead(last_needed * 360 // 3_000)}}
     check_screens(sump)
+
+    # Without that load, the heap is back in range.
+    timed("gate/put_back", seen=call("gate/one", id=load["id"]))
+    assert call("piles/one", id=sump)["ground"] == {"kg": 39 * 86_683, "water": 39 * 86_683 * 80}
+    assert call("recovery/forecasts") == {}
 finally:
     server.kill()
     server.wait()
