@@ -152,3 +152,18 @@ test "if a delivered load is put back twice and corrected, all at once, only one
     })
   })
 }
+
+test "a load is put back once, whatever the network does after its question has gone"
+    with scenarios, test_tabs {
+  play(() => {
+    site = Yard()
+    _ = site.accepted_pair()
+    tab = site.manager.open_tab("/gate")
+    tab.click("Put back 400 kg Scraps")
+    tab.set_network(each(:lost_request(1), :lost_reply(1), :repeat(5s)))
+    tab.click("Put it back")
+    wait(45s)
+    expect site.held().kg == 300 and tab.texts(css(".load strong")) == ["300 kg Chips"]
+    expect not tab.is_visible("Dismiss")
+  })
+}
