@@ -60,7 +60,7 @@ Of when a heap should be back in range (src/recovery.stet):
 - The loads on their way are said not to bring it back exactly when it's out of range with all of them in it.
 
 Of accounts (src/main.stet and src/account.stet):
-- A request to join is always refused, before the step that would mail a code or make an account.
+- A request to join is always refused.
 - An account is made only by an invitation, or for the admin who's named at start-up. The compiler checks this against a list of the library's ways to make one. That only a manager can invite is only tested.
 - Each invitation is recorded under the manager who sent it. That it ends when they're disabled or demoted is only tested, against a plain model.
 

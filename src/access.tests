@@ -4,7 +4,7 @@ import server/access_test { Customer }
 import server/scenarios { anonymous, checkpoint, Reply, TestClient }
 import server/two_worlds
 import ../share/mix { Limits }
-import ./account { joined, mailed_code, signed_in }
+import ./account { mailed_code, signed_in }
 import ./book
 import ./decisions
 import ./gate
@@ -12,7 +12,7 @@ import ./loads
 import ./main { play }
 import ./materials { Details }
 import ./outlook
-import ./people { invited }
+import ./people { invited, new_hauler }
 import ./piles { Settings }
 import ./reset
 import ./yard { accepting_group, march, new_pile, offered, seen, Yard }
@@ -75,7 +75,7 @@ test "a hauler can't tell whose another load is, its day, its note or why it was
   set_time_limit(15m)
   fate = Fate.all[each(0..Fate.all.size)]
   two_worlds.run(play, worlds => {
-    (site, cy) = (Yard(), joined("cy"))
+    (site, cy) = (Yard(), new_hauler("cy"))
     _ = site.accepted(1_000, site.grounds)
     bos = seen(site.bo, offered(site.bo, 300, site.chips))
 
@@ -169,7 +169,7 @@ const only_for_admins = """
 // This is called for each of two users, on one server. If the test can't make an export work, it
 // prints a line to add here, and a release waits for that.
 fn set_up_users(name: Str) -> Customer {
-  (user, signed_out, admin) = (joined(name), joined("old-{name}"), signed_in("admin"))
+  (user, signed_out, admin) = (new_hauler(name), new_hauler("old-{name}"), signed_in("admin"))
   expect signed_out.post("/_calls/sign_out", "").status() == 204
   ((clerk, _), (leaver, leaver_id)) =
     (invited("clerk-{name}", :manager), invited("left-{name}", :manager))

@@ -15,7 +15,6 @@ import server/password_reset
 import server/private_rows
 import server/saved_state
 import ./access
-import ./account
 import ./people
 import ./routes
 import ./state { database }
@@ -28,7 +27,6 @@ claim never uses private_rows.read_as except [
 ]
 
 // An account is made only for the admin who's named at start-up, or by a manager's invitation.
-// `account.join` claims that it never gets as far as its call.
 claim never uses members.add_admin_from_env
 claim never uses members.add_admin_from_env_with except [people.add_first_admin]
 claim never uses password_reset.invite except [people.Invitation.save]
@@ -40,7 +38,7 @@ claim never uses members.sign_up_by_name
 claim never uses members.sign_up_with_identity
 claim never uses members.sign_up_as_guest
 claim never uses backend.sign_up
-claim never uses backend.sign_up_with_code except [account.join]
+claim never uses backend.sign_up_with_code
 
 // Only these two take away someone's rights, and each ends the invitations that they sent.
 // Inviting sets the role of someone who hasn't accepted, and so has sent none.

@@ -1,8 +1,9 @@
 // Scenes run the real main on a simulated network, disk and clock.
 import test_tabs { open_tab }
 import server/scenarios
-import ./account { join_by_form, joined }  // `joined` is for stet eval.
+import ./account { sign_in_by_form }
 import ./gate
+import ./people { new_hauler }
 import ./yard { offered, Yard }
 
 // Starts the server and runs a scene. Put any settings that the server needs here, as in "LIMIT=5".
@@ -28,7 +29,8 @@ test "a visitor gets the sign-in form at every address, and is told to ask for a
       expect tab.is_visible("New here? Ask the site manager for an invitation.")
     }
 
-    join_by_form(tab, "ann")
+    _ = new_hauler("ann")
+    sign_in_by_form(tab, "ann", "a-password")
     expect tab.is_visible("The site isn't taking any materials just now.")
     expect tab.is_visible("You have no loads to bring.")
   })

@@ -1,7 +1,8 @@
 import test_tabs { css }
 import server/scenarios
-import ./account { joined, signed_in }
+import ./account { signed_in }
 import ./main { play }
+import ./people { new_hauler }
 
 test "a manager lists a material, is told of mistakes, and edits it" with scenarios, test_tabs {
   play(() => {
@@ -40,7 +41,7 @@ test "the common materials don't replace the site's own figures" with scenarios 
 
 test "a hauler reads the list, and can't change it" with scenarios, test_tabs {
   play(() => {
-    (ann, straw) = (joined("ann"), Details { name: "Straw", water: 12 })
+    (ann, straw) = (new_hauler("ann"), Details { name: "Straw", water: 12 })
     id = signed_in("admin").send(Server.materials.add(straw))
     tab = ann.open_tab("/materials")
     expect tab.texts(css("tbody td")) == ["Straw", "12%", "Welcome"]

@@ -15,6 +15,8 @@ pub fn invited(name: Str, role: Role = :hauler) -> (TestClient, Text) {
   (signed_in(name), id_of(admin, name))
 }
 
+pub fn new_hauler(name: Str) -> TestClient { invited(name).0 }
+
 // Invites someone, and returns the code in their link.
 fn link_from(sender: TestClient, name: Str, role: Role = :hauler) -> Text {
   since = checkpoint()

@@ -1,12 +1,13 @@
 import test_tabs { css }
 import server/scenarios
 import ../share/mix { Portion }
-import ./account { joined, signed_in }
+import ./account { signed_in }
 import ./decisions
 import ./gate
 import ./loads
 import ./main { play }
 import ./materials { Details }
+import ./people { new_hauler }
 import ./yard { new_pile, offered, seen, Yard }
 
 const north = Settings { name: "North", limits: Limits { capacity: 2_000 } }
@@ -65,7 +66,7 @@ test "a Close that arrives late doesn't undo reopening the pile" with scenarios 
 
 test "a hauler can't open, change or close a pile" with scenarios, test_tabs {
   play(() => {
-    (ann, id) = (joined("ann"), signed_in("admin").send(Server.piles.open(north)))
+    (ann, id) = (new_hauler("ann"), signed_in("admin").send(Server.piles.open(north)))
     tab = ann.open_tab("/")
     expect not tab.is_visible("Open a pile")
     tab.click("North")

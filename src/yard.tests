@@ -4,12 +4,13 @@ import time
 import extra/data_table { Query }
 import server/scenarios { TestClient }
 import ../share/mix { Capacity, Kilograms, Limits, Mix, Percent, Portion }
-import ./account { joined, signed_in }
+import ./account { signed_in }
 import ./book
 import ./decisions
 import ./gate
 import ./loads { Load, Offer }
 import ./materials { Details }
+import ./people { new_hauler }
 import ./piles { Settings }
 import ./queue
 
@@ -32,8 +33,8 @@ pub fn Yard.new() -> Yard {
     grounds: manager.send(Server.materials.add(Details { name: "Grounds", water: 55 })),
     north: new_pile(manager, "North", 2_000),
     manager,
-    ann: joined("ann"),
-    bo: joined("bo"),
+    ann: new_hauler("ann"),
+    bo: new_hauler("bo"),
   }
 }
 
