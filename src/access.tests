@@ -3,7 +3,6 @@ import extra/data_table { Query }
 import server/access_test { Customer }
 import server/scenarios { anonymous, checkpoint, Reply, TestClient }
 import server/two_worlds
-import ../share/mix { Limits }
 import ./account { mailed_code, signed_in }
 import ./book
 import ./decisions
@@ -15,7 +14,7 @@ import ./outlook
 import ./people { invited, new_hauler }
 import ./piles { Settings }
 import ./reset
-import ./yard { accepting_group, march, new_pile, offered, seen, Yard }
+import ./yard { accepting_group, march, new_pile, north_settings, offered, seen, Yard }
 
 // This fails if a user can see or change what's another's, or use what's only for staff. It finds
 // each export by itself. If the app is meant to share something, list that here.
@@ -103,13 +102,14 @@ test "a hauler can't tell whose another load is, its day, its note or why it was
     // The test can't make these calls up. `guess` is exactly right in the first world.
     rows = Server.book.page(Query {}).result_in(secret.body)?.page.rows else never
     guess = rows.first_where(it => it.material == "Scraps") else never
-    north = Settings { name: "North", limits: Limits { capacity: 2_000 } }
     for outsider in [site.bo, anonymous()] {
       _ = outsider.post_call(Server.loads.cancel(Seen.of(guess)))
       _ = outsider.post_call(Server.gate.one(guess.id))
       _ = outsider.post_call(Server.decisions.accept_pair(Seen.of(guess), bos, site.north))
       _ = outsider.post_call(accepting_group([guess, bos.value, guess], site.north))
-      _ = outsider.post_call(Server.piles.update(site.north, Edit.of(north, north)))
+      _ = outsider.post_call(
+        Server.piles.update(site.north, Edit.of(north_settings, north_settings))
+      )
     }
 
     // The links are for other people, since using one signs its member out.
@@ -146,9 +146,9 @@ fn play_out(
     :paired => site.manager.send(Server.decisions.accept_pair(hidden, partner, site.north))
     :chased | :escorted => {
       site.manager.send(Server.decisions.accept_pair(hidden, partner, site.north))
-      site.manager.send(Server.gate.weigh_in(site.booked(partner.value.id), partner.value.portion))
+      site.weigh_in(partner.value.id)
     }
-    :delivered => site.manager.send(Server.gate.weigh_in(hidden, Portion { kg: 400, water: 80 }))
+    :delivered => site.weigh_in(id, kg: 400)
     :put_back => {
       site.weigh_in(id)
       site.manager.send(Server.gate.put_back(site.booked(id)))

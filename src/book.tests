@@ -5,14 +5,14 @@ import ./decisions
 import ./gate
 import ./history
 import ./main { play }
-import ./yard { new_pile, offered, seen, Yard }
+import ./yard { new_pile, north_card, offered, seen, Yard }
 
 // Ann's scraps came in at 420 kg, Bo's chips are on their way, and his grounds are waiting.
 fn part_way() -> Yard {
   site = Yard()
   _ = offered(site.bo, 1_000, site.grounds, day: 4, note: "=1+1")
   (scraps, _) = site.accepted_pair()
-  site.manager.send(Server.gate.weigh_in(seen(site.ann, scraps), Portion { kg: 420, water: 78 }))
+  site.weigh_in(scraps, kg: 420, water: 78)
   site
 }
 
@@ -64,12 +64,12 @@ test "correcting a weight doesn't undo someone else's correction of the water"
   play(() => {
     site = Yard()
     id = site.accepted(400, site.grounds)
-    site.manager.send(Server.gate.weigh_in(site.booked(id), Portion { kg: 400, water: 55 }))
+    site.weigh_in(id)
     tab = site.manager.open_tab("/book")
     tab.click("Correct 400 kg Grounds")
     tab.type("Weight (kg)", "410")
 
-    site.manager.send(Server.gate.weigh_in(site.booked(id), Portion { kg: 400, water: 70 }))
+    site.weigh_in(id, water: 70)
     wait(5s)
     tab.click("Record it")
     expect site.booked(id).value.portion == Portion { kg: 400, water: 70 }
@@ -98,7 +98,7 @@ test "a correction stays open, and is saved, when new offers push its row onto t
   play(() => {
     site = Yard()
     (scraps, _) = site.accepted_pair()
-    site.manager.send(Server.gate.weigh_in(site.booked(scraps), Portion { kg: 400, water: 80 }))
+    site.weigh_in(scraps)
     tab = site.manager.open_tab("/book")
     tab.click("Correct 400 kg Scraps")
     tab.type("Weight (kg)", "417")
@@ -121,7 +121,7 @@ test "a correction stays open if its pile is closed, and says why it can't be sa
   play(() => {
     site = Yard()
     id = site.accepted(400, site.grounds)
-    site.manager.send(Server.gate.weigh_in(site.booked(id), Portion { kg: 400, water: 55 }))
+    site.weigh_in(id)
     tab = site.manager.open_tab("/book")
     tab.click("Correct 400 kg Grounds")
     tab.type("Weight (kg)", "417")
@@ -138,11 +138,7 @@ test "a correction stays open if its pile is closed, and says why it can't be sa
 test "each correction starts from its own load's figures" with scenarios, test_tabs {
   play(() => {
     site = Yard()
-    for kg in [400, 300] {
-      load = site.booked(site.accepted(kg, site.grounds))
-      site.manager.send(Server.gate.weigh_in(load, load.value.portion))
-    }
-
+    for kg in [400, 300] { site.weigh_in(site.accepted(kg, site.grounds)) }
     tab = site.manager.open_tab("/book")
     tab.click("Correct 400 kg Grounds")
     tab.type("Weight (kg)", "417")
@@ -156,24 +152,15 @@ test "each correction starts from its own load's figures" with scenarios, test_t
   })
 }
 
-// What the yard says of North.
-fn north(site: Yard) -> List<Text> {
-  site.manager.open_tab("/").texts(css(".pile .badge, .reading p, .reading div > small, .ground"))
-}
-
 test "a load that was weighed in by mistake is put back, and can be accepted again"
     with scenarios, test_tabs {
   play(() => {
     site = Yard()
-    (scraps, chips) =
-      (offered(site.ann, 400, site.scraps, day: 1), offered(site.bo, 300, site.chips, day: 4))
-    site.manager.send(
-      Server.decisions.accept_pair(site.booked(scraps), site.booked(chips), site.north)
-    )
+    (scraps, chips) = site.accepted_pair(scraps_day: 1, chips_day: 4)
     _ = offered(site.ann, 50, site.grounds)
     site.weigh_in(chips, kg: 320)
     site.weigh_in(scraps)
-    expect north(site) == ["In balance", "53.3% moisture", "720 of 2,000 kg"]
+    expect north_card(site.manager) == ["In balance", "53.3% moisture", "720 of 2,000 kg"]
     earlier = site.manager.send(Server.history.of_pile(site.north))
 
     tab = site.manager.open_tab("/book")
@@ -181,7 +168,7 @@ test "a load that was weighed in by mistake is put back, and can be accepted aga
     expect tab.texts(css("dialog p")) == ["North will be flagged as too wet, at 80.0%."]
     tab.click("Put it back")
     expect tab.is_visible("3 loads · 400 kg delivered") and tab.count(css("dialog")) == 0
-    expect north(site) == ["Flagged: too wet", "80.0% moisture", "400 of 2,000 kg"]
+    expect north_card(site.manager) == ["Flagged: too wet", "80.0% moisture", "400 of 2,000 kg"]
     lines = site.manager.send(Server.history.of_pile(site.north))
     expect lines[1..] == earlier
     expect (lines[0].what, lines[0].loads) == ("Put back by Admin", "320 kg Chips at 20% from bo")
@@ -192,7 +179,7 @@ test "a load that was weighed in by mistake is put back, and can be accepted aga
     expect tab.texts(css(".waiting .load strong")) == ["300 kg Chips", "50 kg Grounds"]
     tab.click("Accept 300 kg Chips for North")
     for _ in 0..2 {
-      expect north(site) == [
+      expect north_card(site.manager) == [
         "Too wet on the ground",
         "54.3% moisture",
         "700 of 2,000 kg",
@@ -240,7 +227,7 @@ test "the question before putting back a delivered load follows the ground, the 
     wait(5s)
     expect tab.texts(css("dialog p")) == ["North will be in balance, at 54.3%."]
     tab.click("Put it back")
-    expect north(site) == ["In balance", "54.3% moisture", "700 of 2,000 kg"]
+    expect north_card(site.manager) == ["In balance", "54.3% moisture", "700 of 2,000 kg"]
   })
 }
 

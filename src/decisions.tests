@@ -69,9 +69,7 @@ test "a pile can't be closed with a load on its way, or shrunk below what it hol
     site = Yard()
     _ = site.accepted(500, site.grounds)
     expect site.set_open(false) fails e and e.message.contains("North still expects 1 load.")
-    was = Settings { name: "North", limits: Limits { capacity: 2_000 } }
-    shrinking = Edit.of(was, Settings { ..was, limits: Limits { capacity: 499 } })
-    expect site.manager.send(Server.piles.update(site.north, shrinking)) fails e
+    expect site.edit_north(limits: Limits { capacity: 499 }) fails e
       and e.message == "It already holds 500 kg."
   })
 }

@@ -7,25 +7,13 @@ import ./loads
 import ./main { play }
 import ./materials { Details }
 import ./piles
-import ./yard { new_pile, offered, Yard }
-
-// Ann's 400 kg of scraps for March 2 and Bo's 300 kg of chips for March 25 are accepted for North.
-fn accept_pair(site: Yard) -> (Text, Text) {
-  (wet, dry) = (offered(site.ann, 400, site.scraps), offered(site.bo, 300, site.chips, day: 25))
-  site.manager.send(Server.decisions.accept_pair(site.booked(wet), site.booked(dry), site.north))
-  (wet, dry)
-}
-
-// What someone reads of North on a fresh screen.
-fn north(user: TestClient, address: Str = "/") -> List<Text> {
-  user.open_tab(address).texts(css(".pile .badge, .reading p, .reading div > small, .ground"))
-}
+import ./yard { new_pile, north_card, offered, Yard }
 
 test "a heap of scraps whose chips haven't come is marked wherever its badge is shown"
     with scenarios, test_tabs {
   play(() => {
     site = Yard()
-    site.weigh_in(accept_pair(site).0)
+    site.weigh_in(site.accepted_pair(chips_day: 25).0)
     for address in ["/", "/piles/{site.north}", "/queue"] {
       expect site.manager.open_tab(address).texts(css(".card .row > .badge"))
         == ["Too wet on the ground"]
@@ -56,32 +44,32 @@ test "everyone gets the second reading, for as long as a load is on its way"
     site = Yard()
     user = if is_manager { site.manager } else { site.ann }
     address: Text = if is_yard { "/" } else { "/piles/{site.north}" }
-    expect north(user, address) == ["Not started", "Empty", "0 of 2,000 kg"]
+    expect north_card(user, address) == ["Not started", "Empty", "0 of 2,000 kg"]
 
-    (scraps, chips) = accept_pair(site)
-    expect north(user, address)
+    (scraps, chips) = site.accepted_pair(chips_day: 25)
+    expect north_card(user, address)
       == ["In balance", "54.3% moisture", "700 of 2,000 kg", "Nothing on the ground yet"]
     site.weigh_in(scraps)
-    expect north(user, address) == [
+    expect north_card(user, address) == [
       "Too wet on the ground",
       "54.3% moisture",
       "700 of 2,000 kg",
       "On the ground 400 kg at 80.0%",
     ]
     site.weigh_in(chips)
-    expect north(user, address) == ["In balance", "54.3% moisture", "700 of 2,000 kg"]
+    expect north_card(user, address) == ["In balance", "54.3% moisture", "700 of 2,000 kg"]
   })
 }
 
 test "a marked pile takes just the loads that it did before" with scenarios, test_tabs {
   play(() => {
     site = Yard()
-    site.weigh_in(accept_pair(site).1)
+    site.weigh_in(site.accepted_pair(chips_day: 25).1)
     (mark, reading) = ("Too dry on the ground", "On the ground 300 kg at 20.0%")
-    expect north(site.ann) == [mark, "54.3% moisture", "700 of 2,000 kg", reading]
+    expect north_card(site.ann) == [mark, "54.3% moisture", "700 of 2,000 kg", reading]
     expect site.accepted(201, site.scraps) fails e and e.message.contains("too wet")
     _ = site.accepted(200, site.scraps)
-    expect north(site.ann) == [mark, "60.0% moisture", "900 of 2,000 kg", reading]
+    expect north_card(site.ann) == [mark, "60.0% moisture", "900 of 2,000 kg", reading]
   })
 }
 
@@ -93,11 +81,11 @@ test "the ground may be at the end of the range, and a kilogram more is marked"
     site.manager.send(Server.decisions.accept_pair(site.booked(wet), site.booked(dry), site.north))
     _ = site.accepted(100, site.grounds)
     for id in [wet, dry] { site.weigh_in(id) }
-    expect north(site.ann)
+    expect north_card(site.ann)
       == ["In balance", "59.3% moisture", "700 of 2,000 kg", "On the ground 600 kg at 60.0%"]
 
     site.weigh_in(wet, kg: 401)
-    expect north(site.ann) == [
+    expect north_card(site.ann) == [
       "Too wet on the ground",
       "59.3% moisture",
       "701 of 2,000 kg",
@@ -110,9 +98,9 @@ test "a pile shows both its flag and its mark, until nothing is on its way"
     with scenarios, test_tabs {
   play(() => {
     site = Yard()
-    (scraps, chips) = accept_pair(site)
+    (scraps, chips) = site.accepted_pair(chips_day: 25)
     site.weigh_in(scraps, kg: 700)
-    expect north(site.ann) == [
+    expect north_card(site.ann) == [
       "Flagged: too wet",
       "Too wet on the ground",
       "62.0% moisture",
@@ -127,7 +115,7 @@ test "a pile shows both its flag and its mark, until nothing is on its way"
     site.bo.send(Server.loads.cancel(site.booked(chips)))
     wait(5s)
     expect tab.texts(css(".alert strong")) == ["North is too wet, at 80.0%."]
-    expect north(site.ann) == ["Flagged: too wet", "80.0% moisture", "700 of 2,000 kg"]
+    expect north_card(site.ann) == ["Flagged: too wet", "80.0% moisture", "700 of 2,000 kg"]
   })
 }
 
@@ -135,8 +123,8 @@ test "a flagged pile isn't marked if what's on the ground is in range" with scen
   play(() => {
     site = Yard()
     site.weigh_in(site.accepted(400, site.grounds))
-    site.bo.send(Server.loads.cancel(site.booked(accept_pair(site).1)))
-    expect north(site.ann)
+    site.bo.send(Server.loads.cancel(site.booked(site.accepted_pair(chips_day: 25).1)))
+    expect north_card(site.ann)
       == ["Flagged: too wet", "67.5% moisture", "800 of 2,000 kg", "On the ground 400 kg at 55.0%"]
   })
 }
@@ -144,7 +132,7 @@ test "a flagged pile isn't marked if what's on the ground is in range" with scen
 test "the mark takes the place of Full" with scenarios, test_tabs {
   play(() => {
     site = Yard()
-    (scraps, _) = accept_pair(site)
+    (scraps, _) = site.accepted_pair(chips_day: 25)
     _ = site.accepted(1_300, site.grounds)
     expect site.ann.open_tab("/").texts(css(".pile .badge")) == ["Full"]
     site.weigh_in(scraps)
@@ -156,7 +144,7 @@ test "the yard warns everyone of a marked pile, and tells only a manager whom to
     with scenarios, test_tabs {
   play(() => {
     site = Yard()
-    (scraps, chips) = accept_pair(site)
+    (scraps, chips) = site.accepted_pair(chips_day: 25)
     (office, cab) = (site.manager.open_tab("/"), site.ann.open_tab("/"))
     for tab in [office, cab] { expect tab.count(css(".alert")) == 0 }
 
@@ -181,7 +169,7 @@ test "each warning lists just the loads on their way to its own pile, soonest fi
     with scenarios, test_tabs {
   play(() => {
     site = Yard()
-    site.weigh_in(accept_pair(site).0)
+    site.weigh_in(site.accepted_pair(chips_day: 25).0)
     for (kg, day) in [(10, 30), (20, 9), (30, 1)] { _ = site.accepted(kg, site.grounds, day) }
     _ = offered(site.bo, 40, site.grounds)
 
@@ -208,7 +196,7 @@ test "weighing in warns of the mark, until the last load is on the scale"
     with scenarios, test_tabs {
   play(() => {
     site = Yard()
-    _ = accept_pair(site)
+    _ = site.accepted_pair(chips_day: 25)
     tab = site.manager.open_tab("/gate")
     tab.click("Weigh in 300 kg Chips")
     expect tab.texts(css("dialog .warning")) == ["North will be too dry on the ground, at 20.0%."]
@@ -281,7 +269,7 @@ test "a pile's settings warn of the mark that the typed range would leave"
     with scenarios, test_tabs {
   play(() => {
     site = Yard()
-    site.weigh_in(accept_pair(site).0)
+    site.weigh_in(site.accepted_pair(chips_day: 25).0)
     tab = site.manager.open_tab("/piles/{site.north}")
     tab.click("Settings")
     mark = "With this range, the pile will be too wet on the ground, at 80.0%."

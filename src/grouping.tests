@@ -3,67 +3,51 @@ import test_tabs { css }
 import server/scenarios { wait }
 import ../share/mix { Capacity, Kilograms, Limits }
 import ./decisions
-import ./gate
 import ./history
 import ./loads
 import ./main { play }
+import ./samples { chips, open_pile, scraps }
 import ./yard { new_pile, offered, seen, Yard }
-
-fn south(capacity: Capacity = 40_000, held: Mix = Mix {}) -> Pile {
-  Pile {
-    id: "",
-    revision: 1,
-    name: "South",
-    limits: Limits { capacity },
-    held,
-    ground: held,
-    is_open: true,
-    opened_at: Moment.epoch(),
-  }
-}
-
-fn scraps(weights: [Kilograms]) -> List<Portion> { weights.map(kg => Portion { kg, water: 80 }) }
-fn chips(weights: [Kilograms]) -> List<Portion> { weights.map(kg => Portion { kg, water: 20 }) }
 
 test "four vans and a truck are suggested, as far as there's room" {
   four = scraps([1_600, 1_400, 1_900, 900])
   five = four + chips([4_500])
-  expect suggest(south(), four) is none and suggest(south(), []) is none
-  expect suggest(south(), five) == [0, 1, 2, 3, 4]
-  expect suggest(south(9_400), five) == [0, 1, 2, 4]
-  expect suggest(south(9_399), five) is none
+  expect suggest(open_pile(), four) is none and suggest(open_pile(), []) is none
+  expect suggest(open_pile(), five) == [0, 1, 2, 3, 4]
+  expect suggest(open_pile(9_400), five) == [0, 1, 2, 4]
+  expect suggest(open_pile(9_399), five) is none
 }
 
 test "in a tie, the load that has waited longest wins" {
   queue = chips([9_000, 3_000, 3_000]) + scraps([1_500, 1_500, 1_500])
-  expect suggest(south(10_000), queue) == [1, 3, 4, 5]
+  expect suggest(open_pile(10_000), queue) == [1, 3, 4, 5]
 
   // Here that load is a wet one, and the group has the later chips.
-  expect suggest(south(1_000), scraps([560, 40, 510]) + chips([450, 400])) == [0, 1, 4]
+  expect suggest(open_pile(1_000), scraps([560, 40, 510]) + chips([450, 400])) == [0, 1, 4]
 }
 
 test "a wet load that would leave the pile too wet is passed over" {
-  expect suggest(south(), scraps([1_000, 3_000, 600, 400]) + chips([1_000])) == [0, 2, 3, 4]
-  expect suggest(south(), scraps([1_000, 3_000, 600, 401]) + chips([1_000])) == [0, 2, 4]
+  expect suggest(open_pile(), scraps([1_000, 3_000, 600, 400]) + chips([1_000])) == [0, 2, 3, 4]
+  expect suggest(open_pile(), scraps([1_000, 3_000, 600, 401]) + chips([1_000])) == [0, 2, 4]
 }
 
 test "a flagged pile may be brought back by dry loads alone, or by wet ones" {
-  too_wet = south(held: Mix { kg: 1_000, water: 70_000 })
+  too_wet = open_pile(held: Mix { kg: 1_000, water: 70_000 })
   expect suggest(too_wet, chips([100, 100])) is none
   expect suggest(too_wet, chips([100, 100, 100])) == [0, 1, 2]
-  too_dry = south(held: Mix { kg: 1_000, water: 40_000 })
+  too_dry = open_pile(held: Mix { kg: 1_000, water: 40_000 })
   expect suggest(too_dry, scraps([150, 150, 150])) == [0, 1, 2]
 }
 
 test "a group stops at thirty loads" {
   queue = scraps(List.filled(40, 100)) + chips([2_500])
-  expect suggest(south(), queue) == List.filled_by(29, i => i) + [40]
+  expect suggest(open_pile(), queue) == List.filled_by(29, i => i) + [40]
 }
 
 test "only eight dry loads are tried, not counting any that there's no room for" {
   grounds = List.filled(9, Portion { kg: 10, water: 60 })
-  expect suggest(south(1_000), chips([1_001]) + grounds) == [1, 2, 3, 4, 5, 6, 7, 8]
-  expect suggest(south(1_000), chips([1_000]) + grounds) == [1, 2, 3, 4, 5, 6, 7]
+  expect suggest(open_pile(1_000), chips([1_001]) + grounds) == [1, 2, 3, 4, 5, 6, 7, 8]
+  expect suggest(open_pile(1_000), chips([1_000]) + grounds) == [1, 2, 3, 4, 5, 6, 7]
 }
 
 // ## In the queue
@@ -235,7 +219,7 @@ test "a group can lift a flag, and its loads' previews then follow the ground"
     site = Yard()
     (south_id, id) = (site.only_south(), offered(site.ann, 1_000, site.grounds))
     site.manager.send(Server.decisions.accept(site.booked(id), south_id))
-    site.manager.send(Server.gate.weigh_in(site.booked(id), Portion { kg: 1_000, water: 70 }))
+    site.weigh_in(id, water: 70)
     for _ in 0..2 { _ = offered(site.bo, 100, site.chips) }
     tab = site.manager.open_tab("/queue")
     expect tab.texts(css(".tiles .badge")) == ["Flagged: too wet"] and tab.texts(summary).is_empty()
@@ -337,7 +321,7 @@ test "the suggestion is the one that a plain model gives" {
     })
 
     kg = dice.below(2) * dice.below(30)
-    pile = south(kg + 1 + dice.below(250), Mix { kg, water: kg * dice.below(101) })
+    pile = open_pile(kg + 1 + dice.below(250), Mix { kg, water: kg * dice.below(101) })
     expected = plainly_suggested(pile, queue)
     expect suggest(pile, queue).map(group => group.map(place => Int(place))) == expected
     sizes.push(expected?.size else 0)

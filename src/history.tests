@@ -1,21 +1,18 @@
 import calls { Edit, Seen }
 import test_tabs { css }
-import extra/data_table { Query }
 import server/scenarios
 import ../share/mix { Portion }
-import ./book
 import ./gate
 import ./loads
 import ./main { play }
-import ./piles { Settings }
-import ./yard { new_pile, seen, Yard }
+import ./yard { new_pile, north_settings, seen, Yard }
 
 test "a pile's history shows what threw it out of balance" with scenarios, test_tabs {
   play(() => {
     site = Yard()
     _ = new_pile(site.manager, "South", 100)
     (scraps, chips) = site.accepted_pair()
-    site.manager.send(Server.gate.weigh_in(seen(site.ann, scraps), Portion { kg: 500, water: 76 }))
+    site.weigh_in(scraps, kg: 500, water: 76)
     site.bo.send(Server.loads.cancel(seen(site.bo, chips)))
 
     tab = site.manager.open_tab("/piles/{site.north}")
@@ -39,15 +36,8 @@ test "each line says what was done, and keeps the range that the pile had then" 
     site = Yard()
     (came, stayed_away) = (site.accepted(100, site.grounds), site.accepted(200, site.grounds))
     site.manager.send(Server.gate.put_back(seen(site.ann, stayed_away)))
-    for kg in [110, 101] {
-      rows = site.manager.send(Server.book.page(Query {})).page.rows
-      load = rows.first_where(it => it.id == came) else never
-      site.manager.send(Server.gate.weigh_in(Seen.of(load), Portion { kg, water: 55 }))
-    }
-
-    was = Settings { name: "North", limits: Limits { capacity: 2_000 } }
-    narrowed = Settings { ..was, limits: Limits { capacity: 2_000, wettest: 54 } }
-    _ = site.manager.send(Server.piles.update(site.north, Edit.of(was, narrowed)))
+    for kg in [110, 101] { site.weigh_in(came, kg: kg) }
+    site.edit_north(limits: Limits { ..north_settings.limits, wettest: 54 })
     site.set_open(false)
     site.set_open(true)
 

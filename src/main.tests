@@ -2,7 +2,6 @@
 import test_tabs { open_tab }
 import server/scenarios
 import ./account { sign_in_by_form }
-import ./gate
 import ./people { new_hauler }
 import ./yard { offered, Yard }
 
@@ -50,8 +49,7 @@ test "an open form keeps its typing as the day changes, on each screen that list
   play(() => {
     site = Yard()
     _ = (offered(site.ann, 100, site.grounds, day), site.accepted(200, site.grounds, day))
-    came = site.booked(site.accepted(300, site.grounds, day))
-    site.manager.send(Server.gate.weigh_in(came, came.value.portion))
+    site.weigh_in(site.accepted(300, site.grounds, day))
     scenarios.wait(14h + 55m)
 
     tab = site.manager.open_tab(address)

@@ -16,7 +16,6 @@ test "a name that can't be seen, or told from another, is refused" with scenario
     site = Yard()
     _ = site.manager.send(Server.materials.add(Details { name: "Wood chips", water: 20 }))
     _ = new_pile(site.manager, "Wood chips", 100)
-    north = Settings { name: "North", limits: Limits { capacity: 2_000 } }
     for name in [
       "\u{200b}",
       "Wood chips\u{200b}",
@@ -29,8 +28,7 @@ test "a name that can't be seen, or told from another, is refused" with scenario
       expect site.manager.send(Server.materials.add(details)) fails e and e.field == "name"
       expect site.edit_grounds(details) fails e and e.field == "name"
       expect new_pile(site.manager, name, 100) fails e and e.field == "name"
-      renaming = Server.piles.update(site.north, Edit.of(north, Settings { ..north, name }))
-      expect site.manager.send(renaming) fails e and e.field == "name"
+      expect site.edit_north(name: name) fails e and e.field == "name"
     }
 
     for name in ["Woodchips", "Café grounds"] {

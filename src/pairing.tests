@@ -3,33 +3,20 @@ import server/scenarios { wait }
 import ../share/mix { Kilograms, Limits, Mix }
 import ./loads
 import ./main { play }
+import ./samples { chips, open_pile, scraps }
 import ./yard { new_pile, offered, seen, Yard }
 
-fn pile(held: Mix = Mix {}) -> Pile {
-  Pile {
-    id: "",
-    revision: 1,
-    name: "North",
-    limits: Limits { capacity: 2_000 },
-    held,
-    ground: held,
-    is_open: true,
-    opened_at: Moment.epoch(),
-  }
-}
-
-fn wet(kg: Kilograms) -> Portion { Portion { kg, water: 80 } }
-fn dry(kg: Kilograms) -> Portion { Portion { kg, water: 20 } }
-
 test "loads get different partners while there are enough, and share one when there aren't" {
-  expect find([pile()], [wet(400), wet(400), dry(300), dry(300)]) == [(0, 2), (1, 3)]
-  expect find([pile()], [wet(400), wet(400), dry(300)]) == [(0, 2), (1, 2)]
+  empty = open_pile(2_000)
+  expect find([empty], scraps([400, 400]) + chips([300, 300])) == [(0, 2), (1, 3)]
+  expect find([empty], scraps([400, 400]) + chips([300])) == [(0, 2), (1, 2)]
 }
 
 test "two loads aren't a pair if one fits alone, or if both together are too heavy" {
-  expect find([pile(Mix { kg: 1_000, water: 55_000 })], [wet(400), dry(100)]).is_empty()
-  expect find([pile()], [wet(1_200), dry(801)]).is_empty()
-  expect find([], [wet(400), dry(300)]).is_empty() and find([pile()], []).is_empty()
+  (empty, half_full) = (open_pile(2_000), open_pile(2_000, Mix { kg: 1_000, water: 55_000 }))
+  expect find([half_full], scraps([400]) + chips([100])).is_empty()
+  expect find([empty], scraps([1_200]) + chips([801])).is_empty()
+  expect find([], scraps([400]) + chips([300])).is_empty() and find([empty], []).is_empty()
 }
 
 test "a manager is shown a pair with the piles that it suits, and accepts it"

@@ -1,6 +1,5 @@
 import test_tabs { css }
 import server/scenarios
-import ../share/mix { Portion }
 import ./account { signed_in }
 import ./decisions
 import ./gate
@@ -8,9 +7,7 @@ import ./loads
 import ./main { play }
 import ./materials { Details }
 import ./people { new_hauler }
-import ./yard { new_pile, offered, seen, Yard }
-
-const north = Settings { name: "North", limits: Limits { capacity: 2_000 } }
+import ./yard { new_pile, north_settings, offered, seen, Yard }
 
 test "a manager opens a pile, changes it, closes it and reopens it" with scenarios, test_tabs {
   play(() => {
@@ -44,11 +41,11 @@ test "a manager opens a pile, changes it, closes it and reopens it" with scenari
 test "a name can be used again, but not by two open piles" with scenarios {
   play(() => {
     manager = signed_in("admin")
-    id = manager.send(Server.piles.open(north))
+    id = manager.send(Server.piles.open(north_settings))
     taken = "There's already an open pile called North."
-    expect manager.send(Server.piles.open(north)) fails e and e.message == taken
+    expect manager.send(Server.piles.open(north_settings)) fails e and e.message == taken
     manager.send(Server.piles.set_open(Seen.of(manager.send(Server.piles.one(id))), false))
-    _ = manager.send(Server.piles.open(north))
+    _ = manager.send(Server.piles.open(north_settings))
     closed = Seen.of(manager.send(Server.piles.one(id)))
     expect manager.send(Server.piles.set_open(closed, true)) fails e and e.message == taken
   })
@@ -66,15 +63,16 @@ test "a Close that arrives late doesn't undo reopening the pile" with scenarios 
 
 test "a hauler can't open, change or close a pile" with scenarios, test_tabs {
   play(() => {
-    (ann, id) = (new_hauler("ann"), signed_in("admin").send(Server.piles.open(north)))
+    (ann, id) = (new_hauler("ann"), signed_in("admin").send(Server.piles.open(north_settings)))
     tab = ann.open_tab("/")
     expect not tab.is_visible("Open a pile")
     tab.click("North")
     expect not tab.is_visible("Settings") and not tab.is_visible("Close the pile")
 
     seen = Seen.of(ann.send(Server.piles.one(id)))
-    expect ann.send(Server.piles.open(north)) fails e and e.kind is :forbidden
-    expect ann.send(Server.piles.update(id, Edit.of(north, north))) fails e and e.kind is :forbidden
+    expect ann.send(Server.piles.open(north_settings)) fails e and e.kind is :forbidden
+    expect ann.send(Server.piles.update(id, Edit.of(north_settings, north_settings))) fails e
+      and e.kind is :forbidden
     expect ann.send(Server.piles.set_open(seen, false)) fails e and e.kind is :forbidden
   })
 }
@@ -188,7 +186,7 @@ test "a pile is said to be past help from one load just when no weight of any ma
   play(() => {
     site = Yard()
     id = site.accepted(100, site.grounds)
-    site.manager.send(Server.gate.weigh_in(site.booked(id), Portion { kg, water }))
+    site.weigh_in(id, kg: kg, water: water)
     listed = site.manager.send(Server.materials.list())
     for material in listed.filter(it => paused.contains(it.details.name)) {
       pausing = Edit.of(material.details, Details { ..material.details, is_taken: false })

@@ -8,8 +8,7 @@ import ./gate
 import ./loads
 import ./main { play }
 import ./people { invited }
-import ./piles { Settings }
-import ./yard { offered, seen, Yard }
+import ./yard { north_settings, offered, seen, Yard }
 
 test "the question before Cancel follows another hauler's cancellation" with scenarios, test_tabs {
   play(() => {
@@ -87,23 +86,14 @@ test "whatever happens to a pile, an open preview reads as a fresh one, and a lo
     tab = preview.open(site)
     before = tab.texts(css("dialog p"))
 
-    north = Settings { name: "North", limits: Limits { capacity: 2_000 } }
     match change {
       :accepted => _ = site.accepted(200, site.scraps)
       :canceled => site.bo.send(Server.loads.cancel(seen(site.bo, chips)))
       :put_back => site.manager.send(Server.gate.put_back(site.booked(chips)))
       :weighed => site.weigh_in(scraps)
-      :corrected =>
-        site.manager.send(Server.gate.weigh_in(site.booked(heap), Portion { kg: 500, water: 65 }))
-      :narrowed | :renamed => {
-        edited = if change is :renamed {
-          Settings { ..north, name: "Bay 1" }
-        } else {
-          Settings { ..north, limits: Limits { capacity: 2_000, driest: 57 } }
-        }
-
-        _ = site.manager.send(Server.piles.update(site.north, Edit.of(north, edited)))
-      }
+      :corrected => site.weigh_in(heap, water: 65)
+      :narrowed => site.edit_north(limits: Limits { ..north_settings.limits, driest: 57 })
+      :renamed => site.edit_north(name: "Bay 1")
     }
 
     wait(5s)
@@ -126,9 +116,7 @@ test "a screen that hasn't heard of its pile's new name can still cancel, and pu
     site = Yard()
     (scraps, chips) = site.accepted_pair()
     (wet, dry) = (site.booked(scraps), seen(site.bo, chips))
-    north = Settings { name: "North", limits: Limits { capacity: 2_000 } }
-    renaming = Edit.of(north, Settings { ..north, name: "Bay 1" })
-    _ = site.manager.send(Server.piles.update(site.north, renaming))
+    site.edit_north(name: "Bay 1")
     site.manager.send(Server.gate.put_back(wet))
     site.bo.send(Server.loads.cancel(dry))
     expect site.held() == Mix {}

@@ -111,14 +111,6 @@ test "a hauler is told what's true whichever days the other loads are for, and n
 
 const wont = "The loads on their way won't bring it back in range."
 
-// Ann's 400 kg of scraps for March 1 and Bo's 300 kg of chips for March 4 are accepted for North.
-fn accept_pair(site: Yard) -> (Text, Text) {
-  wet = offered(site.ann, 400, site.scraps, day: 1)
-  dry = offered(site.bo, 300, site.chips, day: 4)
-  site.manager.send(Server.decisions.accept_pair(site.booked(wet), site.booked(dry), site.north))
-  (wet, dry)
-}
-
 // The yard and North's page, which someone keeps open.
 data Screens { yard: BrowserTab, north: BrowserTab }
 
@@ -144,7 +136,7 @@ test "a manager and the hauler of the chips read their day, until they have come
     with scenarios, test_tabs {
   play(() => {
     site = Yard()
-    (wet, dry) = accept_pair(site)
+    (wet, dry) = site.accepted_pair(scraps_day: 1, chips_day: 4)
     (office, cab) = (Screens(site, site.manager), Screens(site, site.bo))
     for screens in [office, cab] { expect screens.sentence() is none }
 
@@ -166,7 +158,7 @@ test "a hauler isn't told the day of someone else's chips, even once it has come
   days = each(0, 3, 4)
   play(() => {
     site = Yard()
-    site.weigh_in(accept_pair(site).0)
+    site.weigh_in(site.accepted_pair(scraps_day: 1, chips_day: 4).0)
     wait(24h * days)
     cab = Screens(site, site.ann)
     expect cab.sentence() is none
@@ -179,7 +171,7 @@ test "a hauler reads their own load's day, unless someone else's load could move
   anns_day = each(2, 4, 9)
   play(() => {
     site = Yard()
-    site.weigh_in(accept_pair(site).0)
+    site.weigh_in(site.accepted_pair(scraps_day: 1, chips_day: 4).0)
     (bos, anns) = (Screens(site, site.bo), Screens(site, site.ann))
     sentence = "It should be back in range on Thu, Mar 4."
 
@@ -234,7 +226,7 @@ test "the heap has to stay in range, and is judged only at the end of each day"
 test "everyone is told if the loads on their way aren't enough" with scenarios, test_tabs {
   play(() => {
     site = Yard()
-    (wet, dry) = accept_pair(site)
+    (wet, dry) = site.accepted_pair(scraps_day: 1, chips_day: 4)
     (office, cab) = (Screens(site, site.manager), Screens(site, site.ann))
     site.weigh_in(wet, kg: 700)
     for screens in [office, cab] { expect screens.sentence() == wont }
@@ -257,7 +249,7 @@ test "only the pile's own loads count, at the figures that they were accepted at
     with scenarios, test_tabs {
   play(() => {
     site = Yard()
-    site.weigh_in(accept_pair(site).1)
+    site.weigh_in(site.accepted_pair(scraps_day: 1, chips_day: 4).1)
     office = Screens(site, site.manager)
     today = "It should be back in range today."
     expect office.sentence() == today
@@ -289,7 +281,7 @@ test "an overdue load keeps its day, on screens that are open at midnight"
   )
   play(() => {
     site = Yard()
-    site.weigh_in(accept_pair(site).0)
+    site.weigh_in(site.accepted_pair(scraps_day: 1, chips_day: 4).0)
     wait(24h * (day - 2) + 14h + 55m)
     office = Screens(site, site.manager)
     expect office.sentence() == before
@@ -301,7 +293,7 @@ test "an overdue load keeps its day, on screens that are open at midnight"
 test "each marked pile has its own sentence, which follows its range" with scenarios, test_tabs {
   play(() => {
     site = Yard()
-    site.weigh_in(accept_pair(site).0)
+    site.weigh_in(site.accepted_pair(scraps_day: 1, chips_day: 4).0)
     south = new_pile(site.manager, "South", 500)
     (wet, dry) = (offered(site.ann, 80, site.scraps, day: 9), offered(site.bo, 60, site.chips))
     site.manager.send(Server.decisions.accept_pair(site.booked(wet), site.booked(dry), south))

@@ -60,7 +60,7 @@ test "if two managers change different fields of a form, both changes are kept"
   play(() => {
     (site, (meg, _)) = (Yard(), invited("meg", :manager))
     id = site.accepted(400, site.grounds)
-    site.manager.send(Server.gate.weigh_in(site.booked(id), Portion { kg: 400, water: 55 }))
+    site.weigh_in(id)
     (slow, quick) = (site.manager.open_tab("/"), meg.open_tab("/"))
     for (tab, (label, text)) in [(slow, mine), (quick, theirs)] {
       form.open(tab, site)
@@ -97,8 +97,7 @@ test "an open form keeps its typing, whatever others do to the list that it was 
   play(() => {
     site = Yard()
     _ = (offered(site.ann, 100, site.grounds), site.accepted(200, site.grounds))
-    came = site.booked(site.accepted(300, site.grounds))
-    site.manager.send(Server.gate.weigh_in(came, came.value.portion))
+    site.weigh_in(site.accepted(300, site.grounds))
     tab = site.manager.open_tab(address)
     tab.click(button)
     tab.type(field, "417")
@@ -108,12 +107,10 @@ test "an open form keeps its typing, whatever others do to the list that it was 
     for _ in 0..25 {
       id = offered(site.bo, 10, site.grounds, day: 9)
       site.manager.send(Server.decisions.accept(site.booked(id), south))
-      site.manager.send(Server.gate.weigh_in(site.booked(id), Portion { kg: 10, water: 55 }))
+      site.weigh_in(id)
     }
 
-    north = Settings { name: "North", limits: Limits { capacity: 2_000 } }
-    renaming = Edit.of(north, Settings { ..north, name: "Bay 1" })
-    _ = site.manager.send(Server.piles.update(site.north, renaming))
+    site.edit_north(name: "Bay 1")
     _ = site.manager.send(Server.materials.add(Details { name: "Bark", water: 30 }))
     wait(5s)
     expect tab.value(field) == "417"
@@ -128,8 +125,8 @@ test "a correction shows another manager's figures before it replaces them, wher
   play(() => {
     site = Yard()
     id = site.accepted(400, site.grounds)
-    site.manager.send(Server.gate.weigh_in(site.booked(id), Portion { kg: 400, water: 55 }))
-    (load, tab) = (site.booked(id), invited("meg", :manager).0.open_tab("/book"))
+    site.weigh_in(id)
+    tab = invited("meg", :manager).0.open_tab("/book")
     tab.click("Correct 400 kg Grounds")
     tab.type("Weight (kg)", "417")
     for _ in 0..offers { _ = offered(site.ann, 10, site.grounds, day: 9) }
@@ -137,7 +134,7 @@ test "a correction shows another manager's figures before it replaces them, wher
 
     // A page that hasn't heard of the change yet is stopped by the server.
     if is_offline { tab.set_network(:offline) }
-    site.manager.send(Server.gate.weigh_in(load, theirs))
+    site.weigh_in(id, kg: theirs.kg, water: theirs.water)
     wait(5s)
     tab.click("Record it")
     tab.set_network(:ok)
@@ -227,15 +224,11 @@ test "a decision that arrives late is refused, even if things are back as they w
   play(() => {
     site = Yard()
     (id, other) = (offered(site.ann, 400, site.grounds), offered(site.bo, 50, site.grounds))
-    as_offered = Portion { kg: 400, water: 55 }
     if decision is :weigh_in | :put_back | :correct | :put_back_delivered {
       Upset.accepted.befall(site, id)
     }
 
-    if decision is :correct | :put_back_delivered {
-      site.manager.send(Server.gate.weigh_in(site.booked(id), as_offered))
-    }
-
+    if decision is :correct | :put_back_delivered { site.weigh_in(id) }
     if decision is :reopen { site.set_open(false) }
 
     (load, pile) = (site.booked(id), Seen.of(site.manager.send(Server.piles.one(site.north))))
@@ -261,8 +254,8 @@ test "a decision that arrives late is refused, even if things are back as they w
         Upset.accepted.befall(site, id)
       }
       :correct => {
-        site.manager.send(Server.gate.weigh_in(load, Portion { kg: 410, water: 55 }))
-        site.manager.send(Server.gate.weigh_in(site.booked(id), as_offered))
+        site.weigh_in(id, kg: 410)
+        site.weigh_in(id, kg: 400)
       }
       :put_back_delivered => {
         site.manager.send(Server.gate.put_back(load))

@@ -1,5 +1,6 @@
 // The site that most scenes start from, and short ways to act in it.
 import calls { Edit, ExportCall, Seen }
+import test_tabs { css }
 import time
 import extra/data_table { Query }
 import server/scenarios { TestClient }
@@ -13,8 +14,12 @@ import ./materials { Details }
 import ./people { new_hauler }
 import ./piles { Settings }
 import ./queue
+import ./state { Name }
 
-// Scraps are 80% water, chips 20% and grounds 55%. North holds 2,000 kg, at 50–60%.
+// North is kept at 50–60%.
+pub const north_settings = Settings { name: "North", limits: Limits { capacity: 2_000 } }
+
+// Scraps are 80% water, chips 20% and grounds 55%.
 pub data Yard {
   manager: TestClient,
   ann: TestClient,
@@ -31,7 +36,7 @@ pub fn Yard.new() -> Yard {
     scraps: manager.send(Server.materials.add(Details { name: "Scraps", water: 80 })),
     chips: manager.send(Server.materials.add(Details { name: "Chips", water: 20 })),
     grounds: manager.send(Server.materials.add(Details { name: "Grounds", water: 55 })),
-    north: new_pile(manager, "North", 2_000),
+    north: manager.send(Server.piles.open(north_settings)),
     manager,
     ann: new_hauler("ann"),
     bo: new_hauler("bo"),
@@ -68,7 +73,7 @@ pub fn seen(hauler: TestClient, id: Str) -> Seen<Load> {
 
 // Any load, as the manager's book has it now.
 pub fn Yard.booked(self, id: Str) -> Seen<Load> {
-  rows = @manager.send(Server.book.page(Query {})).page.rows
+  rows = @manager.send(Server.book.page(Query { page_size: 50 })).page.rows
   Seen.of(rows.first_where(it => it.id == id) else panic("not on the first page"))
 }
 
@@ -80,8 +85,8 @@ pub fn Yard.accepted(self, kg: Kilograms, material_id: Str, day: Int = 2) -> Tex
 }
 
 // Ann's 400 kg of scraps and Bo's 300 kg of chips are accepted for North, which is then at 54.3%.
-pub fn Yard.accepted_pair(self) -> (Text, Text) {
-  (wet, dry) = (offered(@ann, 400, @scraps), offered(@bo, 300, @chips))
+pub fn Yard.accepted_pair(self, scraps_day: Int = 2, chips_day: Int = 2) -> (Text, Text) {
+  (wet, dry) = (offered(@ann, 400, @scraps, scraps_day), offered(@bo, 300, @chips, chips_day))
   @manager.send(Server.decisions.accept_pair(seen(@ann, wet), seen(@bo, dry), @north))
   (wet, dry)
 }
@@ -96,11 +101,12 @@ pub fn Yard.accepted_three(self) -> (Text, Text, Text) {
   ids
 }
 
-// Weighs in a load or corrects it, at the figures that it has unless `kg` is given.
-pub fn Yard.weigh_in(self, id: Str, kg: Kilograms? = none) {
+// Weighs in a load or corrects it. A figure that isn't given stays as the load has it.
+pub fn Yard.weigh_in(self, id: Str, kg: Kilograms? = none, water: Percent? = none) {
   load = @booked(id)
-  portion = load.value.portion
-  @manager.send(Server.gate.weigh_in(load, Portion { ..portion, kg: kg else portion.kg }))
+  was = load.value.portion
+  weighed = Portion { kg: kg else was.kg, water: water else was.water }
+  @manager.send(Server.gate.weigh_in(load, weighed))
 }
 
 // Ann offers four vans of scraps for March 2.
@@ -129,6 +135,20 @@ pub fn accepting_group(group: List<Load>, pile_id: Str) -> ExportCall<()> {
 pub fn Yard.held(self) -> Mix { @manager.send(Server.piles.one(@north)).held }
 
 pub fn Yard.ground(self) -> Mix { @manager.send(Server.piles.one(@north)).ground }
+
+// What someone reads of North on a fresh screen, while it's the only open pile.
+pub fn north_card(user: TestClient, address: Str = "/") -> List<Text> {
+  user.open_tab(address).texts(css(".pile .badge, .reading p, .reading div > small, .ground"))
+}
+
+// Changes North from the settings that it was opened with.
+pub fn Yard.edit_north(
+  self,
+  name: Name = north_settings.name,
+  limits: Limits = north_settings.limits,
+) {
+  _ = @manager.send(Server.piles.update(@north, Edit.of(north_settings, Settings { name, limits })))
+}
 
 pub fn Yard.set_open(self, is_open: Bool) {
   @manager.send(Server.piles.set_open(Seen.of(@manager.send(Server.piles.one(@north))), is_open))
