@@ -3,48 +3,15 @@
 # No two waiting loads go together, and nearly every wet one is passed over for a group, which are the
 # longest searches. Each screen's query has to answer in good time, however long its request, and the
 # figures have to be the same after a kill.
-import datetime, http.client, json, os, subprocess, time, timeit, uuid
+import datetime, time, timeit
+from client import Client, running
 
-PORT = int(os.environ["PORT"])
 ADMIN = {"email": "admin@example.com", "password": "a-long-password"}
+SETTINGS = {"ADMIN_EMAIL": ADMIN["email"], "ADMIN_PASSWORD": ADMIN["password"]}
 TODAY = datetime.date.today()
-cookie = ""
 
-
-def start():
-    settings = dict(os.environ, ADMIN_EMAIL=ADMIN["email"], ADMIN_PASSWORD=ADMIN["password"])
-    server = subprocess.Popen([os.environ["PROGRAM"]], env=settings, stderr=open("server.log", "a"))
-    for _ in range(300):
-        try:
-            connection = http.client.HTTPConnection("127.0.0.1", PORT, timeout=30)
-            connection.connect()
-            return server, connection
-        except OSError:
-            time.sleep(0.1)
-    server.kill()
-    raise SystemExit("The server didn't start.")
-
-
-def post(name, arguments):
-    global cookie
-    headers = {
-        "content-type": "application/json",
-        "origin": f"http://127.0.0.1:{PORT}",
-        "idempotency-key": str(uuid.uuid4()),
-        "cookie": cookie,
-    }
-    connection.request("POST", f"/_calls/{name}", json.dumps(arguments), headers)
-    reply = connection.getresponse()
-    body = reply.read()
-    if given := reply.headers.get_all("set-cookie"):
-        cookie = "; ".join(line.split(";")[0] for line in given)
-    return reply.status, body
-
-
-def call(name, **arguments):
-    status, body = post(name, arguments)
-    assert status == 200, (name, status, body)
-    return json.loads(body)
+admin = Client()
+call, post = admin.call, admin.post
 
 
 def timed(name, **arguments):
@@ -116,8 +83,7 @@ def accept_loads(count, offer, pile_id):
             call("decisions/accept", seen=load, pile_id=pile_id)
 
 
-server, connection = start()
-try:
+with running(**SETTINGS):
     call("account/sign_in", **ADMIN)
     call("materials/add_common")
     materials = {it["details"]["name"]: it for it in call("materials/list")}
@@ -165,9 +131,8 @@ try:
     assert post("decisions/accept_group", {"seen": call("queue/waiting"), "pile_id": bays[0]})[0] == 400
     timed("decisions/accept_group", seen=group, pile_id=bays[0])
 
-    server.kill()
-    server.wait()
-    server, connection = start()
+with running(**SETTINGS):
+    admin.reconnect()
     assert call("piles/one", id=sump)["held"] == {"kg": 10_000_000, "water": 800_000_000}
     assert call("piles/one", id=sump)["ground"] == on_ground
     assert call("piles/one", id=bays[0])["held"]["kg"] == 22 * 3_333 + 8 * 250
@@ -185,6 +150,3 @@ try:
     timed("gate/put_back", seen=call("gate/one", id=load["id"]))
     assert call("piles/one", id=sump)["ground"] == {"kg": 39 * 86_683, "water": 39 * 86_683 * 80}
     assert call("recovery/forecasts") == {}
-finally:
-    server.kill()
-    server.wait()
