@@ -5,6 +5,7 @@ import ./decisions
 import ./gate
 import ./history
 import ./main { play }
+import ./materials { Details }
 import ./yard { new_pile, north_card, offered, seen, Yard }
 
 // Ann's scraps came in at 420 kg, Bo's chips are on their way, and his grounds are waiting.
@@ -34,6 +35,47 @@ test "a manager reads, sorts and searches the book, and corrects a weight"
     tab.type("Weight (kg)", "402")
     tab.click("Record it")
     expect tab.is_visible("1 load · 402 kg delivered") and site.held().kg == 702
+  })
+}
+
+test "one press on a heading sorts the book by that column" with scenarios, test_tabs {
+  (heading, expected) = each(
+    ("Material", "Chips Grounds Scraps"),
+    ("Water", "Chips Grounds Scraps"),
+    ("Hauler", "Scraps Grounds Chips"),
+    ("Status", "Grounds Chips Scraps"),
+    ("Pile", "Grounds Scraps Chips"),
+  )
+  play(() => {
+    site = Yard()
+    _ = offered(site.bo, 100, site.grounds, day: 1)
+    site.weigh_in(site.accepted_pair(scraps_day: 3, chips_day: 2).0)
+    tab = site.manager.open_tab("/book")
+    expect tab.texts(css("td strong")) == ["Scraps", "Chips", "Grounds"]
+    tab.click(css("th button", text: heading))
+    expect tab.texts(css("td strong")).join(" ") == expected
+  })
+}
+
+test "a material's new name reaches every past load, and its water only those that have no place"
+    with scenarios {
+  play(() => {
+    site = Yard()
+    delivered = site.accepted(100, site.grounds)
+    site.weigh_in(delivered)
+    (canceled, declined) = (site.accepted(200, site.grounds), offered(site.ann, 300, site.grounds))
+    site.ann.send(Server.loads.cancel(seen(site.ann, canceled)))
+    site.manager.send(Server.decisions.decline(site.booked(declined), ""))
+    site.edit_grounds(Details { name: "Coffee", water: 58 })
+
+    rows = [delivered, canceled, declined].map(id => site.booked(id).value)
+    expect rows.map(it => "{it.material} {it.portion.water}%")
+      == ["Coffee 55%", "Coffee 58%", "Coffee 58%"]
+    lines = site.manager.send(Server.history.of_pile(site.north))
+    expect lines[..2].map(it => "{it.what}: {it.loads}") == [
+      "Canceled by ann: 200 kg Coffee at 55% from ann",
+      "Accepted by Admin: 200 kg Coffee at 55% from ann",
+    ]
   })
 }
 
@@ -190,6 +232,31 @@ test "a load that was weighed in by mistake is put back, and can be accepted aga
       kill()
       start([])
     }
+  })
+}
+
+test "a load that's put back waits as it was offered, and is canceled with no preview or line"
+    with scenarios, test_tabs {
+  play(() => {
+    site = Yard()
+    id = site.accepted(100, site.grounds)
+    site.weigh_in(id, kg: 110, water: 52)
+    site.edit_grounds(Details { name: "Grounds", water: 58 })
+    office = site.manager.open_tab("/book")
+    office.click("Put back 110 kg Grounds")
+    expect office.texts(css("dialog p")) == ["North will be empty."]
+    office.click("Put it back")
+    expect site.waiting().map(it => it.portion) == [Portion { kg: 100, water: 58 }]
+    lines = site.manager.send(Server.history.of_pile(site.north))
+    expect lines[0].what == "Put back by Admin"
+      and lines[0].loads == "110 kg Grounds at 52% from ann"
+
+    cab = site.ann.open_tab("/loads")
+    cab.click("Cancel 100 kg Grounds")
+    expect cab.texts(css("dialog p")) == []
+    cab.click("Cancel the load")
+    expect site.booked(id).value.stage is :canceled
+    expect site.manager.send(Server.history.of_pile(site.north)) == lines
   })
 }
 

@@ -209,6 +209,36 @@ test "a group with a load that has gone or is named twice is refused, and nothin
   })
 }
 
+test "of several reasons to refuse, one load, a pair and a group each give their own first"
+    with scenarios {
+  play(() => {
+    site = Yard()
+    _ = offered(site.ann, 400, site.scraps)
+    _ = (offered(site.bo, 300, site.chips), offered(site.bo, 100, site.grounds))
+    [scraps, chips, grounds] = site.waiting().map(load => Seen.of(load)) else never
+    site.bo.send(Server.loads.cancel(chips))
+    site.set_open(false)
+
+    canceled = "That load has been canceled by its hauler."
+    for (accepting, reason) in [
+      (Server.decisions.accept(chips, site.north), canceled),
+      (Server.decisions.accept_pair(chips, chips, site.north), canceled),
+      (accepting_group([scraps.value, chips.value, grounds.value], site.north), canceled),
+      (
+        Server.decisions.accept_pair(scraps, scraps, site.north),
+        "A pair needs two different loads.",
+      ),
+      (
+        accepting_group([scraps.value, chips.value, chips.value], site.north),
+        "A group needs 3 to 30 different loads.",
+      ),
+      (Server.decisions.accept_pair(scraps, grounds, site.north), "North has been closed."),
+    ] {
+      expect site.manager.send(accepting) fails e and e.message == reason
+    }
+  })
+}
+
 test "a group is refused if any of its loads isn't as it was shown" with scenarios {
   changed = each(0..3)
   play(() => {

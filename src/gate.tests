@@ -167,3 +167,45 @@ test "a load is put back once, whatever the network does after its question has 
     expect not tab.is_visible("Dismiss")
   })
 }
+
+test "Weigh in closes if its load is weighed in elsewhere, and stays closed if that comes back"
+    with scenarios, test_tabs {
+  play(() => {
+    site = Yard()
+    (scraps, _) = site.accepted_pair()
+    tab = site.manager.open_tab("/gate")
+    tab.click("Weigh in 400 kg Scraps")
+    tab.type("Weight (kg)", "417")
+    site.weigh_in(scraps, kg: 410)
+    wait(5s)
+    expect tab.count(css("dialog")) == 0 and site.ground().kg == 410
+
+    site.manager.send(Server.gate.put_back(site.booked(scraps)))
+    site.manager.send(Server.decisions.accept(site.booked(scraps), site.north))
+    wait(5s)
+    expect tab.texts(css(".load strong")) == ["400 kg Scraps", "300 kg Chips"]
+    expect tab.count(css("dialog")) == 0
+    tab.click("Weigh in 400 kg Scraps")
+    expect tab.value("Weight (kg)") == "400"
+  })
+}
+
+test "Weigh in keeps its typing if its pile is renamed, and stops the first press"
+    with scenarios, test_tabs {
+  play(() => {
+    site = Yard()
+    _ = site.accepted_pair()
+    tab = site.manager.open_tab("/gate")
+    tab.click("Weigh in 400 kg Scraps")
+    tab.type("Weight (kg)", "417")
+    site.edit_north(name: "Bay 1")
+    wait(5s)
+    expect tab.value("Weight (kg)") == "417"
+    expect tab.is_visible("Bay 1 will be too wet on the ground, at 80.0%.")
+
+    tab.click("Record it")
+    expect site.ground().kg == 0 and tab.has_text(css("dialog"), "has changed")
+    tab.click("Record it")
+    expect site.ground().kg == 417
+  })
+}

@@ -1,10 +1,13 @@
 import test_tabs { css }
 import server/scenarios { wait }
 import ../share/mix { Kilograms, Limits, Mix }
+import ./decisions
+import ./gate
 import ./loads
 import ./main { play }
+import ./people { id_of }
 import ./samples { chips, open_pile, scraps }
-import ./yard { new_pile, offered, seen, Yard }
+import ./yard { new_pile, north_card, offered, seen, Yard }
 
 test "loads get different partners while there are enough, and share one when there aren't" {
   empty = open_pile(2_000)
@@ -52,5 +55,23 @@ test "if half of a pair is canceled at the last moment, the other half stays wai
     wait(5s)
     expect tab.has_text(css("body"), "That load has been canceled by its hauler.")
     expect tab.texts(css(".load strong")) == ["400 kg Scraps"] and site.held().kg == 0
+  })
+}
+
+test "a disabled hauler's load is still suggested, until it's put back and declined"
+    with scenarios, test_tabs {
+  play(() => {
+    site = Yard()
+    (_, bos) = (offered(site.ann, 400, site.scraps), offered(site.bo, 300, site.chips))
+    site.manager.send(Server.people.set_disabled(id_of(site.manager, "bo"), true))
+    tab = site.manager.open_tab("/queue")
+    expect tab.texts(css(".pair .load strong")) == ["400 kg Scraps", "300 kg Chips"]
+    tab.click("Accept 400 kg Scraps and 300 kg Chips for North")
+    expect site.held().kg == 700
+
+    site.manager.send(Server.gate.put_back(site.booked(bos)))
+    site.manager.send(Server.decisions.decline(site.booked(bos), ""))
+    expect north_card(site.manager)
+      == ["Flagged: too wet", "80.0% moisture", "400 of 2,000 kg", "Nothing on the ground yet"]
   })
 }

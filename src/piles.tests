@@ -100,6 +100,26 @@ test "the yard says what's wanted, and what would mend a flagged pile" with scen
   })
 }
 
+test "a closed pile keeps its flag, and the yard warns of it only once it's reopened"
+    with scenarios, test_tabs {
+  play(() => {
+    site = Yard()
+    (scraps, chips) = site.accepted_pair()
+    site.weigh_in(scraps)
+    site.bo.send(Server.loads.cancel(seen(site.bo, chips)))
+    site.set_open(false)
+    expect site.manager.open_tab("/piles/{site.north}").texts(css(".pile .badge"))
+      == ["Closed", "Flagged: too wet"]
+    yard = site.manager.open_tab("/")
+    expect yard.count(css(".alert")) == 0
+
+    site.set_open(true)
+    scenarios.wait(5s)
+    expect yard.texts(css(".alert"))
+      == ["North is too wet, at 80.0%. It can be brought back with 200–400 kg Chips."]
+  })
+}
+
 test "an empty pile asks for wet and dry materials together, while both can be offered"
     with scenarios, test_tabs {
   is_yard = each(true, false)

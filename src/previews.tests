@@ -174,3 +174,19 @@ test "the question before Cancel gains a preview if its load is accepted, and go
     expect tab.is_visible("That load changed before you could answer, and is no longer to come.")
   })
 }
+
+test "the first press to cancel is stopped by a change from before the question was asked, too"
+    with scenarios, test_tabs {
+  play(() => {
+    site = Yard()
+    id = offered(site.bo, 100, site.grounds)
+    tab = site.bo.open_tab("/loads")
+    site.manager.send(Server.decisions.accept(site.booked(id), site.north))
+    wait(5s)
+    for kg in [100, 0] {
+      tab.click("Cancel 100 kg Grounds")
+      tab.click("Cancel the load")
+      expect site.held().kg == kg
+    }
+  })
+}
