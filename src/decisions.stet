@@ -11,24 +11,21 @@ import ./state { Moved, Pile, Placement, State }
 
 pub type Reason = state.Note
 
-// The pile isn't compared with what the manager saw. It's judged as it is at this moment.
+// ## Accepting
+// The three requests differ only in how many loads they name, and `accept_together` does the rest.
+// Each has claims of its own, since `State.rules` would hold if every load were refused, or sent to
+// some other pile that fits.
+
 export mutation accept(staff: Staff, edit db: State, edit tx: Tx, seen: Seen<Load>, pile_id: Text) {
-  // `State.rules` would hold if every load were refused, or sent to some other pile that fits.
   claim succeeds
     == (loads.is_current(old db, User.of_staff(staff), seen.value, [:waiting])
       and would_take(old db, pile_id, [seen.value.portion]))
   claim if succeeds { is_accepted(db, seen.value, pile_id) }
   claim if succeeds { db.loads.differs_only_at(old db.loads, seen.value.id) }
 
-  found = loads.to_decide(db, User.of_staff(staff), seen, [:waiting])
-  portion = loads.portion_of(db, found)
-  pile = access.open_pile(db, pile_id)
-  check_takes(pile, pile.held.plus(portion))
-  ledger.move(edit db, found, :accepted, Placement { pile_id, portion })
-  history.record(edit db, edit tx, pile_id, :accepted, [Moved { load_id: found.id, portion }])
+  accept_together(edit db, edit tx, User.of_staff(staff), [seen.value], pile_id)
 }
 
-// Only the mix with both loads in it is judged, since neither has to work alone.
 export mutation accept_pair(
   staff: Staff,
   edit db: State,
@@ -54,22 +51,22 @@ export mutation accept_pair(
     }
   }
 
-  first = loads.to_decide(db, User.of_staff(staff), seen_first, [:waiting])
-  second = loads.to_decide(db, User.of_staff(staff), seen_second, [:waiting])
-  if first.id == second.id { fail calls.invalid("A pair needs two different loads.") }
-
-  (first_portion, second_portion) = (loads.portion_of(db, first), loads.portion_of(db, second))
-  pile = access.open_pile(db, pile_id)
-  check_takes(pile, pile.held.plus(first_portion).plus(second_portion))
-  ledger.move(edit db, first, :accepted, Placement { pile_id, portion: first_portion })
-  ledger.move(edit db, second, :accepted, Placement { pile_id, portion: second_portion })
-  history.record(edit db, edit tx, pile_id, :accepted, [
-    Moved { load_id: first.id, portion: first_portion },
-    Moved { load_id: second.id, portion: second_portion },
-  ])
+  (user, pair) = (User.of_staff(staff), [seen_first.value, seen_second.value])
+  check_is_pair(db, user, pair)
+  accept_together(edit db, edit tx, user, pair, pile_id)
 }
 
-// As with a pair, only the mix with all of the loads in it is judged.
+fn check_is_pair(db: State, user: User, pair: [Load]) {
+  require pair.size == 2
+  claim succeeds == are_different(pair)
+
+  if pair[0].id != pair[1].id { return }
+
+  // Unlike a group, a pair is told first if its load has gone or changed.
+  check_as_shown(db, user, pair)
+  fail calls.invalid("A pair needs two different loads.")
+}
+
 export mutation accept_group(
   staff: Staff,
   edit db: State,
@@ -95,12 +92,38 @@ export mutation accept_group(
     }
   }
 
-  group = seen.value
-  if not is_group(group) {
+  if not is_group(seen.value) {
     fail calls.invalid("A group needs {smallest_group} to {largest_group} different loads.")
   }
 
-  user = User.of_staff(staff)
+  accept_together(edit db, edit tx, User.of_staff(staff), seen.value, pile_id)
+}
+
+fn is_group(group: [Load]) -> Bool {
+  claim result == (3 <= group.size <= 30 and are_different(group))
+
+  smallest_group <= group.size <= largest_group
+    and group.all(load => group.count(other => other.id == load.id) == 1)
+}
+
+// Only the mix with all of the loads in it is judged, since none has to work alone. The pile isn't
+// compared with what the manager saw, and is judged as it is at this moment.
+fn accept_together(edit db: State, edit tx: Tx, user: User, group: [Load], pile_id: Str) {
+  proved require not group.is_empty() and are_different(group)
+  claim succeeds
+    == (every load in group { loads.is_current(old db, user, load, [:waiting]) }
+      and would_take(old db, pile_id, group.map(load => load.portion)))
+  claim if succeeds {
+    every load in group { is_accepted(db, load, pile_id) }
+  }
+
+  claim if succeeds {
+    every id: Text {
+      group.any(load => load.id == id) or db.loads.row(id) == (old db).loads.row(id)
+    }
+  }
+
+  // After this, the figures that were shown are the saved ones, so either would do.
   check_as_shown(db, user, group)
   pile = access.open_pile(db, pile_id)
   after = pile.held.plus_all(group.map(load => load.portion))
@@ -114,13 +137,6 @@ export mutation accept_group(
   history.record(edit db, edit tx, pile_id, :accepted, moved)
 }
 
-fn is_group(group: [Load]) -> Bool {
-  claim result == (3 <= group.size <= 30 and are_different(group))
-
-  smallest_group <= group.size <= largest_group
-    and group.all(load => group.count(other => other.id == load.id) == 1)
-}
-
 fn check_as_shown(db: State, user: User, group: [Load]) {
   claim succeeds == every load in group { loads.is_current(db, user, load, [:waiting]) }
 
@@ -131,12 +147,34 @@ fn check_as_shown(db: State, user: User, group: [Load]) {
   }
 }
 
-// The caller has checked the loads, and that the pile takes them.
+fn check_takes(pile: Pile, after: Mix) {
+  claim succeeds == mix.is_workable(pile.limits, after.kg, after.water)
+
+  if after.problem(pile.limits) is some(problem) { fail refusal(pile, after, problem) }
+}
+
+fn refusal(pile: Pile, after: Mix, problem: Problem) -> CallError {
+  Pile { name, limits, held, .. } = pile
+  if problem is :no_room {
+    (room, needed) = (words.weight(limits.capacity - held.kg), words.weight(after.kg - held.kg))
+    return calls.invalid("{name} has room for {room} more, and this needs {needed}.")
+  }
+
+  (moisture, range) = (words.moisture(after, limits), words.range(limits))
+  calls.invalid("{name} would be {problem.words}, at {moisture}. It has to stay at {range}.")
+}
+
+// The caller has checked the loads, and that the pile takes them. This loop is kept apart from the
+// one that checks them, since the proof judges every load against the data before any has moved.
 fn place_all(edit db: State, user: User, group: [Load], pile_id: Str) {
   proved require are_different(group)
   proved require every load in group { is_waiting(db, load) }
-  claim if (old db).piles.row(pile_id)?.is_open == true and access.is_manager(user) { succeeds }
+  claim if (old db).piles.row(pile_id)?.is_open == true and may_see(old db, user, group) {
+    succeeds
+  }
+
   claim if succeeds { has_gained(old db, db, pile_id, group) }
+  claim if succeeds { db.piles.differs_only_at((old db).piles, pile_id) }
   claim if succeeds {
     every load in group { is_accepted(db, load, pile_id) }
   }
@@ -164,10 +202,18 @@ fn place_all(edit db: State, user: User, group: [Load], pile_id: Str) {
   }
 }
 
+// ## What those claims mean
+
 spec fn is_waiting(db: State, load: Load) -> Bool {
   db.loads.row(load.id) is some(saved)
     and saved.stage is :waiting
     and db.is_as_offered(saved, load.portion)
+}
+
+spec fn may_see(db: State, user: User, group: [Load]) -> Bool {
+  every load in group {
+    access.is_manager(user) or db.loads.row(load.id)?.offer.owner == user.id
+  }
 }
 
 // The pile holds these loads as well as what it did, and is otherwise as it was.
@@ -204,6 +250,8 @@ spec fn is_accepted(db: State, load: Load, pile_id: Str) -> Bool {
     and saved.placement == Placement { pile_id, portion: load.portion }
 }
 
+// ## Declining
+
 export mutation decline(staff: Staff, edit db: State, seen: Seen<Load>, reason: Reason) {
   claim succeeds == loads.is_current(old db, User.of_staff(staff), seen.value, [:waiting])
   claim if succeeds {
@@ -217,21 +265,4 @@ export mutation decline(staff: Staff, edit db: State, seen: Seen<Load>, reason: 
   var found = loads.to_decide(db, User.of_staff(staff), seen, [:waiting])
   found.load.reason = reason
   ledger.move(edit db, found, :declined)
-}
-
-fn check_takes(pile: Pile, after: Mix) {
-  claim succeeds == mix.is_workable(pile.limits, after.kg, after.water)
-
-  if after.problem(pile.limits) is some(problem) { fail refusal(pile, after, problem) }
-}
-
-fn refusal(pile: Pile, after: Mix, problem: Problem) -> CallError {
-  Pile { name, limits, held, .. } = pile
-  if problem is :no_room {
-    (room, needed) = (words.weight(limits.capacity - held.kg), words.weight(after.kg - held.kg))
-    return calls.invalid("{name} has room for {room} more, and this needs {needed}.")
-  }
-
-  (moisture, range) = (words.moisture(after, limits), words.range(limits))
-  calls.invalid("{name} would be {problem.words}, at {moisture}. It has to stay at {range}.")
 }
