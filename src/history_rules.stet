@@ -4,8 +4,22 @@ part of state
 
 // ## Nothing is left out
 
-fn gains_line(before: State, after: State, pile_id: Str) -> Bool {
-  after.history.count_under(pile_id) == before.history.count_under(pile_id) + 1
+fn history_stays(before: State, after: State) -> Bool {
+  after.history.all_old_rows(before.history, _ => false)
+}
+
+fn piles_gain_lines(before: State, after: State) -> Bool {
+  after.piles.all_changes(before.piles, (id, _, _) => {
+    after.history.count_under(id) == before.history.count_under(id) + 1
+  })
+}
+
+// A load that weighs just what was offered leaves its pile as it was, and still needs a line.
+fn moved_loads_are_named(before: State, after: State) -> Bool {
+  after.loads.all_changes(before.loads, (id, was, now) => {
+    place = last_place(was, now) else return true
+    is_in_new_line(before, after, place.pile_id, id)
+  })
 }
 
 // `all_changes` is the way to visit just the new lines, so this says that not all of them omit it.
@@ -21,9 +35,25 @@ fn last_place(was: Load?, now: Load?) -> Placement? { now?.placement else was?.p
 
 // ## Nothing is made up
 
-fn has_true_figures(after: State, pile_id: Str, line: Entry) -> Bool {
-  pile = after.piles.get(pile_id) else return false
-  (line.held, line.limits) == (pile.held, pile.limits)
+fn lines_are_signed(before: State, after: State, user_id: Str, at: Moment) -> Bool {
+  after.history.all_changes(
+    before.history,
+    (_, _, now) => now?.user_id == user_id and now?.at == at,
+  )
+}
+
+fn lines_have_true_figures(before: State, after: State) -> Bool {
+  after.history.all_changes(before.history, (key, _, now) => {
+    (some(line), some(pile)) = (now, after.piles.get(key.0)) else return false
+    (line.held, line.limits) == (pile.held, pile.limits)
+  })
+}
+
+fn lines_tell_what_happened(before: State, after: State) -> Bool {
+  after.history.all_changes(
+    before.history,
+    (key, _, now) => now is some(line) and tells_what_happened(before, after, key.0, line),
+  )
 }
 
 fn tells_what_happened(before: State, after: State, pile_id: Str, line: Entry) -> Bool {

@@ -2,9 +2,12 @@
 // that's added, and `now` for one that's removed.
 part of state
 
-// Offering and canceling are for the load's own hauler.
-fn is_haulers_own(was: Load?, now: Load?, user_id: Str) -> Bool {
-  if was is none or now?.stage == :canceled { now?.offer.owner == user_id } else { true }
+fn offers_stay(before: State, after: State) -> Bool {
+  after.loads.all_changes(before.loads, (_, was, now) => was is none or now?.offer == was?.offer)
+}
+
+fn stages_follow(before: State, after: State) -> Bool {
+  after.loads.all_changes(before.loads, (_, was, now) => may_follow(was?.stage, now?.stage))
 }
 
 table may_follow(earlier: Stage?, later: Stage?) -> Bool {
@@ -13,6 +16,10 @@ table may_follow(earlier: Stage?, later: Stage?) -> Bool {
   some(:accepted)  | some(:delivered) or some(:waiting) or some(:canceled) => true
   some(:delivered) | some(:delivered) or some(:waiting) => true
   _                | _                                  => false
+}
+
+fn accepted_loads_fit(before: State, after: State) -> Bool {
+  after.loads.all_changes(before.loads, (_, _, now) => fits_if_accepted(before, after, now))
 }
 
 // This spells the brief's rule out again, so that a slip in share/mix.stet can't get past it.
@@ -41,8 +48,10 @@ pub spec fn State.is_as_offered(self, load: Load, portion: Portion) -> Bool {
 }
 
 // Weighing in isn't held to a pile's range, so it mustn't be a way onto some other pile.
-fn stays_on_its_pile(was: Load?, now: Load?) -> Bool {
-  now?.stage != :delivered or now?.placement?.pile_id == was?.placement?.pile_id
+fn deliveries_stay_put(before: State, after: State) -> Bool {
+  after.loads.all_changes(before.loads, (_, was, now) => {
+    now?.stage != :delivered or now?.placement?.pile_id == was?.placement?.pile_id
+  })
 }
 
 // ## Loads that are on their way

@@ -2,6 +2,8 @@
 // synced to a log on disk before the reply is sent.
 part history_rules
 part load_rules
+part role_rules
+part yard_rules
 
 import time
 import unicode
@@ -168,142 +170,118 @@ pub State is saved_state.Stored {
   // is saved.
   fn rules(before: State, after: State, edit tx: saved_state.Tx) {
     // A new table won't compile until it's listed here.
-    State { names, invited, materials, piles, loads, history } = after
+    State { names: _, invited: _, materials: _, piles: _, loads: _, history: _ } = after
     is_manager = tx.role >= Role.manager.rank()
 
-    // Who may change what.
+    // Who may change what. The checks are in role_rules.stet.
 
-    only_own_name = names.all_changes(before.names, (member_id, _, _) => member_id == tx.user_id)
-    kept_names =
-      tx.keeps_rule("only a manager sets someone else's name", only_own_name or is_manager)
+    kept_names = tx.keeps_rule(
+      "only a manager sets someone else's name",
+      is_manager or sets_only_own_name(before, after, tx.user_id),
+    )
     proved require kept_names
 
-    own_invitations = invited.all_changes(
-      before.invited,
-      (_, _, now) => is_manager and (now is none or now?.sender_id == tx.user_id),
+    kept_senders = tx.keeps_rule(
+      "only a manager records an invitation, and only as their own",
+      invites_as_self(before, after, tx.user_id, is_manager),
     )
-    kept_senders =
-      tx.keeps_rule("only a manager records an invitation, and only as their own", own_invitations)
     proved require kept_senders
 
-    same_materials = materials.all_changes(before.materials, (_, _, _) => false)
-    kept_materials =
-      tx.keeps_rule("only a manager changes the materials", is_manager or same_materials)
+    kept_materials = tx.keeps_rule(
+      "only a manager changes the materials",
+      is_manager or same_materials(before, after),
+    )
     proved require kept_materials
-
-    only_contents_change = piles.all_changes(before.piles, (_, old_pile, new_pile) => {
-      (some(was), some(now)) = (old_pile, new_pile) else return false
-      (was.name, was.limits, was.is_open) == (now.name, now.limits, now.is_open)
-    })
 
     kept_piles = tx.keeps_rule(
       "only a manager opens, changes or closes a pile",
-      is_manager or only_contents_change,
+      is_manager or same_piles(before, after),
     )
     proved require kept_piles
 
-    only_own =
-      loads.all_changes(before.loads, (_, was, now) => is_haulers_own(was, now, tx.user_id))
-    kept_own = tx.keeps_rule("haulers offer and cancel only their own loads", only_own)
+    kept_own = tx.keeps_rule(
+      "haulers offer and cancel only their own loads",
+      are_haulers_own(before, after, tx.user_id),
+    )
     proved require kept_own
 
-    only_managers = is_manager
-      or loads.all_changes(before.loads, (_, was, now) => was is none or now?.stage == :canceled)
-    kept_decisions = tx.keeps_rule("only a manager decides on a load", only_managers)
+    kept_decisions = tx.keeps_rule(
+      "only a manager decides on a load",
+      is_manager or only_offers_and_cancels(before, after),
+    )
     proved require kept_decisions
 
-    // What nobody may do, not even a manager.
+    // What nobody may do, not even a manager. The checks are in yard_rules.stet and
+    // load_rules.stet.
 
-    materials_stay = materials.all_changes(before.materials, (_, _, now) => now is not none)
-    kept_listed = tx.keeps_rule("a material is never removed", materials_stay)
+    kept_listed = tx.keeps_rule("a material is never removed", materials_stay(before, after))
     proved require kept_listed
 
-    piles_stay = piles.all_changes(before.piles, (_, _, now) => now is not none)
-    kept_standing = tx.keeps_rule("a pile is never removed", piles_stay)
+    kept_standing = tx.keeps_rule("a pile is never removed", piles_stay(before, after))
     proved require kept_standing
 
-    materials_apart = materials.all_changes(before.materials, (_, was, now) => {
-      name = now?.name else return true
-      name == was?.name
-        or (naming.fault(name) is none and materials.count_by(it => it.name, naming.key(name)) == 1)
-    })
+    tx.guard_rule(
+      "a material's new name can be read, and is no other's",
+      materials_are_named_apart(before, after),
+    )
 
-    tx.guard_rule("a material's new name can be read, and is no other's", materials_apart)
+    tx.guard_rule(
+      "a pile is opened or renamed only with a readable name of its own",
+      piles_are_named_apart(before, after),
+    )
 
-    piles_apart = piles.all_changes(before.piles, (_, was, now) => {
-      Pile { name, is_open, .. } = now else return true
-      not is_open
-        or (was?.is_open == true and name == was?.name)
-        or (naming.fault(name) is none
-          and piles.count_by(it => it.open_name, naming.key(name)) == 1)
-    })
-
-    tx.guard_rule("a pile is opened or renamed only with a readable name of its own", piles_apart)
-
-    offers_stay =
-      loads.all_changes(before.loads, (_, was, now) => was is none or now?.offer == was?.offer)
-    kept_offers = tx.keeps_rule("an offer is never erased or rewritten", offers_stay)
+    kept_offers = tx.keeps_rule("an offer is never erased or rewritten", offers_stay(before, after))
     proved require kept_offers
 
-    in_order = loads.all_changes(before.loads, (_, was, now) => may_follow(was?.stage, now?.stage))
-    kept_order = tx.keeps_rule("a load goes through its stages in order", in_order)
+    kept_order =
+      tx.keeps_rule("a load goes through its stages in order", stages_follow(before, after))
     proved require kept_order
 
-    all_fit = loads.all_changes(before.loads, (_, _, now) => fits_if_accepted(before, after, now))
-    kept_balance = tx.keeps_rule("a load is accepted only if its pile ends up workable", all_fit)
+    kept_balance = tx.keeps_rule(
+      "a load is accepted only if its pile ends up workable",
+      accepted_loads_fit(before, after),
+    )
     proved require kept_balance
 
-    same_pile = loads.all_changes(before.loads, (_, was, now) => stays_on_its_pile(was, now))
-    kept_place =
-      tx.keeps_rule("a load is delivered to the pile that it was accepted for", same_pile)
+    kept_place = tx.keeps_rule(
+      "a load is delivered to the pile that it was accepted for",
+      deliveries_stay_put(before, after),
+    )
     proved require kept_place
 
-    closed_stay = piles.all_changes(
-      before.piles,
-      (_, was, now) => was?.is_open != false or now?.held == was?.held,
-    )
-    kept_closed = tx.keeps_rule("what's on a closed pile doesn't change", closed_stay)
+    kept_closed =
+      tx.keeps_rule("what's on a closed pile doesn't change", closed_piles_rest(before, after))
     proved require kept_closed
 
-    // What a pile's history has to say.
+    // What a pile's history has to say. The checks are in history_rules.stet.
 
-    history_stays = history.all_old_rows(before.history, _ => false)
-    kept_history = tx.keeps_rule("a pile's history is only added to", history_stays)
+    kept_history = tx.keeps_rule("a pile's history is only added to", history_stays(before, after))
     proved require kept_history
 
-    piles_noted = piles.all_changes(before.piles, (id, _, _) => gains_line(before, after, id))
-    kept_piles_noted =
-      tx.keeps_rule("each change to a pile adds one line to its history", piles_noted)
+    kept_piles_noted = tx.keeps_rule(
+      "each change to a pile adds one line to its history",
+      piles_gain_lines(before, after),
+    )
     proved require kept_piles_noted
 
-    // A load that weighs just what was offered leaves its pile as it was, and still needs a line.
-    loads_noted = loads.all_changes(before.loads, (id, was, now) => {
-      place = last_place(was, now) else return true
-      is_in_new_line(before, after, place.pile_id, id)
-    })
-
-    kept_loads_noted = tx.keeps_rule("a new line names each load that moved", loads_noted)
+    kept_loads_noted =
+      tx.keeps_rule("a new line names each load that moved", moved_loads_are_named(before, after))
     proved require kept_loads_noted
 
-    true_figures = history.all_changes(
-      before.history,
-      (key, _, now) => now is some(line) and has_true_figures(after, key.0, line),
+    kept_figures = tx.keeps_rule(
+      "a new line has its pile's true figures",
+      lines_have_true_figures(before, after),
     )
-    kept_figures = tx.keeps_rule("a new line has its pile's true figures", true_figures)
     proved require kept_figures
 
-    true_events = history.all_changes(
-      before.history,
-      (key, _, now) => now is some(line) and tells_what_happened(before, after, key.0, line),
-    )
-    kept_events = tx.keeps_rule("a new line tells what happened", true_events)
+    kept_events =
+      tx.keeps_rule("a new line tells what happened", lines_tell_what_happened(before, after))
     proved require kept_events
 
-    signed = history.all_changes(
-      before.history,
-      (_, _, now) => now?.user_id == tx.user_id and now?.at == tx.now,
+    kept_signed = tx.keeps_rule(
+      "a new line says who made the change, and when",
+      lines_are_signed(before, after, tx.user_id, tx.now),
     )
-    kept_signed = tx.keeps_rule("a new line says who made the change, and when", signed)
     proved require kept_signed
   }
 
