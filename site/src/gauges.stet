@@ -4,6 +4,7 @@ import ../../share/ground
 import ../../share/mix { Limits, Mix, Problem }
 import ../../share/words
 import ../../src/piles { Pile }
+import ./standing
 
 // A scale from 0% to 100% water, with the pile's range and a needle at its moisture.
 pub view MoistureGauge(held: Mix, limits: Limits) {
@@ -41,8 +42,7 @@ table mark_words(problem: Problem) -> Str {
 }
 
 pub view PileBadge(pile: Pile) {
-  flag = pile.held.imbalance(pile.limits)
-  mark = ground.mark(pile.held, pile.ground, pile.limits)
+  (flag, mark) = (standing.flag(pile), standing.mark(pile))
 
   if not pile.is_open { <span class="badge">"Closed"</span> }
   if flag is some(problem) {
@@ -95,7 +95,7 @@ view GroundReading(pile: Pile) {
 
 // A pile in brief, for the top of a screen.
 pub view PileTile(pile: Pile) {
-  <div class="card stack" class.flagged={pile.held.imbalance(pile.limits) is not none}>
+  <div class="card stack" class.flagged={standing.is_flagged(pile)}>
     <div>
       <div class="row spread">
         <a href="/piles/{pile.id}">{pile.name}</a><PileBadge pile={pile}/>

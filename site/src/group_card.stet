@@ -8,7 +8,7 @@ import ../../src/queue { Group }
 import ./bench
 import ./calendar
 import ./load_text { LoadText }
-import ./waiting_row { Verdict }
+import ./verdict { Verdict }
 
 pub view GroupCard(group: Group) {
   live decision = calls.deciding_on(group.loads)

@@ -5,7 +5,8 @@ import widgets/dialog { AlertDialog }
 import ../../src/gate
 import ../../src/loads { Load }
 import ../../src/piles { Pile }
-import ./load_text { effect_of_leaving, title }
+import ./load_text { title }
+import ./previews { effect_of_leaving }
 
 // Renaming a pile is no reason to keep a load on it, so a decision to leave overlooks the name.
 pub fn without_pile_name(load: Load) -> Load { Load { ..load, pile: "" } }

@@ -5,7 +5,7 @@ import widgets/toasts
 import ../../src/decisions
 import ../../src/queue { Pair }
 import ./load_text { LoadText, title }
-import ./waiting_row { Verdict }
+import ./verdict { Verdict }
 
 pub view PairCard(pair: Pair) {
   live first = calls.deciding_on(pair.first)

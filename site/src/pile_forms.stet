@@ -3,7 +3,8 @@ import editing { Draft }
 import widgets/dialog { Dialog }
 import ../../src/piles { Pile, Settings }
 import ./layout { DialogButtons, Field }
-import ./load_text { mark_text }
+import ./previews { mark_text }
+import ./standing
 
 pub view NewPile(on.close) {
   var draft = Draft<Settings>.blank()
@@ -40,10 +41,11 @@ pub view PileEditor(pile: Pile, on.close) {
       <h2>"Pile settings"</h2>
       <PileFields settings={edit @draft}/>
       if @draft.limits.value() is some(limits) {
-        if pile.held.imbalance(limits) is some(problem) {
+        after = Pile { ..pile, limits }
+        if standing.flag(after) is some(problem) {
           <p class="alert warning">"With this range, the pile is flagged as {problem.words}."</p>
         }
-        if mark_text(Pile { ..pile, limits }) is some(mark) {
+        if mark_text(after) is some(mark) {
           <p class="alert warning">"With this range, the pile will be {mark}."</p>
         }
       }

@@ -7,10 +7,11 @@ import ../../src/piles { Pile }
 import ../../src/recovery
 import ./bench { Bench }
 import ./gauges { PileBadge, PileReading }
-import ./ground_warnings { forecast_text }
 import ./history_views { History }
 import ./layout { Shell }
 import ./pile_forms { PileEditor }
+import ./pile_warnings { forecast_text }
+import ./standing
 import ./wanted_views { WantedList }
 
 view PileScreen(id: Text) at "/piles/{id}" in Shell {
@@ -28,7 +29,7 @@ view PileScreen(id: Text) at "/piles/{id}" in Shell {
     if @is_manager { <PileButtons pile={@pile}/> }
   </header>
   <div class="columns">
-    <div class="card stack pile" class.flagged={@pile.held.imbalance(@pile.limits) is not none}>
+    <div class="card stack pile" class.flagged={standing.is_flagged(@pile)}>
       <div class="row"><PileBadge pile={@pile}/></div>
       <PileReading pile={@pile}/>
       if @forecasts.get(id) is some(forecast) { <p class="forecast">{forecast_text(forecast)}</p> }

@@ -8,8 +8,8 @@ import ./gauges { PileTile }
 import ./group_card { GroupCard }
 import ./layout { Shell }
 import ./pair_card { PairCard }
+import ./pile_warnings { FlagWarnings }
 import ./waiting_row { WaitingRow }
-import ./wanted_views { Flags }
 
 view QueueScreen() at "/queue" in Shell {
   live waiting = await Server.queue.waiting()
@@ -32,7 +32,7 @@ view QueueScreen() at "/queue" in Shell {
       <span>"No piles are open. " <a href="/">"Open one in the yard."</a></span>
     </p>
   }
-  <Flags open={@open} materials={@listed}/>
+  <FlagWarnings open={@open} materials={@listed}/>
   <div class="tiles">
     for pile in @open { <PileTile pile={pile}/> }
   </div>

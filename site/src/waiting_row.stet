@@ -2,8 +2,6 @@
 import calls { Seen }
 import widgets/dialog { Dialog }
 import widgets/toasts
-import ../../share/mix { Mix }
-import ../../share/words
 import ../../src/decisions
 import ../../src/loads { Load }
 import ../../src/outlook { Outlook }
@@ -11,6 +9,7 @@ import ../../src/piles { Pile }
 import ./layout { DialogButtons, Field }
 import ./load_text { LoadText, title }
 import ./outlook_views { sentence }
+import ./verdict { Verdict }
 
 pub view WaitingRow(load: Load, chances: Outlook?, open: [Pile]) {
   live decision = calls.deciding_on(load)
@@ -47,20 +46,4 @@ pub view WaitingRow(load: Load, chances: Outlook?, open: [Pile]) {
       </Dialog>
     }
   </li>
-}
-
-// A button to accept, if the pile can be brought to the mix `after`, or else the reason why not.
-pub view Verdict(pile: Pile, after: Mix, ...button) {
-  moisture = words.moisture(after, pile.limits)
-  match after.problem(pile.limits) {
-    none => <button class="verdict fits" ...>
-      <span>"Accept for {pile.name}"</span> " " <small>"ends at {moisture}"</small>
-    </button>
-    some(:no_room) => <div class="verdict">
-      <span>{pile.name}</span> " " <small>"no room"</small>
-    </div>
-    some(problem) => <div class="verdict">
-      <span>{pile.name}</span> " " <small>"{problem.words}, {moisture}"</small>
-    </div>
-  }
 }

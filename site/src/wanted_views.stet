@@ -1,5 +1,4 @@
 // Says what a pile still wants.
-import icons { Icon }
 import ../../share/wanted { Amount }
 import ../../share/words
 import ../../src/materials { Material }
@@ -84,25 +83,13 @@ view FillingRecipe(pile: Pile, taken: [Material]) {
   }
 }
 
-// A warning for each of these piles that's out of balance, with the lightest load that would mend
-// it.
-pub view Flags(open: [Pile], materials: [Material]) {
-  for pile in open {
-    problem = pile.held.imbalance(pile.limits) else continue
-    <div class="alert danger flag">
-      <Icon name={icons.flag}/>
-      <p>
-        <strong>
-          "{pile.name} is {problem.words}, at {words.moisture(pile.held, pile.limits)}."
-        </strong>
-        if wishes(pile, materials).min_by(wish => wish.1.least) is some((material, amount)) {
-          " It can be brought back with {words.amount(amount)} {material.details.name}."
-        } else if paused_would_do(pile, materials) {
-          " Only a paused material could bring it back in one load."
-        } else {
-          " No single load can bring it back."
-        }
-      </p>
-    </div>
+// Names the lightest load that would bring a flagged pile back in range.
+pub fn remedy(pile: Pile, materials: [Material]) -> Text {
+  if wishes(pile, materials).min_by(wish => wish.1.least) is some((material, amount)) {
+    "It can be brought back with {words.amount(amount)} {material.details.name}."
+  } else if paused_would_do(pile, materials) {
+    "Only a paused material could bring it back in one load."
+  } else {
+    "No single load can bring it back."
   }
 }

@@ -8,7 +8,9 @@ import ../../src/loads { Load }
 import ../../src/piles { Pile }
 import ./gauges { MoistureGauge }
 import ./layout { DialogButtons, Field }
-import ./load_text { after_weighing, effect, mark_text, title }
+import ./load_text { title }
+import ./previews { after_weighing, effect }
+import ./standing
 
 fn verb(load: Load) -> Str {
   if load.stage is :delivered { "Correct" } else { "Weigh in" }
@@ -51,7 +53,7 @@ view WeighingForm(load: Load, seen: Seen<Load>, pile: Pile, on.close) {
       after = after_weighing(load, pile, portion)
       is_amiss = not pile.is_open
         or after.held.problem(pile.limits) is not none
-        or mark_text(after) is not none
+        or standing.is_marked(after)
       <MoistureGauge held={after.held} limits={pile.limits}/>
       <p class="alert" class.warning={is_amiss}>{effect(after)}</p>
     }

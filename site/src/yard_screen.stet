@@ -8,11 +8,12 @@ import ../../src/outlook
 import ../../src/piles { Pile }
 import ../../src/recovery
 import ./gauges { PileBadge, PileReading }
-import ./ground_warnings { GroundWarnings }
 import ./layout { Shell }
 import ./outlook_views { UnmatchedLoads }
 import ./pile_forms { NewPile }
-import ./wanted_views { Flags, WantedList }
+import ./pile_warnings { FlagWarnings, MarkWarnings }
+import ./standing
+import ./wanted_views { WantedList }
 
 view YardScreen() at "/" in Shell {
   live all_piles = await Server.piles.list()
@@ -45,8 +46,8 @@ view YardScreen() at "/" in Shell {
       </span>
     </p>
   }
-  <Flags open={@open} materials={@listed}/>
-  <GroundWarnings open={@open} forecasts={@forecasts} is_manager={@is_manager}/>
+  <FlagWarnings open={@open} materials={@listed}/>
+  <MarkWarnings open={@open} forecasts={@forecasts} is_manager={@is_manager}/>
   if @open.is_empty() {
     <div class="empty"><Icon name={icons.shovel}/><p>"No piles are open."</p></div>
   }
@@ -59,7 +60,7 @@ view YardScreen() at "/" in Shell {
 }
 
 view PileCard(pile: Pile, materials: [Material]) {
-  <article class="card stack pile" class.flagged={pile.held.imbalance(pile.limits) is not none}>
+  <article class="card stack pile" class.flagged={standing.is_flagged(pile)}>
     <div class="row spread">
       <h2><a href="/piles/{pile.id}">{pile.name}</a></h2>
       <PileBadge pile={pile}/>

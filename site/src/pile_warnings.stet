@@ -1,13 +1,34 @@
-// The yard's warnings of heaps that are out of range until more loads come.
+// The warnings of flagged and marked piles, at the top of a screen.
 import icons { Icon }
-import ../../share/ground
 import ../../share/words
 import ../../src/gate
 import ../../src/loads { Load }
+import ../../src/materials { Material }
 import ../../src/piles { Pile }
 import ../../src/recovery { Forecast }
 import ./calendar
 import ./load_text { LoadText }
+import ./standing
+import ./wanted_views { remedy }
+
+// ## Flags
+
+pub view FlagWarnings(open: [Pile], materials: [Material]) {
+  for pile in open {
+    problem = standing.flag(pile) else continue
+    <div class="alert danger flag">
+      <Icon name={icons.flag}/>
+      <p>
+        <strong>
+          "{pile.name} is {problem.words}, at {words.moisture(pile.held, pile.limits)}."
+        </strong>
+        " {remedy(pile, materials)}"
+      </p>
+    </div>
+  }
+}
+
+// ## Marks
 
 pub fn forecast_text(forecast: Forecast) -> Text {
   match forecast {
@@ -19,8 +40,8 @@ pub fn forecast_text(forecast: Forecast) -> Text {
   }
 }
 
-pub view GroundWarnings(open: [Pile], forecasts: Map<Text, Forecast>, is_manager: Bool) {
-  marked = open.filter(it => ground.mark(it.held, it.ground, it.limits) is not none)
+pub view MarkWarnings(open: [Pile], forecasts: Map<Text, Forecast>, is_manager: Bool) {
+  marked = open.filter(it => standing.is_marked(it))
 
   if is_manager and not marked.is_empty() {
     <WarningsWithLoads marked={marked} forecasts={forecasts}/>
@@ -38,7 +59,7 @@ view WarningsWithLoads(marked: [Pile], forecasts: Map<Text, Forecast>) {
 
 view Warnings(marked: [Pile], forecasts: Map<Text, Forecast>, expected: [Load]) {
   for pile in marked {
-    problem = pile.ground.imbalance(pile.limits) else continue
+    problem = standing.mark(pile) else continue
     to_chase = expected.filter(it => it.pile_id == pile.id)
     <div class="alert warning ground-warning">
       <Icon name={icons.triangle_alert}/>

@@ -1,5 +1,5 @@
 .ground-warning > div { flex: 1; min-width: 0 }
-p { max-width: none; margin: 0 }
+.ground-warning p { max-width: none; margin: 0 }
 
 /* A long list scrolls, so that it doesn't push the piles off the screen. */
 ul {
