@@ -1,36 +1,19 @@
 // A load as the page shows it, and what its hauler can do: offer it, and cancel it.
 import calls { Seen }
-import fields
 import time
 import server/backend { After, Now, Tx, User }
 import server/private_rows { Private }
 import server/rate
-import ../share/mix { Kilograms, Portion }
+import ../share/mix { Portion }
+import ../share/shown_load
 import ./access { Found }
 import ./account
 import ./ledger
 import ./state { State }
 
+pub type Load = shown_load.Load
 pub type Offer = state.Offer
-pub type Stage = state.Stage
-
-// A mutation that decides on a load takes this back, and refuses if any of it has changed since.
-pub data Load {
-  key id: Text,
-  revision: Int,
-  hauler: Text,
-  material: Text,
-  portion: Portion,  // what it counts as now
-  offered_kg: Kilograms,
-  day: time.Date,
-  note: Text,
-  stage: Stage,
-  reason: Text,
-  pile_id: Text?,
-  pile: Text,  // "" unless it has a place on one
-}
-
-pub Load is fields.Fields
+pub type Stage = shown_load.Stage
 
 pub fn shown(db: State, found: Found) -> Load {
   Found { id, load, offer } = found
@@ -59,16 +42,22 @@ pub fn portion_of(db: State, found: Found) -> Portion {
 
 // Returns the saved load, if it's at one of these stages and is still as the user saw it.
 pub fn to_decide(db: State, user: User, seen: Seen<Load>, stages: [Stage]) -> Found {
-  found = access.load(db, user, seen.value.id)
-  if not stages.has(found.load.stage) { fail calls.invalid(wrong_stage(found.load.stage)) }
+  found = at_stage(db, user, seen.value.id, stages)
   seen.check_unchanged(shown(db, found))
   found
 }
 
-// The same for a load that's to leave its pile, whose new name is no reason to keep it there.
+// The same for a load that's to be canceled or put back.
 pub fn to_withdraw(db: State, user: User, seen: Seen<Load>, stages: [Stage]) -> Found {
-  pile = shown(db, access.load(db, user, seen.value.id)).pile
-  to_decide(db, user, Seen.of(Load { ..seen.value, pile }), stages)
+  found = at_stage(db, user, seen.value.id, stages)
+  Seen.of(seen.value.without_pile_name()).check_unchanged(shown(db, found).without_pile_name())
+  found
+}
+
+fn at_stage(db: State, user: User, id: Str, stages: [Stage]) -> Found {
+  found = access.load(db, user, id)
+  if not stages.has(found.load.stage) { fail calls.invalid(wrong_stage(found.load.stage)) }
+  found
 }
 
 table wrong_stage(stage: Stage) -> Str {
@@ -180,6 +169,7 @@ pub spec fn is_current(db: State, user: User, seen: Load, stages: [Stage]) -> Bo
   stages.has(stored.stage) and current == seen
 }
 
+// This doesn't use `without_pile_name`, so that a slip there can't get past the claims.
 pub spec fn is_current_but_for_pile_name(
   db: State,
   user: User,

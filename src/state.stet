@@ -12,6 +12,7 @@ import server/private_rows { Private }
 import server/saved_state
 import server/store
 import ../share/mix { Kilograms, Limits, Mix, Percent, Portion }
+import ../share/shown_load
 import ./naming
 import ./roles { Role }
 
@@ -64,7 +65,7 @@ pub type Note = Text where it.char_count() <= 200, "Keep it to 200 characters."
 
 pub data Offer { material_id: Text, kg: Kilograms, day: time.Date, note: Note = "" }
 
-pub type Stage = waiting | accepted | delivered | declined | canceled
+pub type Stage = shown_load.Stage
 
 // A load's place on a pile. It has its own figures, so editing a material leaves piles as they are.
 pub data Placement { pile_id: Text, portion: Portion }

@@ -8,9 +8,6 @@ import ../../src/piles { Pile }
 import ./load_text { title }
 import ./previews { effect_of_leaving }
 
-// Renaming a pile is no reason to keep a load on it, so a decision to leave overlooks the name.
-pub fn without_pile_name(load: Load) -> Load { Load { ..load, pile: "" } }
-
 // `pile` is none for a load that's still waiting.
 pub view CancelQuestion(load: Load, pile: Pile?, on.confirm, on.close) {
   <Question
@@ -30,7 +27,7 @@ pub view PutBackButton(load: Load, ...button) {
 // `clicked` is the load as its row showed it. The row may move or go while this is open.
 pub view PutBackQuestion(clicked: Load, all_piles: [Pile], on.close) {
   live saved = Server.gate.one(clicked.id)
-  live has_changed = without_pile_name(@saved else clicked) != without_pile_name(clicked)
+  live has_changed = (@saved else clicked).without_pile_name() != clicked.without_pile_name()
 
   action put_back() {
     skip if running

@@ -7,7 +7,7 @@ import ../../src/materials
 import ../../src/outlook { Outlook }
 import ../../src/piles { Pile }
 import ./layout { Shell }
-import ./leaving { CancelQuestion, without_pile_name }
+import ./leaving { CancelQuestion }
 import ./load_text { LoadText, StageBadge, title }
 import ./offer_form { OfferForm }
 import ./outlook_views { sentence }
@@ -64,7 +64,7 @@ view MyLoadsScreen(material: Text = "") at "/loads" in Shell {
 }
 
 view MyLoadRow(load: Load, pile: Pile?, chances: Outlook?, edit asked_id: Text?) {
-  live decision = calls.deciding_on(without_pile_name(load))
+  live decision = calls.deciding_on(load.without_pile_name())
 
   action cancel() {
     skip if running

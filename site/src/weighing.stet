@@ -51,9 +51,8 @@ view WeighingForm(load: Load, seen: Seen<Load>, pile: Pile, on.close) {
     </div>
     if @draft.value() is some(portion) {
       after = after_weighing(load, pile, portion)
-      is_amiss = not pile.is_open
-        or after.held.problem(pile.limits) is not none
-        or standing.is_marked(after)
+      is_amiss =
+        not pile.is_open or after.held.problem(pile.limits) is not none or standing.is_marked(after)
       <MoistureGauge held={after.held} limits={pile.limits}/>
       <p class="alert" class.warning={is_amiss}>{effect(after)}</p>
     }
