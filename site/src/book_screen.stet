@@ -3,17 +3,15 @@ import browser
 import icons { Icon }
 import locale
 import extra/data_table { column, DataTable, Query }
-import widgets/dialog { Dialog }
 import ../../share/words
 import ../../src/account
 import ../../src/book
-import ../../src/gate
 import ../../src/loads { Load }
 import ../../src/piles { Pile }
 import ./layout { Shell }
-import ./leaving { PutBackButton, PutBackQuestion }
+import ./load_dialogs { Correction, pile_of, PutBackButton, PutBackQuestion }
 import ./load_text { Remarks, StageBadge }
-import ./weighing { WeighButton, WeighingDialog }
+import ./weighing { WeighButton }
 
 view BookScreen(
   edit search: Text = "",
@@ -30,6 +28,7 @@ view BookScreen(
     page_size: @page_size,
   }
 
+  // An awaited query runs before the view has its live values, so it can't be given `query`.
   live found = await Server.book.page(Query {
     search: @search,
     filter: @filter,
@@ -51,10 +50,9 @@ view BookScreen(
     on.query: (@search, @filter, @sort, @page, @page_size) = value.parts(),
   )
 
-  // The load that's being corrected or put back, as its row showed it. Its dialog isn't in that
-  // row, which other people's changes can push off the page.
-  var corrected: Load? = none
-  var unwanted: Load? = none
+  // Their dialogs aren't in their rows, which other people's changes can push off the page.
+  var to_correct: Load? = none
+  var to_put_back: Load? = none
 
   action download() {
     skip if running
@@ -79,16 +77,16 @@ view BookScreen(
         load={load}
         field={field}
         all_piles={@all_piles}
-        on.correct={@corrected = load}
-        on.put_back={@unwanted = load}
+        on.correct={@to_correct = load}
+        on.put_back={@to_put_back = load}
       />
     }
   </DataTable>
-  if @corrected is some(load) {
-    <Correction key={load.id} clicked={load} all_piles={@all_piles} on.close={@corrected = none}/>
+  if @to_correct is some(load) {
+    <Correction key={load.id} clicked={load} all_piles={@all_piles} on.close={@to_correct = none}/>
   }
-  if @unwanted is some(load) {
-    <PutBackQuestion clicked={load} all_piles={@all_piles} on.close={@unwanted = none}/>
+  if @to_put_back is some(load) {
+    <PutBackQuestion clicked={load} all_piles={@all_piles} on.close={@to_put_back = none}/>
   }
 }
 
@@ -115,29 +113,12 @@ view BookCell(load: Load, field: Str, all_piles: [Pile], on.correct, on.put_back
     "stage" => <StageBadge load={load} names_pile={false}/>
     "pile" => "{load.pile}"
     else => {
-      if load.stage is :delivered and all_piles.any(it => it.id == load.pile_id and it.is_open) {
+      if load.stage is :delivered and pile_of(load, all_piles)?.is_open == true {
         <div class="row book-actions">
           <WeighButton load={load} on.click={on.correct()}/>
           <PutBackButton load={load} on.click={on.put_back()}/>
         </div>
       }
     }
-  }
-}
-
-// This follows the saved load, so that another manager's change to it is shown. They may even put
-// it back, and have it delivered to another pile.
-view Correction(clicked: Load, all_piles: [Pile], on.close) {
-  live saved = Server.gate.one(clicked.id)
-
-  load = @saved else clicked
-
-  if load.stage is :delivered and all_piles.first_where(it => it.id == load.pile_id) is some(pile) {
-    <WeighingDialog load={load} pile={pile} on.close={on.close()}/>
-  } else {
-    <Dialog aria-label="Correct a load" on.close={on.close()}>
-      <p>"That load has been put back, so it has no figures to correct."</p>
-      <footer><button on.click={on.close()}>"Close"</button></footer>
-    </Dialog>
   }
 }

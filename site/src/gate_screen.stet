@@ -6,18 +6,33 @@ import ../../src/loads { Load }
 import ../../src/piles
 import ./calendar
 import ./layout { Shell }
-import ./leaving { PutBackButton, PutBackQuestion }
+import ./load_dialogs { PutBackButton, PutBackQuestion, WeighIn }
 import ./load_text { LoadText, StageBadge }
-import ./weighing { WeighButton, WeighingDialog }
+import ./weighing { WeighButton }
+
+table Section | heading: Str {
+  overdue     | "Overdue"
+  today       | "Today"
+  later       | "Later"
+}
+
+fn section_of(load: Load) -> Section {
+  if load.day < calendar.today {
+    :overdue
+  } else if load.day == calendar.today {
+    :today
+  } else {
+    :later
+  }
+}
 
 view GateScreen() at "/gate" in Shell {
   live expected = await Server.gate.expected()
   live all_piles = await Server.piles.list()
 
-  // The id and revision of the load on the scale, and the load that may be put back. Their dialogs
-  // aren't in their rows, which move to another section at midnight.
-  var weighed: (Text, Int)? = none
-  var unwanted: Load? = none
+  // Their dialogs aren't in their rows, which move to another section at midnight.
+  var to_weigh: Load? = none
+  var to_put_back: Load? = none
 
   <title>"Gate"</title>
   <header>
@@ -29,30 +44,24 @@ view GateScreen() at "/gate" in Shell {
   if @expected.is_empty() {
     <div class="empty"><Icon name={icons.scale}/><p>"No loads are expected."</p></div>
   }
-  <Arrivals
-    heading="Overdue"
-    due={@expected.filter(it => it.day < calendar.today)}
-    on.weigh={@weighed = (value.id, value.revision)}
-    on.put_back={@unwanted = value}
-  />
-  <Arrivals
-    heading="Today"
-    due={@expected.filter(it => it.day == calendar.today)}
-    on.weigh={@weighed = (value.id, value.revision)}
-    on.put_back={@unwanted = value}
-  />
-  <Arrivals
-    heading="Later"
-    due={@expected.filter(it => it.day > calendar.today)}
-    on.weigh={@weighed = (value.id, value.revision)}
-    on.put_back={@unwanted = value}
-  />
-  if @expected.first_where(it => (it.id, it.revision) == @weighed) is some(load)
-      and @all_piles.first_where(it => it.id == load.pile_id) is some(pile) {
-    <WeighingDialog load={load} pile={pile} on.close={@weighed = none}/>
+  for section in Section.all {
+    <Arrivals
+      heading={section.heading}
+      due={@expected.filter(it => section_of(it) == section)}
+      on.weigh={@to_weigh = value}
+      on.put_back={@to_put_back = value}
+    />
   }
-  if @unwanted is some(load) {
-    <PutBackQuestion clicked={load} all_piles={@all_piles} on.close={@unwanted = none}/>
+  if @to_weigh is some(load) {
+    <WeighIn
+      clicked={load}
+      expected={@expected}
+      all_piles={@all_piles}
+      on.close={@to_weigh = none}
+    />
+  }
+  if @to_put_back is some(load) {
+    <PutBackQuestion clicked={load} all_piles={@all_piles} on.close={@to_put_back = none}/>
   }
 }
 

@@ -1,13 +1,12 @@
 // Where a hauler offers loads, and follows those that are still to come.
 import calls
 import icons { Icon }
-import widgets/toasts
 import ../../src/loads { Load }
 import ../../src/materials
 import ../../src/outlook { Outlook }
 import ../../src/piles { Pile }
 import ./layout { Shell }
-import ./leaving { CancelQuestion }
+import ./load_dialogs { CancelQuestion, NoticeIfGone, pile_of }
 import ./load_text { LoadText, StageBadge, title }
 import ./offer_form { OfferForm }
 import ./outlook_views { sentence }
@@ -18,15 +17,7 @@ view MyLoadsScreen(material: Text = "") at "/loads" in Shell {
   live outlooks = await Server.outlook.of_waiting()
   live all_piles = await Server.piles.list()
   live taken = @materials.filter(it => it.details.is_taken)
-  var asked_id: Text? = none  // the load whose question is open
-
-  // A question goes with its row, which could be taken to mean that the load was canceled.
-  task tell_if_gone {
-    run while @asked_id is some(id) and not @coming.any(it => it.id == id)
-
-    toasts.show("That load changed before you could answer, and is no longer to come.")
-    @asked_id = none
-  }
+  var to_cancel: Load? = none
 
   <title>"My loads"</title>
   <header>
@@ -53,23 +44,28 @@ view MyLoadsScreen(material: Text = "") at "/loads" in Shell {
         for load in @coming {
           <MyLoadRow
             load={load}
-            pile={@all_piles.first_where(it => it.id == load.pile_id)}
+            pile={pile_of(load, @all_piles)}
             chances={@outlooks.get(load.id)}
-            asked_id={edit @asked_id}
+            is_asking={@to_cancel?.id == load.id}
+            on.ask={@to_cancel = load}
+            on.close={@to_cancel = none}
           />
         }
       </ul>
     </div>
   </div>
+  if @to_cancel is some(load) {
+    <NoticeIfGone clicked={load} coming={@coming} on.close={@to_cancel = none}/>
+  }
 }
 
-view MyLoadRow(load: Load, pile: Pile?, chances: Outlook?, edit asked_id: Text?) {
+view MyLoadRow(load: Load, pile: Pile?, chances: Outlook?, is_asking: Bool, on.ask, on.close) {
   live decision = calls.deciding_on(load.without_pile_name())
 
   action cancel() {
     skip if running
 
-    @asked_id = none
+    on.close()
     await Server.loads.cancel(@decision.seen)
   }
 
@@ -78,18 +74,14 @@ view MyLoadRow(load: Load, pile: Pile?, chances: Outlook?, edit asked_id: Text?)
     <div class="row actions">
       <StageBadge load={load}/>
       if load.stage is :waiting | :accepted {
-        <button
-          class="ghost small"
-          aria-label="Cancel {title(load)}"
-          on.click={@asked_id = load.id}
-        >
+        <button class="ghost small" aria-label="Cancel {title(load)}" on.click={on.ask()}>
           "Cancel"
         </button>
       }
     </div>
     if chances is some(known) { <small class="hint">{sentence(known)}</small> }
-    if @asked_id == load.id {
-      <CancelQuestion load={load} pile={pile} on.confirm={cancel()} on.close={@asked_id = none}/>
+    if is_asking {
+      <CancelQuestion load={load} pile={pile} on.confirm={cancel()} on.close={on.close()}/>
     }
   </li>
 }
