@@ -82,7 +82,7 @@ The queue and its advice:
 
 When something changes under a screen:
 - A decision on a load, or to close or reopen a pile, is refused if that has changed since it was shown, even if it has been changed back. If one load of a pair or a group has changed, none is accepted.
-- Weigh in closes if someone else weighs in, puts back or cancels its load, and stays closed if that's accepted again. A new name for the load's pile or material stops the first press.
+- Weigh in closes if someone else weighs in, puts back or cancels its load, and stays closed if that's accepted again. A new name for the load's pile stops the first press.
 - A correction in the book stays open wherever its row goes. Another manager's change to that load is shown before it can be replaced, and if it has been put back, a notice takes the form's place.
 - If a load changes under the question before Put back, that says so in place of its preview.
 - The question before Cancel follows its load, stops the first press after a change, and goes with a notice if the load is weighed in.
