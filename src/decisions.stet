@@ -123,6 +123,9 @@ fn accept_together(edit db: State, edit tx: Tx, user: User, group: [Load], pile_
     }
   }
 
+  // `differs_only_at`, in the claims of `accept`, also asks that it's still the same table.
+  claim if succeeds { db.loads.has_same_origin((old db).loads) }
+
   // After this, the figures that were shown are the saved ones, so either would do.
   check_as_shown(db, user, group)
   pile = access.open_pile(db, pile_id)
